@@ -1,0 +1,96 @@
+// All that the rancher tells the model. The model has no numbers of its own, so each assumption is
+// a field here. The limits are far past any real ranch, and keep the arithmetic from overflowing.
+import json { Json }
+import time
+import ./herd { ByClass, Head }
+
+pub type Tenths = Decimal(1)
+
+pub type Amount = Int where 0 <= it <= 1_000_000, "Enter a whole number from 0 to 1,000,000."
+pub type Rate = Int where 0 <= it <= 10_000, "Enter a whole number from 0 to 10,000."
+pub type Percent = Int where 0 <= it <= 500, "Enter a whole percentage from 0 to 500."
+pub type Fine = Tenths where 0 <= it <= 100, "Enter a number from 0 to 100, to one decimal place."
+pub type Fee = Decimal(2) where 0 <= it <= 1000, "Enter dollars and cents, from 0 to 1,000."
+pub type Weeks = Int where 0 <= it <= 52, "Enter a whole number of weeks from 0 to 52."
+
+pub type Balance = Int
+  where -100_000_000 <= it <= 100_000_000, "Enter whole dollars, up to 100 million either way."
+
+// The model has no calving, so a season stops short of next spring's.
+pub type SeasonLength = Int where 8 <= it <= 44, "A season is from 8 to 44 weeks."
+
+pub type StartDate = time.Date where 1900 <= it.year <= 2999, "Enter a year from 1900 to 2999."
+
+pub data Ranch {
+  name: Text,
+  start: StartDate,
+  weeks: SeasonLength,
+  cash: Balance,
+  hay_tons: Amount,
+  herd: ByClass<Stock>,
+  weaning: Weaning,
+  pastures: List<Pasture>,
+  reserve_per_acre: Rate,
+  weather: Weather,
+  market: Market,
+}
+
+pub Ranch is Json
+
+pub data Stock {
+  head: Head,
+  weight: Rate,          // Pounds, at the start of the season.
+  daily_gain: Fine,      // Pounds.
+  intake: Fine,          // A day's forage, as a percentage of body weight.
+  price: Rate,           // Dollars a hundredweight, which is also cents a pound.
+  buy_back: Amount = 0,  // Dollars a head, for breeding stock.
+}
+
+pub data Weaning {
+  usual_after: Weeks,
+  milk_pounds: Fine,  // The extra forage that a cow eats each day while she has a calf on her.
+  ration_cost: Fee,   // Dollars a day, for what a weaned calf gets in place of milk.
+}
+
+pub data Pasture {
+  key id: Int,
+  name: Text,
+  acres: Amount,
+  standing_per_acre: Rate,
+  vigor: Percent,  // Its growth, against the ranch's normal curve.
+}
+
+pub data Weather {
+  soon_after: Weeks,
+  late_after: Weeks,
+  normal_growth: [Rate; 12],  // Pounds an acre each week, from January on.
+  growth: Trend,
+  weathering: Fine,  // The percentage of spare grass that's trampled or blown away each week.
+}
+
+// A level that starts at 100%, slides one way while it's dry, and another once it has rained.
+pub data Trend { dry_level: Percent, dry_weeks: Weeks, wet_level: Percent, wet_weeks: Weeks }
+
+pub data Market {
+  cattle: Trend,
+  hay: Trend,
+  hay_price: Rate,  // Dollars a ton, as are the next three.
+  grass_value: Rate,
+  reserve_cost: Rate,
+  shortage_cost: Rate,
+  selling_cost: Fine,  // A percentage of the sale.
+  upkeep: Fee,         // Dollars a head each week.
+  buy_back_soon: Percent,
+  buy_back_late: Percent,
+  buy_back_dry: Percent,
+}
+
+// Weeks are counted from 0, and each is known by its first day.
+pub fn Ranch.date_of(self, week: Int) -> time.Date {
+  @start.plus_days(7 * week) else panic("the season runs past the end of the calendar")
+}
+
+pub fn Stock.weight_in(self, week: Int) -> Int { @weight + @daily_gain.units * 7 * week / 10 }
+
+// The pounds of forage that one animal eats in this week.
+pub fn Stock.appetite_in(self, week: Int) -> Int { @weight_in(week) * @intake.units * 7 / 1000 }
