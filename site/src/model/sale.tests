@@ -1,0 +1,18 @@
+const cattle: Herd = ByClass { cows: 30, older_cows: 10, bulls: 2, yearlings: 5, calves: 36 }
+
+fn asking(older_cows: Count = 0, yearlings: Count = 0, calves: Count = 0) -> ByClass<Count> {
+  ByClass { cows: 0, older_cows, bulls: 0, yearlings, calves }
+}
+
+test "a sale takes no more than are there" {
+  expect pick_for_sale(cattle, false, asking(yearlings: 9)).yearlings == 5
+}
+
+test "cows take their share of the calves with them until weaning" {
+  expect pick_for_sale(cattle, false, asking(older_cows: 10)).calves == 9
+  expect pick_for_sale(cattle, true, asking(older_cows: 10)).calves == 0
+}
+
+test "a calf that goes with its mother isn't sold again with the other calves" {
+  expect pick_for_sale(cattle, false, asking(older_cows: 10, calves: 36)).calves == 36
+}
