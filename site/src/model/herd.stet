@@ -44,9 +44,15 @@ pub fn head_in(herd: Herd) -> Int {
 
 // Adds up something that's given for each head, such as a price or an appetite.
 pub fn total(herd: Herd, per_head: ByClass<Int>) -> Int {
+  claim result == worth(herd, per_head)
+
   herd.cows * per_head.cows
     + herd.older_cows * per_head.older_cows
     + herd.bulls * per_head.bulls
     + herd.yearlings * per_head.yearlings
     + herd.calves * per_head.calves
+}
+
+pub spec fn worth(herd: Herd, per_head: ByClass<Int>) -> Int {
+  Class.all.sum(class => herd.of(class) * per_head.of(class))
 }

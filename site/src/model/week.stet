@@ -1,0 +1,123 @@
+// One week on the ranch. The moves are made on its first morning, then the grass grows, and then
+// the animals that are left eat.
+import ./feed { Forage, Meal, Pounds, Stand, grass_in, pounds_per_ton }
+import ./herd { ByClass, Class, Herd, by_class, head_in, total, worth }
+import ./outlook { Conditions, full_level }
+import ./plan { Orders }
+import ./ranch { Ranch }
+import ./sale { nursing_calves, pick_for_sale }
+
+// What the ranch has between one week and the next.
+pub data Holdings { herd: Herd, is_weaned: Bool, forage: Forage, cents: Int }
+
+pub fn opening_holdings(ranch: Ranch) -> Holdings {
+  stands = ranch.pastures.map(pasture => Stand {
+    pounds: pasture.acres * pasture.standing_per_acre,
+    reserve: pasture.acres * ranch.reserve_per_acre,
+  })
+
+  Holdings {
+    herd: by_class(class => ranch.herd.of(class).head),
+    is_weaned: false,
+    forage: Forage { stands, hay: ranch.hay_tons * pounds_per_ton },
+    cents: ranch.cash * 100,
+  }
+}
+
+// A week's books. Only this file can make one, so every Week that the page shows balances.
+pub type Week {
+  pub readonly opening: Holdings,
+  pub readonly closing: Holdings,
+  pub readonly conditions: Conditions,
+  pub readonly sold: Herd,
+  pub readonly growth: Int,  // Pounds, less what was lost to weathering.
+  pub readonly hay_bought: Pounds,
+  pub readonly meal: Meal,
+  pub readonly sale_cents: Int,
+  pub readonly hay_cents: Int,
+  pub readonly upkeep_cents: Int,
+}
+  // Every pound of grass and hay is accounted for.
+  claim grass_in(@closing.forage.stands)
+    == grass_in(@opening.forage.stands) + @growth - @meal.grass - @meal.reserve
+  claim @closing.forage.hay == @opening.forage.hay + @hay_bought - @meal.hay
+  claim if @meal.short > 0 {
+    grass_in(@closing.forage.stands) == 0 and @closing.forage.hay == 0
+  }
+  // The animals that leave are just those that are paid for, at this week's prices.
+  claim every class: Class {
+    @closing.herd.of(class) + @sold.of(class) == @opening.herd.of(class)
+  }
+  claim @sale_cents == worth(@sold, @conditions.cents_per_head)
+  claim @closing.cents == @opening.cents + @sale_cents - @hay_cents - @upkeep_cents
+
+pub fn live_week(
+  ranch: Ranch,
+  week: Int,
+  conditions: Conditions,
+  orders: Orders,
+  opening: Holdings,
+) -> Week {
+  claim result.opening == opening and result.conditions == conditions
+
+  // Only the animals that stay are fed, so one that's sold eats nothing from that week on.
+  claim result.meal.need == appetite(ranch, week, result.closing.herd, result.closing.is_weaned)
+
+  is_weaned = opening.is_weaned or orders.weans or week >= ranch.weaning.usual_after
+  sold = pick_for_sale(opening.herd, is_weaned, orders.head_to_sell)
+  herd: Herd = by_class(class => opening.herd.of(class) - sold.of(class))
+
+  hay_bought = orders.tons_to_buy * pounds_per_ton
+  (stands, growth) = grow(ranch, conditions, opening.forage.stands)
+  var forage = Forage { stands, hay: opening.forage.hay + hay_bought }
+  meal = forage.feed(appetite(ranch, week, herd, is_weaned))
+
+  sale_cents = total(sold, conditions.cents_per_head)
+  hay_cents = orders.tons_to_buy * conditions.hay_cents_per_ton
+  upkeep_cents = upkeep(ranch, herd, is_weaned)
+  cents = opening.cents + sale_cents - hay_cents - upkeep_cents
+  closing = Holdings { herd, is_weaned, forage, cents }
+  Week {
+    opening,
+    closing,
+    conditions,
+    sold,
+    growth,
+    hay_bought,
+    meal,
+    sale_cents,
+    hay_cents,
+    upkeep_cents,
+  }
+}
+
+// The pounds that a herd eats in this week.
+pub fn appetite(ranch: Ranch, week: Int, herd: Herd, is_weaned: Bool) -> Pounds {
+  claim if head_in(herd) == 0 { result == 0 }
+
+  milk = nursing_calves(herd, is_weaned) * (ranch.weaning.milk_pounds.units * 7 / 10)
+  total(herd, by_class(class => ranch.herd.of(class).appetite_in(week))) + milk
+}
+
+fn upkeep(ranch: Ranch, herd: Herd, is_weaned: Bool) -> Int {
+  ration = if is_weaned { herd.calves * ranch.weaning.ration_cost.units * 7 } else { 0 }
+  head_in(herd) * ranch.market.upkeep.units + ration
+}
+
+// Returns the pastures after a week's growth and weathering, and the pounds that they gained.
+fn grow(ranch: Ranch, conditions: Conditions, stands: [Stand]) -> (List<Stand>, Int) {
+  claim grass_in(result.0) == grass_in(stands) + result.1
+
+  var grown = List<Stand>(), gained = 0
+  for at, stand in stands {
+    invariant grass_in(grown) == grass_in(stands[..at]) + gained
+
+    pasture = ranch.pastures[at]
+    growth = pasture.acres * conditions.growth / full_level * pasture.vigor / 100
+    change = growth - stand.spare() * ranch.weather.weathering.units / 1000
+    grown.push(Stand { ..stand, pounds: stand.pounds + change })
+    gained += change
+  }
+
+  (grown, gained)
+}
