@@ -59,6 +59,7 @@ pub fn live_week(
   opening: Holdings,
 ) -> Week {
   claim result.opening == opening and result.conditions == conditions
+  claim result.sold == pick_for_sale(opening.herd, result.closing.is_weaned, orders.head_to_sell)
 
   // Only the animals that stay are fed, so one that's sold eats nothing from that week on.
   claim result.meal.need == appetite(ranch, week, result.closing.herd, result.closing.is_weaned)
@@ -94,6 +95,9 @@ pub fn live_week(
 // The pounds that a herd eats in this week.
 pub fn appetite(ranch: Ranch, week: Int, herd: Herd, is_weaned: Bool) -> Pounds {
   claim if head_in(herd) == 0 { result == 0 }
+  claim result
+    == Class.all.sum(class => herd.of(class) * ranch.herd.of(class).appetite_in(week))
+      + nursing_calves(herd, is_weaned) * (ranch.weaning.milk_pounds.units * 7 / 10)
 
   milk = nursing_calves(herd, is_weaned) * (ranch.weaning.milk_pounds.units * 7 / 10)
   total(herd, by_class(class => ranch.herd.of(class).appetite_in(week))) + milk

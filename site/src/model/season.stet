@@ -1,0 +1,124 @@
+// Runs a plan through one future, a week at a time.
+import ./herd { Class }
+import ./outlook { Conditions }
+import ./plan { Move, Orders, orders_for }
+import ./ranch { Ranch }
+import ./week { Week, live_week, opening_holdings }
+
+pub fn run(ranch: Ranch, forecast: [Conditions], moves: [Move]) -> List<Week> {
+  claim result.size == forecast.size
+  claim follows_on(result)
+  claim if result.size > 0 { result[0].opening == opening_holdings(ranch) }
+  claim every at in 0..result.size { is_lived_by(result[at], ranch, at, forecast[at], moves) }
+
+  var weeks = List<Week>(), holdings = opening_holdings(ranch)
+  for at, conditions in forecast {
+    invariant weeks.size == at and follows_on(weeks)
+    invariant if at == 0 {
+      holdings == opening_holdings(ranch)
+    } else {
+      holdings == weeks[at - 1].closing and weeks[0].opening == opening_holdings(ranch)
+    }
+
+    invariant every i in 0..at { is_lived_by(weeks[i], ranch, i, forecast[i], moves) }
+
+    week = live_week(ranch, at, conditions, orders_for(moves, at, conditions.has_rained), holdings)
+    holdings = week.closing
+    weeks.push(week)
+  }
+
+  weeks
+}
+
+// A week depends on the plan only through its own orders.
+spec fn is_lived_by(
+  week: Week,
+  ranch: Ranch,
+  at: Int,
+  conditions: Conditions,
+  moves: [Move],
+) -> Bool {
+  orders_for(moves, at, conditions.has_rained) returns _
+    and is_lived_with(week, ranch, at, conditions, orders_for(moves, at, conditions.has_rained))
+}
+
+spec fn is_lived_with(
+  week: Week,
+  ranch: Ranch,
+  at: Int,
+  conditions: Conditions,
+  orders: Orders,
+) -> Bool {
+  live_week(ranch, at, conditions, orders, week.opening) returns _
+    and week == live_week(ranch, at, conditions, orders, week.opening)
+}
+
+// Each week opens with just what the one before it closed with.
+pub spec fn follows_on(weeks: [Week]) -> Bool {
+  every at in 1..weeks.size { weeks[at].opening == weeks[at - 1].closing }
+}
+
+pub proof fn each_animal_is_sold_once_or_kept(weeks: [Week], class: Class) {
+  require weeks.size > 0 and follows_on(weeks)
+  claim weeks[0].opening.herd.of(class)
+    == weeks.sum(week => week.sold.of(class)) + weeks[weeks.size - 1].closing.herd.of(class)
+
+  if weeks.size > 1 {
+    each_animal_is_sold_once_or_kept(weeks[..weeks.size - 1], class)
+  }
+}
+
+pub proof fn each_sale_is_paid_once(weeks: [Week]) {
+  require weeks.size > 0 and follows_on(weeks)
+  claim weeks[weeks.size - 1].closing.cents
+    == weeks[0].opening.cents
+      + weeks.sum(week => week.sale_cents)
+      - weeks.sum(week => week.hay_cents)
+      - weeks.sum(week => week.upkeep_cents)
+
+  if weeks.size > 1 { each_sale_is_paid_once(weeks[..weeks.size - 1]) }
+}
+
+// The two plans differ only in moves that are at `week` or later in both.
+pub spec fn differ_only_from(week: Int, plan: [Move], other: [Move]) -> Bool {
+  plan.size == other.size and every i in 0..plan.size {
+    plan[i] == other[i] or (plan[i].week >= week and other[i].week >= week)
+  }
+}
+
+pub proof fn moving_a_decision_keeps_the_past(
+  ranch: Ranch,
+  forecast: [Conditions],
+  plan: [Move],
+  other: [Move],
+  week: Size,
+) {
+  require week <= forecast.size and differ_only_from(week, plan, other)
+  require run(ranch, forecast, plan) returns _
+  require run(ranch, forecast, other) returns _
+  claim every at in 0..week {
+    run(ranch, forecast, plan)[at] == run(ranch, forecast, other)[at]
+  }
+
+  if week > 0 {
+    moving_a_decision_keeps_the_past(ranch, forecast, plan, other, week - 1)
+    (last, has_rained) = (week - 1, forecast[week - 1].has_rained)
+    same_moves_are_made(plan, other, last, has_rained)
+    (ours, theirs) = (run(ranch, forecast, plan), run(ranch, forecast, other))
+    prove if last > 0 { ours[last - 1] == theirs[last - 1] }
+    prove ours[last].opening == theirs[last].opening
+    prove identical(ours[last].opening, theirs[last].opening)
+    prove orders_for(plan, last, has_rained) == orders_for(other, last, has_rained)
+    prove ours[last] == theirs[last]
+  }
+}
+
+proof fn same_moves_are_made(plan: [Move], other: [Move], week: Size, has_rained: Bool) {
+  require differ_only_from(week + 1, plan, other)
+  claim plan.filter(move => move.is_made(week, has_rained))
+    == other.filter(move => move.is_made(week, has_rained))
+
+  if plan.size > 0 {
+    same_moves_are_made(plan[..plan.size - 1], other[..plan.size - 1], week, has_rained)
+  }
+}
