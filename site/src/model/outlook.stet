@@ -1,12 +1,7 @@
-// The three futures, and the growth and prices that each brings. Nothing here depends on the plan.
+// The growth and prices that each future brings. Nothing here depends on the plan.
+import ./future { Future }
 import ./herd { ByClass, by_class }
 import ./ranch { Percent, Ranch, Stock, Trend }
-
-pub table Future | label: Str {
-  soon           | "Rain soon"
-  late           | "Rain late"
-  dry            | "No rain"
-}
 
 // Levels are in thousandths, so this is 100%.
 pub const full_level = 1000
@@ -21,25 +16,17 @@ pub data Conditions {
 }
 
 // The rain falls as this week begins, before any move is made.
-pub fn Future.rain_week(self, ranch: Ranch) -> Int? {
-  match self {
+pub fn first_rain(ranch: Ranch, future: Future) -> Int? {
+  match future {
     :soon => ranch.weather.soon_after
     :late => ranch.weather.late_after
     :dry => none
   }
 }
 
-pub fn Future.buy_back_percent(self, ranch: Ranch) -> Percent {
-  match self {
-    :soon => ranch.market.buy_back_soon
-    :late => ranch.market.buy_back_late
-    :dry => ranch.market.buy_back_dry
-  }
-}
-
 // Returns the conditions for each week of the season.
 pub fn forecast(ranch: Ranch, future: Future) -> List<Conditions> {
-  List.filled_by(ranch.weeks, week => conditions_in(ranch, future.rain_week(ranch), week))
+  List.filled_by(ranch.weeks, week => conditions_in(ranch, first_rain(ranch, future), week))
 }
 
 fn conditions_in(ranch: Ranch, rain_week: Int?, week: Int) -> Conditions {

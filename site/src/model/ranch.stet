@@ -2,6 +2,7 @@
 // a field here. The limits are far past any real ranch, and keep the arithmetic from overflowing.
 import json { Json }
 import time
+import ./future { ByFuture }
 import ./herd { ByClass, Head }
 
 pub type Tenths = Decimal(1)
@@ -74,15 +75,14 @@ pub data Trend { dry_level: Percent, dry_weeks: Weeks, wet_level: Percent, wet_w
 pub data Market {
   cattle: Trend,
   hay: Trend,
-  hay_price: Rate,  // Dollars a ton, as are the next three.
+  hay_price: Rate,  // Dollars a ton, as are the next four.
+  hay_value: Rate,
   grass_value: Rate,
   reserve_cost: Rate,
   shortage_cost: Rate,
   selling_cost: Fine,  // A percentage of the sale.
   upkeep: Fee,         // Dollars a head each week.
-  buy_back_soon: Percent,
-  buy_back_late: Percent,
-  buy_back_dry: Percent,
+  buy_back: ByFuture<Percent>,
 }
 
 // Weeks are counted from 0, and each is known by its first day.

@@ -1,4 +1,5 @@
-import ./outlook { Future, forecast }
+import ./future { Future }
+import ./outlook { forecast }
 import ./small_ranch { small_ranch }
 
 fn run_small(future: Future, moves: [Move]) -> List<Week> {

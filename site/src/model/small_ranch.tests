@@ -1,5 +1,6 @@
 // A ranch whose numbers are round enough to work through by hand.
 import time
+import ./future { ByFuture }
 import ./herd { ByClass }
 import ./ranch { Market, Pasture, Ranch, Stock, Trend, Weaning, Weather }
 
@@ -53,14 +54,13 @@ pub fn small_ranch() -> Ranch {
       cattle: Trend { dry_level: 50, dry_weeks: 10, wet_level: 100, wet_weeks: 0 },
       hay: Trend { dry_level: 200, dry_weeks: 10, wet_level: 100, wet_weeks: 0 },
       hay_price: 200,
+      hay_value: 100,
       grass_value: 10,
       reserve_cost: 300,
       shortage_cost: 1000,
       selling_cost: 0,
       upkeep: 0,
-      buy_back_soon: 120,
-      buy_back_late: 110,
-      buy_back_dry: 100,
+      buy_back: ByFuture { soon: 120, late: 110, dry: 100 },
     },
   }
 }

@@ -1,4 +1,5 @@
-import ./outlook { Future, forecast }
+import ./future { Future }
+import ./outlook { forecast }
 import ./plan { Decision, Move, orders_for }
 import ./small_ranch { small_ranch }
 

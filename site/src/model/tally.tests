@@ -1,0 +1,28 @@
+import ./outlook { forecast }
+import ./plan { Move }
+import ./season { run }
+import ./small_ranch { small_ranch }
+
+fn lines_for(future: Future, moves: [Move]) -> List<Int> {
+  weeks = run(small_ranch(), forecast(small_ranch(), future), moves)
+  Line.all.map(line => line.dollars(small_ranch(), future, weeks))
+}
+
+test "doing nothing in a drought pays for ten tons of reserve and fourteen of missing feed" {
+  // The calves and yearlings are worth 65% of $47,000 by the last week.
+  expect lines_for(:dry, []) == [10_000, 0, 0, 0, 30_550, 0, 0, 0, -3000, -14_000]
+}
+
+test "cows that are sold are bought back at their future's price, and their calves aren't" {
+  moves = [
+    Move { id: 1, week: 0, decision: :sell(:older_cows, 20) },
+    Move { id: 2, week: 1, decision: :buy_hay(3) },
+  ]
+
+  // There are 30 spare tons, 60 grow, and 8 weeks at 3.92 are eaten.
+  expect lines_for(:soon, moves) == [10_000, 36_000, -660, 0, 31_000, 500, 586, -36_000, 0, 0]
+  expect lines_for(:late, moves)[Int(Line.buy_back)] == -33_000
+  expect lines_for(:dry, moves)[Int(Line.buy_back)] == -30_000
+}
+
+expect [149, 150, -149, -150].map(to_dollars) == [1, 2, -1, -2]
