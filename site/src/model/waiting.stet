@@ -1,0 +1,86 @@
+// What waiting is worth. The whole plan is run again with one decision in each week of the season.
+import ./future { ByFuture, Future, by_future }
+import ./outlook { Conditions }
+import ./plan { Move }
+import ./ranch { Ranch, Weeks }
+import ./season { differ_only_from, run }
+import ./tally { result_of }
+import ./week { Week }
+
+// The decision that's being weighed.
+pub type Subject = one_move(id: Int) | all_sales
+
+pub fn Subject.covers(self, move: Move) -> Bool {
+  match self {
+    :one_move(id) => move.id == id
+    :all_sales => move.decision is :sell(_, _)
+  }
+}
+
+// The calendar and the chart both move a decision with this, so that they can't disagree.
+pub fn rescheduled(moves: [Move], subject: Subject, week: Weeks) -> List<Move> {
+  claim result.size == moves.size
+  claim every i in 0..moves.size {
+    result[i] == if subject.covers(moves[i]) { Move { ..moves[i], week } } else { moves[i] }
+  }
+
+  // This is what `moving_a_decision_keeps_the_past` asks for.
+  claim every first in 0..=week {
+    if every move in moves { not subject.covers(move) or move.week >= first } {
+      differ_only_from(first, moves, result)
+    }
+  }
+
+  moves.map(move => if subject.covers(move) { Move { ..move, week } } else { move })
+}
+
+// How a plan ends in one future.
+pub data Ending { dollars: Int, is_protected: Bool }
+
+pub type Trial = ByFuture<Ending>
+
+pub fn is_safe(trial: Trial) -> Bool {
+  claim result == every future: Future { trial.of(future).is_protected }
+
+  trial.soon.is_protected and trial.late.is_protected and trial.dry.is_protected
+}
+
+// The first week in which the spare grass and the hay aren't enough. Hunger counts too, or a ranch
+// that kept no reserve would always look safe.
+pub fn first_breach(weeks: [Week]) -> Size? {
+  claim (result is none) == every week in weeks { week.meal.reserve == 0 and week.meal.short == 0 }
+
+  weeks.find_where(week => week.meal.grass + week.meal.hay < week.meal.need)
+}
+
+fn ending_of(ranch: Ranch, future: Future, forecast: [Conditions], moves: [Move]) -> Ending {
+  weeks = run(ranch, forecast, moves)
+  Ending { dollars: result_of(ranch, future, weeks), is_protected: first_breach(weeks) is none }
+}
+
+// Returns a trial for each week of the season.
+pub fn try_every_week(
+  ranch: Ranch,
+  forecasts: ByFuture<List<Conditions>>,
+  moves: [Move],
+  subject: Subject,
+) -> List<Trial> {
+  List.filled_by(ranch.weeks, week => {
+    plan = rescheduled(moves, subject, week)
+    by_future(future => ending_of(ranch, future, forecasts.of(future), plan))
+  })
+}
+
+pub fn last_safe_week(trials: [Trial]) -> Size? {
+  claim if result is some(week) { week < trials.size and is_safe(trials[week]) }
+  claim every week in 0..trials.size {
+    if is_safe(trials[week]) { result is some(last) and week <= last }
+  }
+
+  trials.find_last_where(is_safe)
+}
+
+// For each week, the dollars that are gained by waiting until then and not acting in the first.
+pub fn gains(trials: [Trial], future: Future) -> List<Int> {
+  trials.map(trial => trial.of(future).dollars - trials[0].of(future).dollars)
+}
