@@ -24,10 +24,11 @@ test "a week grows by the month that it starts in" {
 test "a price follows the animal's weight, the market and the cost of selling" {
   var ranch = small_ranch()
   ranch.herd.yearlings.daily_gain = 2.5
+  ranch.herd.yearlings.gain_price = 200
   ranch.market.selling_cost = 5
   week = forecast(ranch, :dry)[4]
 
-  // It weighs 570 lb, and fetches 80% of $3 a pound, less 5%.
-  expect week.cents_per_head.yearlings == 1299_60
+  // That's 500 lb at $3 and 70 lb of gain at $2, in a market at 80%, less 5%.
+  expect week.cents_per_head.yearlings == 1246_40
   expect week.hay_cents_per_ton == 280_00
 }

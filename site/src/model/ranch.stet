@@ -44,6 +44,7 @@ pub data Stock {
   daily_gain: Fine,      // Pounds.
   intake: Fine,          // A day's forage, as a percentage of body weight.
   price: Rate,           // Dollars a hundredweight, which is also cents a pound.
+  gain_price: Rate = 0,  // The same for weight that it puts on, which is worth less.
   buy_back: Amount = 0,  // Dollars a head, for breeding stock.
 }
 
