@@ -1,0 +1,17 @@
+// Opens the page on the small ranch, whose figures can be worked out by hand.
+import json
+import test_tabs { BrowserTab, css, open_tab }
+import ./model/plan { Move }
+import ./model/ranch { Ranch }
+import ./model/small_ranch { small_ranch }
+import ./store { Saved, storage_key }
+
+pub fn open_ranch(moves: List<Move>, ranch: Ranch = small_ranch()) -> BrowserTab {
+  tab = open_tab("/")
+  tab.store(:local, storage_key, json.encode(Saved { ranch, moves }))
+  tab.reload()
+  tab
+}
+
+// What a band reads under the cursor, for rain soon, rain late and no rain.
+pub fn readout(tab: BrowserTab, band: Str) -> List<Text> { tab.texts(css("{band} .readout dd")) }

@@ -1,0 +1,103 @@
+// Grass, hay, hunger, head and cash through the season, as the plan stands.
+import ../drawing { Scale, height, scale_for }
+import ../model/feed { pounds_per_ton }
+import ../model/future { ByFuture, Future, by_future }
+import ../model/herd { head_in }
+import ../model/tally { to_dollars }
+import ../results
+import ../store
+import ../words
+import ./band { Gridlines, Picture, Plot, Readout, Title }
+
+pub view SeasonCharts() {
+  live reserve = store.ranch.pastures.sum(pasture => pasture.acres * store.ranch.reserve_per_acre)
+
+  <LineChart
+    id="grass"
+    name="Grass"
+    note="reserve of {words.tons(@reserve)}"
+    series={results.series(week => week.closing.forage.grass())}
+    write={words.tons}
+    unit={pounds_per_ton}
+    floor={@reserve}
+  />
+  <LineChart
+    id="hay"
+    name="Hay"
+    note="in the stack"
+    series={results.series(week => week.closing.forage.hay)}
+    write={words.tons}
+    unit={pounds_per_ton}
+  />
+  <UnfedDays/>
+  <LineChart
+    id="head"
+    name="Head"
+    note="with calves"
+    series={results.series(week => head_in(week.closing.herd))}
+    write={words.count}
+  />
+  <LineChart
+    id="cash"
+    name="Cash"
+    note="before buy-back"
+    series={results.series(week => to_dollars(week.closing.cents))}
+    write={words.short_dollars}
+  />
+}
+
+// Everything below `floor` is shaded.
+view LineChart(
+  name: Str,
+  note: Str,
+  series: ByFuture<List<Int>>,
+  write: fn(Int) -> Text,
+  unit: Int = 1,
+  floor: Int = 0,
+  ...div,
+) {
+  live scale = scale_for(series.soon + series.late + series.dry + [floor], 3, unit: unit)
+
+  <div class="band" ...>
+    <Title name={name} note={note}/>
+    <Plot>
+      <Gridlines scale={@scale} write={write}/>
+      <Picture label="{name} at the end of each week, in each future">
+        if floor > 0 {
+          <rect class="reserve" y={@scale.y(floor)} width="100%" height={height - @scale.y(floor)}/>
+        }
+        for future in Future.all.reversed() {
+          <path class="line future-{future.name}" d={@scale.line(series.of(future))}/>
+        }
+      </Picture>
+    </Plot>
+    <Readout texts={by_future(future => write(series.of(future)[results.cursor]))}/>
+  </div>
+}
+
+view UnfedDays() {
+  live days = results.series(week => week.meal.unfed_days())
+
+  <div class="band" id="unfed">
+    <Title name="Unfed days"/>
+    <Plot>
+      if Future.all.all(future => @days.of(future).sum() == 0) {
+        <p class="plot-note">"None. The herd is fed every day in all three futures."</p>
+      }
+      <Picture label="Unfed days in each week, in each future">
+        <Bars scale={Scale { low: 0, high: 8, step: 7 }} series={@days}/>
+      </Picture>
+    </Plot>
+    <Readout texts={by_future(future => words.count(@days.of(future)[results.cursor]))}/>
+  </div>
+}
+
+// Three bars in each week's column, one for each future.
+pub view Bars(scale: Scale, series: ByFuture<List<Int>>) {
+  for future in Future.all {
+    <path
+      class="bars future-{future.name}"
+      d={scale.bars(series.of(future), 11 + 26 * Int(future), 26)}
+    />
+  }
+}

@@ -1,0 +1,53 @@
+import test_tabs { css }
+import ../helpers { open_ranch, readout }
+import ../model/plan { Move }
+
+with test_tabs
+
+test "every chart reads the week under the cursor" {
+  tab = open_ranch([Move { id: 1, week: 4, decision: :sell(:yearlings, 10) }])
+  tab.type("Cursor", "6")
+  expect tab.is_visible("Week of Jun 14")
+
+  // Rain soon calls the sale off, so that's 40 tons and 50 of growth, less 7 weeks at 7. Rain late
+  // has 20 of growth, and 4 weeks at 7 and 3 at 6.3, of which 2 tons were hay.
+  expect readout(tab, "#grass") == ["41 t", "15.1 t", "0 t"]
+  expect readout(tab, "#hay") == ["2 t", "0 t", "0 t"]
+  expect readout(tab, "#unfed") == ["0", "0", "6"]
+  expect readout(tab, "#head") == ["91", "81", "81"]
+  expect readout(tab, "#cash") == ["$10k", "$22k", "$22k"]
+}
+
+test "the lines and the reserve are drawn to the scale that's labeled" {
+  tab = open_ranch([])
+
+  // The most is 44 tons, so the top is 48.4. With no rain there are 33, 26, 19, 12, 7 and then 0.
+  expect tab.texts(css("#grass .gridline")) == ["0 t", "20 t", "40 t"]
+  expect tab.attribute(css("#grass path.future-dry"), "d")
+    == "M50,318 L150,463 L250,607 L350,752 L450,855 L550,1000 L650,1000 L750,1000"
+  expect tab.attribute(css("#grass path.future-soon"), "d") is some(path)
+    and path.ends_with("L750,91")
+  expect tab.attribute(css("#grass .reserve"), "y") == "793"
+}
+
+test "unfed days are drawn only in the future that has them" {
+  tab = open_ranch([])
+  expect tab.attribute(css("#unfed path.future-dry"), "d")
+    == "M663,1000V125h26V1000z M763,1000V125h26V1000z"
+  expect tab.attribute(css("#unfed path.future-late"), "d") == ""
+  expect tab.count(css("#unfed .plot-note")) == 0
+}
+
+test "a herd that's always fed is said to be" {
+  tab = open_ranch([Move { id: 1, week: 0, decision: :buy_hay(14) }])
+  expect tab.count(css("#unfed .plot-note")) == 1
+}
+
+test "pointing at one chart moves the cursor in all of them" {
+  tab = open_ranch([])
+  plot = tab.bounding_box(css("#hay .plot"))
+  tab.point_at(css("#hay .plot"), plot.width * 0.45, 10.0)
+  expect tab.is_visible("Week of May 24")
+  expect readout(tab, "#grass") == ["32 t", "12 t", "12 t"]
+  expect (tab.bounding_box(css("#cash .cursor")).x - plot.x - plot.width * 3.0 / 8.0).abs() < 1.0
+}
