@@ -1,5 +1,6 @@
 @import "stet/look";
 @import "./styles/charts.css";
+@import "./styles/calendar.css";
 
 @palette { color: #9a5b24; gray: warm; buttons: ink }
 
@@ -36,6 +37,7 @@ h1, h2, h3, p { margin: 0 }
   border-bottom: 1px solid var(--rule);
 
   h1 { display: flex; align-items: center; gap: 8px; font-size: 20px; white-space: nowrap }
+  .tools { display: flex; margin-left: auto }
   h1 svg { color: var(--dry) }
   > p { overflow: hidden; color: var(--faint); text-overflow: ellipsis; white-space: nowrap }
 }

@@ -1,20 +1,38 @@
 // A drought model that shows a rancher what each further week of waiting costs.
-import icons { Icon }
+import widgets/shortcuts { Command }
+import widgets/tooltips
 import ./store
 import ./views/axis { Axis }
+import ./views/calendar { Calendar }
 import ./views/charts { SeasonCharts }
+import ./views/masthead { Masthead }
+
+type Shortcut = undo | redo
+
+const commands = [
+  Command { id: Shortcut.undo, label: "Undo", keys: "mod+z" },
+  Command { id: Shortcut.redo, label: "Redo", keys: "mod+shift+z" },
+]
 
 view Page() {
-  <div class="app">
-    <header class="masthead">
-      <h1><Icon name={icons.cloud_sun_rain}/>"Waiting for Rain"</h1>
-      <p>{store.ranch.name}</p>
-    </header>
+  var listener = shortcuts.Listener()
+
+  fn press(key: KeyEvent) {
+    match @listener.press(key, commands) else return {
+      :undo => store.undo()
+      :redo => store.redo()
+    }
+  }
+
+  <div on.keydown={press(event)}>
+    <Masthead/>
     <main>
       <section class="charts" aria-label="The season" style.--weeks={store.ranch.weeks}>
         <Axis/>
+        <Calendar/>
         <SeasonCharts/>
       </section>
     </main>
+    <tooltips.Tooltips/>
   </div>
 }

@@ -15,3 +15,5 @@ pub fn open_ranch(moves: List<Move>, ranch: Ranch = small_ranch()) -> BrowserTab
 
 // What a band reads under the cursor, for rain soon, rain late and no rain.
 pub fn readout(tab: BrowserTab, band: Str) -> List<Text> { tab.texts(css("{band} .readout dd")) }
+
+pub fn lane(tab: BrowserTab, id: Int) -> List<Text> { readout(tab, "[data-move='{id}']") }

@@ -1,16 +1,62 @@
-// The ranch and its plan, which are saved in the browser.
+// The ranch and its plan, which are saved in the browser. Every change to them can be undone.
 import json { Json }
 import storage
+import extra/undo { History }
 import ./model/plan { Move }
-import ./model/ranch { Ranch }
+import ./model/ranch { Ranch, Weeks }
 import ./model/sample { sample_moves, sample_ranch }
+import ./model/waiting { rescheduled }
 
 pub const storage_key = "waiting-for-rain"
 
 pub data Saved { ranch: Ranch, moves: List<Move> }
 pub Saved is Json
 
-live slot = storage.slot(storage_key, Saved { ranch: sample_ranch, moves: sample_moves })
+const first_visit = Saved { ranch: sample_ranch, moves: sample_moves }
+
+var history = History<Saved>.new()
+
+// The move that's being dragged, if the latest step in the history is that drag's.
+var sliding: Int? = none
+
+live slot = storage.slot(storage_key, first_visit, on.outside_change: forget_history())
 
 pub live ranch = @slot.value.ranch
 pub live moves = @slot.value.moves
+pub live can_undo = @history.can_undo()
+pub live can_redo = @history.can_redo()
+
+fn save(next: Saved) {
+  if next == @slot.value { return }
+  @sliding = none
+  @history.record(@slot.value)
+  @slot.set(next)
+}
+
+// Each week that a move is dragged through is saved, so a drag that's cut short leaves nothing
+// pending. Undo takes the whole drag back at once.
+pub fn slide(id: Int, week: Weeks) {
+  next = Saved { ranch: @ranch, moves: rescheduled(@moves, :one_move(id), week) }
+  if next == @slot.value { return }
+  if @sliding == id { @slot.set(next) } else { save(next) }
+  @sliding = id
+}
+
+pub fn end_slide() { @sliding = none }
+
+pub fn undo() {
+  var saved = copy @slot.value
+  @sliding = none
+  if @history.undo(edit saved) { @slot.set(saved) }
+}
+
+pub fn redo() {
+  var saved = copy @slot.value
+  if @history.redo(edit saved) { @slot.set(saved) }
+}
+
+// Once another tab has saved, an Undo here would erase its work.
+fn forget_history() {
+  @history.clear()
+  @sliding = none
+}

@@ -1,6 +1,7 @@
-// How the page writes its figures.
+// How the page writes its figures and its moves.
 import time
 import ./model/feed { pounds_per_ton }
+import ./model/plan { Decision }
 
 pub const month_names: List<Text> = [
   "Jan", "Feb", "Mar", "Apr", "May", "Jun", "Jul", "Aug", "Sep", "Oct", "Nov", "Dec",
@@ -37,6 +38,17 @@ pub fn tons(pounds: Int) -> Text {
 }
 
 pub fn count(number: Int) -> Text { number.with_commas() }
+
+// A decision in the middle of a sentence, such as "sell 70 older cows".
+pub fn deed(decision: Decision) -> Text {
+  match decision {
+    :wean => "wean early"
+    :sell(class, head) => "sell {head.with_noun(class.one, class.many)}"
+    :buy_hay(amount) => "buy {amount.with_noun("ton", "tons")} of hay"
+  }
+}
+
+pub fn capitalized(phrase: Str) -> Text { phrase[..1].upper_ascii() + phrase[1..] }
 
 fn minus(amount: Int) -> Str {
   if amount < 0 { "−" } else { "" }

@@ -1,0 +1,72 @@
+// The plan, with a lane for each move to slide along.
+import icons { Icon }
+import ../model/future { by_future }
+import ../model/outcome { Outcome, outcome_of }
+import ../model/plan { Decision, Move }
+import ../model/tally { to_dollars }
+import ../results
+import ../store
+import ../words
+import ./band { Column, Plot, Readout }
+
+pub view Calendar() {
+  <div id="calendar" role="group" aria-label="Your plan">
+    for move in store.moves { <Lane move={move}/> }
+  </div>
+}
+
+view Lane(move: Move) {
+  live name = words.capitalized(words.deed(move.decision))
+  live last_week = store.ranch.weeks - 1
+  live shown_week = min(move.week, @last_week)
+
+  fn slide(week: Int) {
+    store.slide(move.id, week)
+    results.point_at(week)
+  }
+
+  <div class="band lane" data-move={move.id}>
+    <div class="band-title"><DecisionIcon decision={move.decision}/>{@name}</div>
+    <Plot>
+      <Column week={@shown_week} class="tag" class.flipped={@shown_week * 4 > @last_week * 3}>
+        <span>{results.date_of(move.week)}</span>
+      </Column>
+      <input
+        type="range"
+        class="week-slider"
+        aria-label="Week to {words.deed(move.decision)}"
+        aria-valuetext={results.date_of(move.week)}
+        min="0"
+        max={@last_week}
+        value={@shown_week}
+        on.input={slide(value)}
+        on.change={store.end_slide()}
+      />
+    </Plot>
+    <Readout
+      texts={by_future(
+        future => describe(outcome_of(move, store.moves, results.seasons.of(future)))
+      )}
+    />
+  </div>
+}
+
+view DecisionIcon(decision: Decision) {
+  match decision {
+    :wean => <Icon name={icons.milk_off}/>
+    :sell(_, _) => <Icon name={icons.truck}/>
+    :buy_hay(_) => <Icon name={icons.wheat}/>
+  }
+}
+
+fn describe(outcome: Outcome) -> Text {
+  match outcome {
+    :after_the_season => "too late"
+    :called_off => "called off"
+    :weaned(0) | :sold(0, _) => "none left"
+    :weaned(calves) => calves.with_noun("calf", "calves")
+    :sold(head, true) => "{head.with_commas()} +calves"
+    :sold(head, false) => "{head.with_commas()} sold"
+    :bought(cents) => words.short_dollars(-to_dollars(cents))
+  }
+}

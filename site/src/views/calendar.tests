@@ -1,0 +1,71 @@
+import test_tabs { css, open_tab }
+import ../helpers { lane, open_ranch, readout }
+import ../model/plan { Move }
+
+with test_tabs
+
+const yearling_sale = Move { id: 1, week: 1, decision: :sell(:yearlings, 10) }
+const slider = "Week to sell 10 yearlings"
+
+test "a lane says what becomes of its move in each future" {
+  tab = open_ranch([
+    Move { id: 1, week: 2, decision: :wean },
+    Move { id: 2, week: 3, decision: :sell(:older_cows, 20), only_if_dry: false },
+    Move { id: 3, week: 5, decision: :buy_hay(10) },
+    Move { id: 4, week: 9, decision: :sell(:bulls, 1) },
+  ])
+
+  expect lane(tab, 1) == ["called off", "40 calves", "40 calves"]
+  expect lane(tab, 2) == ["20 +calves", "20 sold", "20 sold"]
+  expect lane(tab, 3) == ["called off", "called off", "−$3k"]
+  expect lane(tab, 4) == ["too late", "too late", "too late"]
+}
+
+test "sales that ask for the same animals share them, and are paid once" {
+  sale = Move { id: 1, week: 0, decision: :sell(:yearlings, 7) }
+  tab = open_ranch([sale, Move { ..sale, id: 2 }, Move { ..sale, id: 3, week: 1 }])
+  expect [1, 2, 3].map(id => lane(tab, id)[2]) == ["7 sold", "3 sold", "none left"]
+  tab.type("Cursor", "7")
+  expect readout(tab, "#cash") == ["$25k", "$25k", "$25k"]
+}
+
+test "sliding a move reprices it, keeps the weeks before it, and is saved" {
+  tab = open_ranch([yearling_sale])
+  tab.type(slider, "3")
+  tab.reload()
+  expect tab.texts(css(".lane .tag")) == ["May 24"]
+  tab.type("Cursor", "2")
+  expect readout(tab, "#cash") == ["$10k", "$10k", "$10k"]
+  tab.type("Cursor", "3")
+  expect readout(tab, "#cash") == ["$10k", "$22.8k", "$22.8k"]
+}
+
+test "a whole drag is one step to undo, and the next drag is another" {
+  tab = open_ranch([yearling_sale])
+  column = tab.bounding_box(css(".lane .plot")).width / 8.0
+  for (from, to) in [(1, 4), (4, 6)] {
+    tab.point_at(css(".lane .plot"), (F64(from) + 0.5) * column, 13.0)
+    tab.pointer_down()
+    for week in from + 1..=to {
+      tab.point_at(css(".lane .plot"), (F64(week) + 0.5) * column, 13.0)
+    }
+
+    tab.pointer_up()
+  }
+
+  expect tab.value(slider) == "6"
+  tab.click("Undo")
+  expect tab.value(slider) == "4"
+  tab.press("ctrl+z")
+  expect tab.value(slider) == "1" and tab.is_disabled("Undo")
+  tab.click("Redo")
+  expect tab.value(slider) == "4"
+}
+
+test "a change in another tab shows here, and can't be erased by Undo" {
+  tab = open_ranch([yearling_sale])
+  tab.type(slider, "3")
+  expect not tab.is_disabled("Undo")
+  open_tab("/").type(slider, "5")
+  expect tab.value(slider) == "5" and tab.is_disabled("Undo")
+}

@@ -1,0 +1,31 @@
+#calendar { border-bottom: 1px solid var(--faint) }
+
+.lane {
+  --plot-height: 26px;
+
+  .band-title { display: flex; align-items: center; gap: 5px; min-width: 0; font-weight: 400 }
+  .plot { background: linear-gradient(var(--rule), var(--rule)) center / 100% 2px no-repeat }
+  .week-slider { --thumb-color: var(--faint) }
+  .readout dd { font-size: 12px; font-weight: 400 }
+}
+
+/* A label beside a week's column. Near the right edge, it's flipped to the other side. */
+.tag {
+  position: absolute;
+  inset-block: 0;
+  pointer-events: none;
+
+  span {
+    position: absolute;
+    top: 5px;
+    left: calc(50% + 11px);
+    padding: 0 3px;
+    border-radius: 3px;
+    background: var(--sheet);
+    font-size: 11px;
+    line-height: 16px;
+    white-space: nowrap;
+  }
+
+  &.flipped span { right: calc(50% + 11px); left: auto }
+}
