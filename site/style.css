@@ -1,6 +1,7 @@
 @import "stet/look";
 @import "./styles/charts.css";
 @import "./styles/calendar.css";
+@import "./styles/waiting.css";
 
 @palette { color: #9a5b24; gray: warm; buttons: ink }
 

@@ -6,6 +6,8 @@ import ./views/axis { Axis }
 import ./views/calendar { Calendar }
 import ./views/charts { SeasonCharts }
 import ./views/masthead { Masthead }
+import ./views/verdict { Verdict }
+import ./views/waiting_chart { WaitingChart }
 
 type Shortcut = undo | redo
 
@@ -27,8 +29,10 @@ view Page() {
   <div on.keydown={press(event)}>
     <Masthead/>
     <main>
+      <Verdict/>
       <section class="charts" aria-label="The season" style.--weeks={store.ranch.weeks}>
         <Axis/>
+        <WaitingChart/>
         <Calendar/>
         <SeasonCharts/>
       </section>

@@ -17,3 +17,9 @@ pub fn open_ranch(moves: List<Move>, ranch: Ranch = small_ranch()) -> BrowserTab
 pub fn readout(tab: BrowserTab, band: Str) -> List<Text> { tab.texts(css("{band} .readout dd")) }
 
 pub fn lane(tab: BrowserTab, id: Int) -> List<Text> { readout(tab, "[data-move='{id}']") }
+
+// Each of these saves 6,160 lb a week, and the ranch has to save 48,000 if the rain fails.
+pub const cow_sales: List<Move> = [
+  Move { id: 1, week: 3, decision: :sell(:older_cows, 20) },
+  Move { id: 2, week: 6, decision: :sell(:cows, 20) },
+]

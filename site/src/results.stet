@@ -2,17 +2,31 @@
 import ./model/future { ByFuture, by_future }
 import ./model/outlook { forecast }
 import ./model/season { run }
+import ./model/waiting { Subject, last_safe_week, subject_in, try_every_week }
 import ./model/week { Week }
 import ./store
 import ./words
 
-var pointed_week = 0
+var pointed_week: Int? = none
+var chosen_subject: Subject? = none
 
 live forecasts = by_future(future => forecast(store.ranch, future))
 pub live seasons = by_future(future => run(store.ranch, @forecasts.of(future), store.moves))
 
+// With an empty plan there's no subject, and so there are no trials.
+pub live subject = subject_in(store.moves, @chosen_subject)
+
+pub live trials = match @subject {
+  some(weighed) => try_every_week(store.ranch, @forecasts, store.moves, weighed)
+  none => []
+}
+
+pub live last_safe = last_safe_week(@trials)
+
 // The one cursor that all the charts share.
-pub live cursor = @pointed_week.clamp(0, store.ranch.weeks - 1)
+pub live cursor = (@pointed_week else @last_safe else 0).clamp(0, store.ranch.weeks - 1)
+
+pub fn weigh(chosen: Subject) { @chosen_subject = chosen }
 
 pub fn point_at(week: Int) { @pointed_week = week }
 

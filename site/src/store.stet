@@ -5,7 +5,7 @@ import extra/undo { History }
 import ./model/plan { Move }
 import ./model/ranch { Ranch, Weeks }
 import ./model/sample { sample_moves, sample_ranch }
-import ./model/waiting { rescheduled }
+import ./model/waiting { Subject, rescheduled }
 
 pub const storage_key = "waiting-for-rain"
 
@@ -31,6 +31,10 @@ fn save(next: Saved) {
   @sliding = none
   @history.record(@slot.value)
   @slot.set(next)
+}
+
+pub fn reschedule(subject: Subject, week: Weeks) {
+  save(Saved { ranch: @ranch, moves: rescheduled(@moves, subject, week) })
 }
 
 // Each week that a move is dragged through is saved, so a drag that's cut short leaves nothing

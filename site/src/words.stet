@@ -1,7 +1,8 @@
 // How the page writes its figures and its moves.
 import time
 import ./model/feed { pounds_per_ton }
-import ./model/plan { Decision }
+import ./model/plan { Decision, Move }
+import ./model/waiting { Subject }
 
 pub const month_names: List<Text> = [
   "Jan", "Feb", "Mar", "Apr", "May", "Jun", "Jul", "Aug", "Sep", "Oct", "Nov", "Dec",
@@ -45,6 +46,14 @@ pub fn deed(decision: Decision) -> Text {
     :wean => "wean early"
     :sell(class, head) => "sell {head.with_noun(class.one, class.many)}"
     :buy_hay(amount) => "buy {amount.with_noun("ton", "tons")} of hay"
+  }
+}
+
+pub fn deed_of(subject: Subject, moves: [Move]) -> Text {
+  if subject is :one_move(_) and moves.first_where(move => subject.covers(move)) is some(move) {
+    deed(move.decision)
+  } else {
+    "make all your sales"
   }
 }
 

@@ -5,7 +5,9 @@
 
   .band-title { display: flex; align-items: center; gap: 5px; min-width: 0; font-weight: 400 }
   .plot { background: linear-gradient(var(--rule), var(--rule)) center / 100% 2px no-repeat }
-  .week-slider { --thumb-color: var(--faint) }
+  .week-slider { --thumb-color: var(--straw) }
+  &.weighed .band-title { font-weight: 600 }
+  &.weighed .week-slider { --thumb-color: var(--ink) }
   .readout dd { font-size: 12px; font-weight: 400 }
 }
 

@@ -1,10 +1,10 @@
 // The three futures, and a record that holds one value for each.
 import json { Json }
 
-pub table Future | label: Str {
-  soon           | "Rain soon"
-  late           | "Rain late"
-  dry            | "No rain"
+pub table Future | label: Str  | condition: Str {
+  soon           | "Rain soon" | "if rain comes soon"
+  late           | "Rain late" | "if rain comes late"
+  dry            | "No rain"   | "if the rain fails"
 }
 
 pub data ByFuture<T> { soon: T, late: T, dry: T }

@@ -17,6 +17,15 @@ pub fn Subject.covers(self, move: Move) -> Bool {
   }
 }
 
+// The subject that was chosen, for as long as it's in the plan. Otherwise it's the move that's
+// hardest to take back: the last sale of breeding stock, or else of anything.
+pub fn subject_in(moves: [Move], chosen: Subject?) -> Subject? {
+  if chosen is some(subject) and moves.any(move => subject.covers(move)) { return subject }
+  sales = moves.filter(move => move.decision is :sell(_, _))
+  breeding_sale = sales.last_where(move => move.decision is :sell(class, _) and class.is_breeding)
+  :one_move((try (breeding_sale else sales.last() else moves.last())).id)
+}
+
 // The calendar and the chart both move a decision with this, so that they can't disagree.
 pub fn rescheduled(moves: [Move], subject: Subject, week: Weeks) -> List<Move> {
   claim result.size == moves.size

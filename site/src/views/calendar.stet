@@ -25,7 +25,11 @@ view Lane(move: Move) {
     results.point_at(week)
   }
 
-  <div class="band lane" data-move={move.id}>
+  <div
+    class="band lane"
+    class.weighed={results.subject?.covers(move) else false}
+    data-move={move.id}
+  >
     <div class="band-title"><DecisionIcon decision={move.decision}/>{@name}</div>
     <Plot>
       <Column week={@shown_week} class="tag" class.flipped={@shown_week * 4 > @last_week * 3}>

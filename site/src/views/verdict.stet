@@ -1,0 +1,80 @@
+// The answer in words: how long she can wait, and how the plan fares as it stands.
+import icons { Icon }
+import ../model/future { Future }
+import ../model/waiting { Subject, first_breach, is_safe }
+import ../model/week { Week }
+import ../results
+import ../store
+import ../words
+
+pub view Verdict() {
+  <section class="verdict" aria-label="The answer">
+    if results.subject is some(subject) {
+      <Deadline deed={words.deed_of(subject, store.moves)}/>
+    } else {
+      <h2>"How long can you wait?"</h2>
+      <p id="reason">
+        "Add a move to the calendar, and see what each week of putting it off costs."
+      </p>
+    }
+    <div class="standing">
+      <PlanStanding/>
+      if results.subject is some(subject) { <MoveButton subject={subject}/> }
+    </div>
+  </section>
+}
+
+view Deadline(deed: Str) {
+  if results.last_safe is some(week) {
+    if week == store.ranch.weeks - 1 {
+      <h2>"Your grass lets you wait " <em>"all season"</em> " to {deed}."</h2>
+    } else if week == 0 {
+      <h2>"The time to {deed} is " <em>"now, {results.date_of(0)}"</em> "."</h2>
+    } else {
+      <h2>"You can wait until " <em>{results.date_of(week)}</em> " to {deed}."</h2>
+    }
+    <p id="reason">
+      "{results.date_of(week)} is the last week that protects your grass reserve whether rain comes soon, late or never."
+      if not results.trials[..week].all(is_safe) { " The shaded weeks before it don't." }
+    </p>
+  } else {
+    <h2><em>"No week"</em> " to {deed} protects your reserve."</h2>
+    <p id="reason">
+      "That isn't enough in all three futures. Sell more, buy hay, or bring other moves forward."
+    </p>
+  }
+}
+
+view PlanStanding() {
+  // Where the futures tie, the driest is named.
+  worst = Future.all.reversed().min_by(future => -deficit(results.seasons.of(future))) else :dry
+  weeks = results.seasons.of(worst)
+  unfed_days = weeks.sum(week => week.meal.unfed_days())
+
+  <p id="standing" class.broken={deficit(weeks) > 0} role="status">
+    if first_breach(weeks) is some(week) {
+      <Icon name={icons.triangle_alert}/>
+      "As planned, your spare grass and hay run out in the week of {results.date_of(week)} {worst.condition}"
+      if unfed_days > 0 {
+        ", and the herd goes unfed for {unfed_days.with_noun("day", "days")}"
+      }
+      "."
+    } else {
+      <Icon name={icons.circle_check}/>
+      "As planned, the herd is fed and the reserve is never grazed, in all three futures."
+    }
+  </p>
+}
+
+// The pounds that the spare grass and the hay didn't cover.
+fn deficit(weeks: [Week]) -> Int { weeks.sum(week => week.meal.reserve + week.meal.short) }
+
+view MoveButton(subject: Subject) {
+  week = results.last_safe else return
+
+  if store.moves.any(move => subject.covers(move) and move.week != week) {
+    <button class="primary small" on.click={store.reschedule(subject, week)}>
+      "Move {if subject is :all_sales { "them" } else { "it" }} to {results.date_of(week)}"
+    </button>
+  }
+}

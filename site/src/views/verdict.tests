@@ -1,0 +1,39 @@
+import test_tabs { css }
+import ../helpers { cow_sales, open_ranch }
+import ../model/plan { Move }
+
+with test_tabs
+
+test "a plan that waits too long is mended by moving the sale to the last safe week" {
+  tab = open_ranch(cow_sales)
+  expect tab.texts(css(".verdict h2")) == ["You can wait until Jun 7 to sell 20 cows."]
+  expect tab.texts(css("#standing"))
+    == ["As planned, your spare grass and hay run out in the week of Jun 7 if the rain fails."]
+  tab.click("Move it to Jun 7")
+  expect tab.has_text(css("#standing"), "the reserve is never grazed")
+  expect not tab.is_visible("Move it to Jun 7")
+}
+
+test "the headline covers a deadline that's now, and there being none" {
+  (move, headline) = each(
+    (cow_sales[0], "The time to sell 20 older cows is now, May 3."),
+    (Move { id: 1, week: 0, decision: :wean }, "No week to wean early protects your reserve."),
+  )
+
+  expect open_ranch([move]).texts(css(".verdict h2")) == [headline]
+}
+
+test "with hay enough, a sale can wait all season" {
+  tab = open_ranch([cow_sales[0], Move { id: 2, week: 0, decision: :buy_hay(24) }])
+  expect tab.texts(css(".verdict h2"))
+    == ["Your grass lets you wait all season to sell 20 older cows."]
+}
+
+test "an empty plan asks for a move, and counts the unfed days" {
+  tab = open_ranch([])
+  expect tab.is_visible("How long can you wait?") and tab.count(css("#waiting")) == 0
+  expect tab.has_text(
+    css("#standing"),
+    "May 31 if the rain fails, and the herd goes unfed for 14 days.",
+  )
+}

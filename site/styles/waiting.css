@@ -1,0 +1,92 @@
+.verdict {
+  display: grid;
+  gap: 3px;
+
+  h2 { font: 600 clamp(23px, 2.3vw, 32px) / 1.15 var(--font-heading) }
+  em { color: var(--dry); font-style: normal; white-space: nowrap }
+}
+
+#reason { color: var(--faint) }
+.standing { display: flex; flex-wrap: wrap; align-items: center; gap: 6px 12px; min-height: 30px }
+
+#standing {
+  display: flex;
+  align-items: center;
+  gap: 6px;
+
+  svg { flex: none; color: var(--late) }
+  &.broken svg { color: var(--dry) }
+}
+
+/* This has room for its longest sentence, so that the charts stay still as the cursor moves. */
+.question {
+  display: flex;
+  align-items: center;
+  gap: 8px;
+  min-height: 42px;
+  line-height: 1.3;
+
+  > button { flex: none; width: auto; font-weight: 600 }
+}
+
+#waiting {
+  --plot-height: clamp(170px, 100vh - 720px, 300px);
+  position: relative;
+  border-block: 1px solid var(--rule);
+
+  .band-title { max-width: 108px }
+  .zero { border-color: var(--faint) }
+  .zero span { top: -6px }
+}
+
+#one-more-week {
+  --plot-height: 38px;
+  border-bottom: 1px solid var(--faint);
+
+  .bars { fill-opacity: 0.55 }
+}
+
+.unsafe, .safety.broken::before { background: color-mix(in srgb, var(--dry) 11%, transparent) }
+.unsafe { position: absolute; inset-block: 0 }
+
+.deadline {
+  position: absolute;
+  inset-block: 0;
+  border-right: 2px solid var(--ink);
+
+  span {
+    position: absolute;
+    right: 0;
+    bottom: 6px;
+    padding: 2px 7px;
+    border-radius: 4px 0 0 4px;
+    background: var(--ink);
+    color: var(--sheet);
+    font-size: 11px;
+    font-weight: 600;
+    white-space: nowrap;
+  }
+
+  &.early span { right: auto; left: 100%; border-radius: 0 4px 4px 0 }
+}
+
+.safety {
+  position: absolute;
+  top: calc(50% + 14px);
+  right: 0;
+  display: flex;
+  align-items: center;
+  gap: 5px;
+  color: var(--faint);
+  font-size: 11px;
+
+  &.broken { color: var(--dry) }
+  &.broken::before { width: 13px; height: 13px; border: 1px solid; content: "" }
+}
+
+@media (width < 720px) {
+  .question { flex-direction: column; align-items: start; gap: 4px; min-height: 94px; padding-top: 8px }
+  #waiting .band-title { max-width: none }
+  #waiting .readout { align-items: start }
+  .safety { top: 26px }
+}
