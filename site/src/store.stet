@@ -33,9 +33,23 @@ fn save(next: Saved) {
   @slot.set(next)
 }
 
-pub fn reschedule(subject: Subject, week: Weeks) {
-  save(Saved { ranch: @ranch, moves: rescheduled(@moves, subject, week) })
+fn save_moves(plan: List<Move>) { save(Saved { ranch: @ranch, moves: plan }) }
+
+// The move gets a new id.
+pub fn add_move(move: Move) {
+  id = (@moves.map(other => other.id).max() else 0) + 1
+  save_moves(@moves + [Move { ..move, id }])
 }
+
+// If another tab has removed the move meanwhile, it's added again.
+pub fn replace_move(move: Move) {
+  if not @moves.any(other => other.id == move.id) { return add_move(move) }
+  save_moves(@moves.map(other => if other.id == move.id { move } else { other }))
+}
+
+pub fn remove_move(id: Int) { save_moves(@moves.filter(move => move.id != id)) }
+
+pub fn reschedule(subject: Subject, week: Weeks) { save_moves(rescheduled(@moves, subject, week)) }
 
 // Each week that a move is dragged through is saved, so a drag that's cut short leaves nothing
 // pending. Undo takes the whole drag back at once.

@@ -1,9 +1,29 @@
 #calendar { border-bottom: 1px solid var(--faint) }
 
+.plan-bar {
+  display: flex;
+  flex-wrap: wrap;
+  align-items: center;
+  gap: 4px 6px;
+  padding: 6px 0 3px;
+
+  h3 { width: 154px; font: 600 13px var(--font-sans) }
+  button { height: 24px; min-height: 0; padding: 0 8px 0 5px; gap: 3px; font-size: 12px }
+  p { margin-left: 6px; color: var(--faint); font-size: 11px }
+
+  @media (width < 720px) {
+    h3 { width: 100% }
+    button { height: 32px }
+    p { margin-left: 0 }
+  }
+}
+
 .lane {
   --plot-height: 26px;
 
   .band-title { display: flex; align-items: center; gap: 5px; min-width: 0; font-weight: 400 }
+  .band-title svg { flex: none; color: var(--faint) }
+  .band-title span { text-decoration: underline dotted var(--faint); text-underline-offset: 3px }
   .plot { background: linear-gradient(var(--rule), var(--rule)) center / 100% 2px no-repeat }
   .week-slider { --thumb-color: var(--straw) }
   &.weighed .band-title { font-weight: 600 }

@@ -17,7 +17,7 @@ pub fn Move.head_to_sell(self, class: Class) -> Head {
   if @decision is :sell(sold, head) and sold == class { head } else { 0 }
 }
 
-fn Move.tons_to_buy(self) -> Amount {
+pub fn Move.tons_to_buy(self) -> Amount {
   if @decision is :buy_hay(tons) { tons } else { 0 }
 }
 

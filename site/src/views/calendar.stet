@@ -8,14 +8,46 @@ import ../results
 import ../store
 import ../words
 import ./band { Column, Plot, Readout }
+import ./move_dialog { MoveDialog, title_of }
+
+// What each kind of move starts as, in its form.
+const new_decisions: List<Decision> = [:sell(:cows, 20), :wean, :buy_hay(25)]
 
 pub view Calendar() {
-  <div id="calendar" role="group" aria-label="Your plan">
-    for move in store.moves { <Lane move={move}/> }
+  var adding: Move? = none
+  var changing: Move? = none
+
+  <div id="calendar" role="group" aria-label="Your plan" tabindex="-1">
+    <div class="plan-bar">
+      <h3>"Your plan"</h3>
+      for i, decision in new_decisions key i {
+        <button
+          class="small"
+          aria-label="Add a move: {title_of(decision)}"
+          on.click={@adding = Move { id: 0, week: results.cursor, decision }}
+        >
+          <Icon name={icons.plus}/>{title_of(decision)}
+        </button>
+      }
+      <p>
+        if store.moves.is_empty() {
+          "Nothing is planned yet."
+        } else {
+          "Drag a dot to another week, or press a name to change it."
+        }
+      </p>
+    </div>
+    for move in store.moves { <Lane move={move} on.open={@changing = move}/> }
   </div>
+  if @adding is some(move) {
+    <MoveDialog key={move.id} move={move} is_new={true} on.close={@adding = none}/>
+  }
+  if @changing is some(move) {
+    <MoveDialog key={move.id} move={move} is_new={false} on.close={@changing = none}/>
+  }
 }
 
-view Lane(move: Move) {
+view Lane(move: Move, on.open) {
   live name = words.capitalized(words.deed(move.decision))
   live last_week = store.ranch.weeks - 1
   live shown_week = min(move.week, @last_week)
@@ -30,10 +62,15 @@ view Lane(move: Move) {
     class.weighed={results.subject?.covers(move) else false}
     data-move={move.id}
   >
-    <div class="band-title"><DecisionIcon decision={move.decision}/>{@name}</div>
+    <button class="plain band-title" aria-label="Change: {@name}" on.click={on.open()}>
+      <DecisionIcon decision={move.decision}/><span>{@name}</span>
+    </button>
     <Plot>
       <Column week={@shown_week} class="tag" class.flipped={@shown_week * 4 > @last_week * 3}>
-        <span>{results.date_of(move.week)}</span>
+        <span>
+          {results.date_of(move.week)}
+          if not move.only_if_dry { ", rain or not" }
+        </span>
       </Column>
       <input
         type="range"

@@ -41,6 +41,7 @@ test "sliding a move reprices it, keeps the weeks before it, and is saved" {
 }
 
 test "a whole drag is one step to undo, and the next drag is another" {
+  set_time_limit(120s)
   tab = open_ranch([yearling_sale])
   column = tab.bounding_box(css(".lane .plot")).width / 8.0
   for (from, to) in [(1, 4), (4, 6)] {

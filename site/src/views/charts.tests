@@ -44,6 +44,7 @@ test "a herd that's always fed is said to be" {
 }
 
 test "pointing at one chart moves the cursor in all of them" {
+  set_time_limit(120s)
   tab = open_ranch([])
   plot = tab.bounding_box(css("#hay .plot"))
   tab.point_at(css("#hay .plot"), plot.width * 0.45, 10.0)

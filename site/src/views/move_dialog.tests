@@ -1,0 +1,66 @@
+import test_tabs { css, open_tab, role }
+import ../helpers { cow_sales, lane, open_ranch, readout }
+
+with test_tabs
+
+test "a sale is added with the class, head, week and condition that were entered" {
+  tab = open_ranch([])
+  tab.click("Add a move: Sell cattle")
+  tab.type("Class", "Yearlings")
+  tab.type("Head to sell", "4")
+  tab.type("In the week of", "May 31")
+  tab.click("Call it off if the rain has come by then")
+  tab.click("Add to plan")
+  expect tab.texts(css(".lane .tag")) == ["May 31, rain or not"]
+  expect lane(tab, 1) == ["4 sold", "4 sold", "4 sold"]
+  tab.type("Cursor", "4")
+  expect readout(tab, "#cash") == ["$16k", "$14.8k", "$14.8k"]
+}
+
+test "hay and weaning start in the week under the cursor" {
+  tab = open_ranch([])
+  tab.type("Cursor", "3")
+  tab.click("Add a move: Buy hay")
+  tab.type("Tons", "5")
+  tab.click("Add to plan")
+  tab.click("Add a move: Wean early")
+  tab.click("Add to plan")
+  expect tab.texts(css(".lane .tag")) == ["May 24", "May 24"]
+  expect lane(tab, 1) == ["called off", "−$1.3k", "−$1.3k"]
+  expect readout(tab, "#hay") == ["2 t", "7 t", "7 t"]
+}
+
+test "a form with a bad count isn't sent, and leaving it changes nothing" {
+  tab = open_ranch(cow_sales)
+  tab.click("Change: Sell 20 cows")
+  tab.type("Class", "Bulls")
+  tab.type("Head to sell", each("", "0", "-3", "2.5", "100001"))
+  tab.click("Save")
+  expect tab.count(role(:dialog)) == 1
+  tab.click("Cancel")
+  expect tab.texts(css(".lane .band-title")) == ["Sell 20 older cows", "Sell 20 cows"]
+  expect tab.is_disabled("Undo")
+}
+
+test "a move is changed in place, and removing it can be undone" {
+  tab = open_ranch(cow_sales)
+  tab.click("Change: Sell 20 older cows")
+  tab.type("Head to sell", "1")
+  tab.click("Save")
+  tab.click("Change: Sell 20 cows")
+  tab.click("Remove")
+  expect tab.has_text(css(".question"), "Waiting to sell 1 older cow")
+  tab.click("Undo")
+  expect tab.texts(css(".lane .band-title")) == ["Sell 1 older cow", "Sell 20 cows"]
+}
+
+test "saving a move that another tab has removed puts it back" {
+  tab = open_ranch(cow_sales)
+  tab.click("Change: Sell 20 cows")
+  other = open_tab("/")
+  other.click("Change: Sell 20 cows")
+  other.click("Remove")
+  tab.type("Head to sell", "5")
+  tab.click("Save")
+  expect tab.texts(css(".lane .band-title")) == ["Sell 20 older cows", "Sell 5 cows"]
+}
