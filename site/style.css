@@ -2,6 +2,7 @@
 @import "./styles/charts.css";
 @import "./styles/calendar.css";
 @import "./styles/waiting.css";
+@import "./styles/settings.css";
 
 @palette { color: #9a5b24; gray: warm; buttons: ink }
 
@@ -43,7 +44,24 @@ h1, h2, h3, p { margin: 0 }
   > p { overflow: hidden; color: var(--faint); text-overflow: ellipsis; white-space: nowrap }
 }
 
-main { display: grid; grid-template-columns: minmax(0, 1fr); gap: 14px; padding: 14px 20px 40px }
+main { display: grid; grid-template-columns: minmax(0, 1fr); gap: 28px 20px; max-width: 1900px; margin: auto; padding: 12px 20px 40px }
+.answer { display: grid; grid-template-columns: minmax(0, 1fr); align-content: start; gap: 8px }
+
+/* Where there's room, the assumptions stay beside the charts that they change. */
+@media (width >= 1240px) {
+  main { grid-template-columns: minmax(0, 1fr) 320px }
+
+  .assumptions {
+    position: sticky;
+    top: 12px;
+    grid-area: 1 / 2 / 3 / 3;
+    align-self: start;
+    max-height: calc(100vh - 24px);
+    padding-inline: 3px;
+    overflow-y: auto;
+    scrollbar-width: thin;
+  }
+}
 
 @media (width < 720px) {
   .masthead { padding-inline: 10px }

@@ -1,6 +1,7 @@
 // A drought model that shows a rancher what each further week of waiting costs.
 import widgets/shortcuts { Command }
 import widgets/tooltips
+import ./settings/panel { Assumptions }
 import ./store
 import ./views/axis { Axis }
 import ./views/calendar { Calendar }
@@ -29,13 +30,16 @@ view Page() {
   <div on.keydown={press(event)}>
     <Masthead/>
     <main>
-      <Verdict/>
-      <section class="charts" aria-label="The season" style.--weeks={store.ranch.weeks}>
-        <Axis/>
-        <WaitingChart/>
-        <Calendar/>
-        <SeasonCharts/>
-      </section>
+      <div class="answer">
+        <Verdict/>
+        <section class="charts" aria-label="The season" style.--weeks={store.ranch.weeks}>
+          <Axis/>
+          <WaitingChart/>
+          <Calendar/>
+          <SeasonCharts/>
+        </section>
+      </div>
+      <Assumptions/>
     </main>
     <tooltips.Tooltips/>
   </div>

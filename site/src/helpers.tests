@@ -23,3 +23,12 @@ pub const cow_sales: List<Move> = [
   Move { id: 1, week: 3, decision: :sell(:older_cows, 20) },
   Move { id: 2, week: 6, decision: :sell(:cows, 20) },
 ]
+
+pub fn enter(tab: BrowserTab, field: Str, text: Str) {
+  tab.type(field, text)
+  tab.press("enter")
+}
+
+pub fn saved_in(tab: BrowserTab) -> Saved {
+  json.try_decode<Saved>(tab.stored(:local, storage_key) else "") else panic("nothing is saved")
+}

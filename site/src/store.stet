@@ -33,6 +33,12 @@ fn save(next: Saved) {
   @slot.set(next)
 }
 
+pub fn change_ranch(make_change: fn(edit Ranch)) {
+  var changed = copy @ranch
+  make_change(edit changed)
+  save(Saved { ranch: changed, moves: @moves })
+}
+
 fn save_moves(plan: List<Move>) { save(Saved { ranch: @ranch, moves: plan }) }
 
 // The move gets a new id.

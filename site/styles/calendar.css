@@ -21,7 +21,7 @@
 .lane {
   --plot-height: 26px;
 
-  .band-title { display: flex; align-items: center; gap: 5px; min-width: 0; font-weight: 400 }
+  .band-title { display: flex; align-items: center; justify-content: start; gap: 5px; min-width: 0; font-weight: 400 }
   .band-title svg { flex: none; color: var(--faint) }
   .band-title span { text-decoration: underline dotted var(--faint); text-underline-offset: 3px }
   .plot { background: linear-gradient(var(--rule), var(--rule)) center / 100% 2px no-repeat }

@@ -35,7 +35,7 @@ pub fn by_class<T: Owned>(value_for: fn(Class) -> T) -> ByClass<T> {
   }
 }
 
-pub type Head = Int where 0 <= it <= 100_000, "Enter a whole number from 0 to 100,000."
+pub type Head = Int where 0 <= it <= 100_000
 pub type Herd = ByClass<Head>
 
 pub fn head_in(herd: Herd) -> Int {

@@ -7,20 +7,19 @@ import ./herd { ByClass, Head }
 
 pub type Tenths = Decimal(1)
 
-pub type Amount = Int where 0 <= it <= 1_000_000, "Enter a whole number from 0 to 1,000,000."
-pub type Rate = Int where 0 <= it <= 10_000, "Enter a whole number from 0 to 10,000."
-pub type Percent = Int where 0 <= it <= 500, "Enter a whole percentage from 0 to 500."
-pub type Fine = Tenths where 0 <= it <= 100, "Enter a number from 0 to 100, to one decimal place."
-pub type Fee = Decimal(2) where 0 <= it <= 1000, "Enter dollars and cents, from 0 to 1,000."
-pub type Weeks = Int where 0 <= it <= 52, "Enter a whole number of weeks from 0 to 52."
+pub type Amount = Int where 0 <= it <= 1_000_000
+pub type Rate = Int where 0 <= it <= 10_000
+pub type Percent = Int where 0 <= it <= 500
+pub type Fine = Tenths where 0 <= it <= 100
+pub type Fee = Decimal(2) where 0 <= it <= 1000
+pub type Weeks = Int where 0 <= it <= 52
 
-pub type Balance = Int
-  where -100_000_000 <= it <= 100_000_000, "Enter whole dollars, up to 100 million either way."
+pub type Balance = Int where -100_000_000 <= it <= 100_000_000
 
 // The model has no calving, so a season stops short of next spring's.
-pub type SeasonLength = Int where 8 <= it <= 44, "A season is from 8 to 44 weeks."
+pub type SeasonLength = Int where 8 <= it <= 44
 
-pub type StartDate = time.Date where 1900 <= it.year <= 2999, "Enter a year from 1900 to 2999."
+pub type StartDate = time.Date where 1900 <= it.year <= 2999
 
 pub data Ranch {
   name: Text,

@@ -1,0 +1,43 @@
+import test_tabs { role }
+import ../helpers { enter, open_ranch, readout, saved_in }
+
+with test_tabs
+
+test "a new pasture, the reserve and the hay all reach the charts" {
+  tab = open_ranch([])
+  tab.click(role(:tab, "Grass"))
+  tab.click("Add a pasture")
+  enter(tab, "Pasture 3: name", "Lease")
+  entries = [
+    ("Lease: acres", "50"),
+    ("Lease: standing", "400"),
+    ("Lease: growth", "80"),
+    ("Reserve to leave standing", "200"),
+    ("Hay in the stack", "9"),
+    ("Spare grass lost to wind and hooves", "10.4"),
+  ]
+  for (field, text) in entries { enter(tab, field, text) }
+  for (field, text) in entries { expect tab.value(field) == text }
+  expect saved_in(tab).ranch.pastures[2]
+    == Pasture { id: 3, name: "Lease", acres: 50, standing_per_acre: 400, vigor: 80 }
+
+  // Of 50 tons, 25 are spare, so 2.6 are lost and 7 are eaten.
+  expect tab.is_visible("reserve of 25 t")
+  expect (readout(tab, "#grass")[2], readout(tab, "#hay")[2]) == ("40.4 t", "9 t")
+}
+
+test "a pasture keeps its name if that's left blank" {
+  tab = open_ranch([])
+  tab.click(role(:tab, "Grass"))
+  enter(tab, "East: name", " ")
+  expect tab.value("East: name") == "East"
+}
+
+test "with every pasture removed, the hay lasts two days" {
+  tab = open_ranch([])
+  tab.click(role(:tab, "Grass"))
+  tab.click("Remove East")
+  tab.click("Remove West")
+  expect tab.is_visible("With no pastures, the herd has only hay to eat.")
+  expect readout(tab, "#unfed") == ["5", "5", "5"]
+}

@@ -1,0 +1,139 @@
+// The ranch, its season and its cattle.
+import time
+import ../model/herd { Class }
+import ../model/ranch { StartDate, Stock }
+import ../results
+import ../store { change_ranch }
+import ./class_table { ClassTable, heading }
+import ./field { Field, Group, NumberBox }
+
+pub view HerdTab() {
+  headings = [
+    heading("head", "Head"), heading("weight", "Weight"), heading("gain", "Gain"),
+    heading("intake", "Eats"),
+  ]
+  weaning = store.ranch.weaning
+
+  <Group
+    title="Cattle"
+    note="Weight is in pounds, and gain in pounds a day. What they eat each day is a percentage of their weight."
+  >
+    <ClassTable label="Cattle" headings={headings}>
+      view entry(class, column) { <StockBox kind={class} column={column}/> }
+    </ClassTable>
+  </Group>
+  <Group
+    title="Weaning"
+    note="Unless you wean early, calves come off on {results.date_of(weaning.usual_after)}."
+  >
+    <Field
+      label="Usual weaning after"
+      unit="weeks"
+      limits={:weeks}
+      value={weaning.usual_after}
+      on.change={change_ranch(it => it.weaning.usual_after = value)}
+    />
+    <Field
+      label="A nursing cow eats an extra"
+      unit="lb/day"
+      limits={:fine}
+      value={weaning.milk_pounds}
+      on.change={change_ranch(it => it.weaning.milk_pounds = value)}
+    />
+    <Field
+      label="A weaned calf's ration"
+      unit="$/day"
+      limits={:fee}
+      value={weaning.ration_cost}
+      on.change={change_ranch(it => it.weaning.ration_cost = value)}
+    />
+  </Group>
+  <Season/>
+}
+
+view StockBox(kind: Class, column: Str) {
+  stock = store.ranch.herd.of(kind)
+  label = "{kind.label}: {column}"
+
+  match column {
+    "head" => <NumberBox
+      label={label}
+      limits={:head}
+      value={stock.head}
+      on.change={change_stock(kind, it => it.head = value)}
+    />
+    "weight" => <NumberBox
+      label={label}
+      limits={:rate}
+      value={stock.weight}
+      on.change={change_stock(kind, it => it.weight = value)}
+    />
+    "gain" => <NumberBox
+      label={label}
+      limits={:fine}
+      value={stock.daily_gain}
+      on.change={change_stock(kind, it => it.daily_gain = value)}
+    />
+    else => <NumberBox
+      label={label}
+      limits={:fine}
+      value={stock.intake}
+      on.change={change_stock(kind, it => it.intake = value)}
+    />
+  }
+}
+
+pub fn change_stock(class: Class, make_change: fn(edit Stock)) {
+  change_ranch(it => make_change(edit it.herd.of(class)))
+}
+
+view Season() {
+  <Group
+    title="Ranch and season"
+    note="Moves and rains are counted from the first week, so they shift along with it."
+  >
+    <label class="field wide">
+      <span>"Ranch name"</span>
+      <input value={store.ranch.name} on.change={change_ranch(it => it.name = value.trim())}/>
+    </label>
+    <StartField/>
+    <Field
+      label="Season length"
+      unit="weeks"
+      limits={:season_length}
+      value={store.ranch.weeks}
+      on.change={change_ranch(it => it.weeks = value)}
+    />
+    <Field
+      label="Cash at the start"
+      unit="$"
+      limits={:balance}
+      value={store.ranch.cash}
+      on.change={change_ranch(it => it.cash = value)}
+    />
+  </Group>
+}
+
+// A date that's being typed passes through years such as 0002, so it's only saved on leaving.
+view StartField() {
+  var typed: time.Date? = store.ranch.start
+
+  task follow_the_ranch {
+    restart on store.ranch.start
+
+    @typed = store.ranch.start
+  }
+
+  fn finish() {
+    if @typed is some(day) and StartDate.of(day) is some(start) {
+      change_ranch(it => it.start = start)
+    }
+
+    @typed = store.ranch.start
+  }
+
+  <label class="field wide">
+    <span>"First week"</span>
+    <input type="date" value={edit @typed} on.blur={finish()} on.keydown.enter={finish()}/>
+  </label>
+}

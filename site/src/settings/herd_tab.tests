@@ -1,0 +1,79 @@
+import test_tabs { css }
+import ../helpers { cow_sales, enter, lane, open_ranch, readout, saved_in }
+import ../model/ranch { Weaning }
+import ../model/small_ranch { small_ranch }
+
+with test_tabs
+
+test "each field shows and changes its own assumption" {
+  tab = open_ranch([])
+  entries = [
+    ("Bulls: head", "3"),
+    ("Bulls: weight", "1800"),
+    ("Bulls: gain", "0.5"),
+    ("Bulls: intake", "2.2"),
+    ("Usual weaning after", "6"),
+    ("A nursing cow eats an extra", "7.5"),
+    ("A weaned calf's ration", "1.25"),
+    ("Ranch name", "Lazy J"),
+    ("First week", "2028-06-05"),
+    ("Season length", "12"),
+    ("Cash at the start", "-500"),
+  ]
+  for (field, text) in entries { enter(tab, field, text) }
+  tab.reload()
+  for (field, text) in entries { expect tab.value(field) == text }
+
+  var expected = small_ranch()
+  expected.herd.bulls = Stock {
+    ..expected.herd.bulls,
+    head: 3,
+    weight: 1800,
+    daily_gain: 0.5,
+    intake: 2.2,
+  }
+
+  expected.weaning = Weaning { usual_after: 6, milk_pounds: 7.5, ration_cost: 1.25 }
+  expected.start = time.Date { year: 2028, month: 6, day: 5 }
+  (expected.name, expected.weeks, expected.cash) = ("Lazy J", 12, -500)
+  expect saved_in(tab).ranch == expected
+  expect readout(tab, "#head") == ["93", "93", "93"] and tab.is_visible("Week of Jun 5")
+}
+
+test "an entry that doesn't fit is dropped on leaving, and changes nothing" {
+  (field, text, kept) = each(
+    ("Cows: head", "-1", "20"),
+    ("Cows: head", "lots", "20"),
+    ("Cows: head", "", "20"),
+    ("Season length", "45", "8"),
+    ("First week", "0027-05-03", "2027-05-03"),
+  )
+  tab = open_ranch([])
+  tab.type(field, text)
+  tab.focus("Ranch name")
+  expect tab.value(field) == kept and saved_in(tab).ranch == small_ranch()
+}
+
+test "a refused entry is explained" {
+  tab = open_ranch([])
+  tab.type("Season length", "45")
+  tab.focus("Ranch name")
+  expect tab.has_text(css("body"), "Season length: Value must be less than or equal to 44.")
+}
+
+test "Undo puts a field back" {
+  tab = open_ranch([])
+  enter(tab, "First week", "2028-06-05")
+  tab.click("Undo")
+  expect tab.value("First week") == "2027-05-03"
+}
+
+test "shortening the season brings the cursor in, and keeps a later move for when it's lengthened" {
+  tab = open_ranch(cow_sales)
+  enter(tab, "Season length", "20")
+  tab.type("Week to sell 20 cows", "15")
+  enter(tab, "Season length", "8")
+  expect tab.value("Cursor") == "7" and lane(tab, 2)[2] == "too late"
+  enter(tab, "Season length", "20")
+  expect tab.value("Week to sell 20 cows") == "15"
+}

@@ -1,0 +1,32 @@
+// The panel beside the charts, where every assumption can be seen and changed.
+import widgets/tabs
+import ./grass_tab { GrassTab }
+import ./herd_tab { HerdTab }
+
+table Topic | label: Str {
+  herd      | "Herd"
+  grass     | "Grass"
+}
+
+pub view Assumptions() {
+  var topic = Topic.herd
+
+  <aside class="assumptions" aria-label="Assumptions">
+    <h2>"Your ranch and your guesses"</h2>
+    <tabs.Tabs
+      id="topics"
+      aria-label="Topics"
+      items={Topic.all}
+      selected={@topic}
+      on.select={@topic = value}
+    >
+      view label(choice) { {choice.label} }
+    </tabs.Tabs>
+    <tabs.Panel id="topics" class="groups">
+      match @topic {
+        :herd => <HerdTab/>
+        :grass => <GrassTab/>
+      }
+    </tabs.Panel>
+  </aside>
+}
