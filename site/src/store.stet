@@ -2,8 +2,9 @@
 import json { Json }
 import storage
 import extra/undo { History }
+import ./model/herd { Class }
 import ./model/plan { Move }
-import ./model/ranch { Ranch, Weeks }
+import ./model/ranch { Ranch, Stock, Weeks }
 import ./model/sample { sample_moves, sample_ranch }
 import ./model/waiting { Subject, rescheduled }
 
@@ -37,6 +38,10 @@ pub fn change_ranch(make_change: fn(edit Ranch)) {
   var changed = copy @ranch
   make_change(edit changed)
   save(Saved { ranch: changed, moves: @moves })
+}
+
+pub fn change_stock(class: Class, make_change: fn(edit Stock)) {
+  change_ranch(it => make_change(edit it.herd.of(class)))
 }
 
 fn save_moves(plan: List<Move>) { save(Saved { ranch: @ranch, moves: plan }) }

@@ -57,3 +57,23 @@
   label { gap: 1px; color: var(--faint); font-size: 11px; font-weight: 400; white-space: nowrap }
   label input { color: var(--ink); font-size: 13px }
 }
+
+.trend { display: grid; grid-template-columns: minmax(0, 1fr) 48px auto 40px 46px; align-items: center; gap: 5px 6px }
+
+.months {
+  display: grid;
+  grid-template-columns: repeat(6, 1fr);
+  gap: 4px;
+
+  label { gap: 1px; font-size: 11px; font-weight: 400 }
+  input { font-size: 13px }
+}
+
+.curve {
+  --plot-height: 76px;
+  margin-top: 3px;
+  padding: 8px 8px 8px 42px;
+  border: 1px solid var(--rule);
+  border-radius: var(--radius);
+  background: var(--sheet);
+}

@@ -1,9 +1,9 @@
 // The ranch, its season and its cattle.
 import time
 import ../model/herd { Class }
-import ../model/ranch { StartDate, Stock }
+import ../model/ranch { StartDate }
 import ../results
-import ../store { change_ranch }
+import ../store { change_ranch, change_stock }
 import ./class_table { ClassTable, heading }
 import ./field { Field, Group, NumberBox }
 
@@ -81,10 +81,6 @@ view StockBox(kind: Class, column: Str) {
       on.change={change_stock(kind, it => it.intake = value)}
     />
   }
-}
-
-pub fn change_stock(class: Class, make_change: fn(edit Stock)) {
-  change_ranch(it => make_change(edit it.herd.of(class)))
 }
 
 view Season() {

@@ -1,6 +1,6 @@
 import test_tabs { css }
 import ../helpers { cow_sales, enter, lane, open_ranch, readout, saved_in }
-import ../model/ranch { Weaning }
+import ../model/ranch { Stock, Weaning }
 import ../model/small_ranch { small_ranch }
 
 with test_tabs

@@ -1,11 +1,17 @@
 // The panel beside the charts, where every assumption can be seen and changed.
 import widgets/tabs
+import ./feed_tab { FeedTab }
 import ./grass_tab { GrassTab }
 import ./herd_tab { HerdTab }
+import ./prices_tab { PricesTab }
+import ./rain_tab { RainTab }
 
 table Topic | label: Str {
   herd      | "Herd"
   grass     | "Grass"
+  rain      | "Rain"
+  prices    | "Prices"
+  feed      | "Feed"
 }
 
 pub view Assumptions() {
@@ -26,6 +32,9 @@ pub view Assumptions() {
       match @topic {
         :herd => <HerdTab/>
         :grass => <GrassTab/>
+        :rain => <RainTab/>
+        :prices => <PricesTab/>
+        :feed => <FeedTab/>
       }
     </tabs.Panel>
   </aside>

@@ -71,3 +71,20 @@ pub view Readout(texts: ByFuture<Text>) {
     }
   </dl>
 }
+
+// The dry future is drawn first, since its line is solid and would hide the others.
+pub view Lines(scale: Scale, series: ByFuture<List<Int>>) {
+  for future in Future.all.reversed() {
+    <path class="line future-{future.name}" d={scale.line(series.of(future))}/>
+  }
+}
+
+// Three bars in each week's column, one for each future.
+pub view Bars(scale: Scale, series: ByFuture<List<Int>>) {
+  for future in Future.all {
+    <path
+      class="bars future-{future.name}"
+      d={scale.bars(series.of(future), 11 + 26 * Int(future), 26)}
+    />
+  }
+}

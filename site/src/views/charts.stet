@@ -7,7 +7,7 @@ import ../model/tally { to_dollars }
 import ../results
 import ../store
 import ../words
-import ./band { Gridlines, Picture, Plot, Readout, Title }
+import ./band { Bars, Gridlines, Lines, Picture, Plot, Readout, Title }
 
 pub view SeasonCharts() {
   live reserve = store.ranch.pastures.sum(pasture => pasture.acres * store.ranch.reserve_per_acre)
@@ -66,9 +66,7 @@ view LineChart(
         if floor > 0 {
           <rect class="reserve" y={@scale.y(floor)} width="100%" height={height - @scale.y(floor)}/>
         }
-        for future in Future.all.reversed() {
-          <path class="line future-{future.name}" d={@scale.line(series.of(future))}/>
-        }
+        <Lines scale={@scale} series={series}/>
       </Picture>
     </Plot>
     <Readout texts={by_future(future => write(series.of(future)[results.cursor]))}/>
@@ -90,14 +88,4 @@ view UnfedDays() {
     </Plot>
     <Readout texts={by_future(future => words.count(@days.of(future)[results.cursor]))}/>
   </div>
-}
-
-// Three bars in each week's column, one for each future.
-pub view Bars(scale: Scale, series: ByFuture<List<Int>>) {
-  for future in Future.all {
-    <path
-      class="bars future-{future.name}"
-      d={scale.bars(series.of(future), 11 + 26 * Int(future), 26)}
-    />
-  }
 }

@@ -6,8 +6,7 @@ import ../model/waiting { Subject, gains, is_safe }
 import ../results
 import ../store
 import ../words
-import ./band { Column, Gridlines, Picture, Plot, Readout, Title }
-import ./charts { Bars }
+import ./band { Bars, Column, Gridlines, Picture, Plot, Readout, Title }
 
 pub view WaitingChart() {
   subject = results.subject else return

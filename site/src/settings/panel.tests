@@ -1,0 +1,84 @@
+import test_tabs { BrowserTab, css, role }
+import ../helpers { enter, open_ranch, saved_in }
+import ../model/future { ByFuture }
+import ../model/ranch { Market, Stock, Trend }
+import ../model/small_ranch { small_ranch }
+
+with test_tabs
+
+// Fills in one topic's fields, and checks that each then shows what was entered.
+fn fill_in(topic: Str, entries: [(Str, Str)]) -> BrowserTab {
+  tab = open_ranch([])
+  tab.click(role(:tab, topic))
+  for (field, text) in entries { enter(tab, field, text) }
+  tab.reload()
+  tab.click(role(:tab, topic))
+  for (field, text) in entries { expect tab.value(field) == text }
+  tab
+}
+
+fn curve(tab: BrowserTab, future: Str) -> Text {
+  tab.attribute(css(".curve path.future-{future}"), "d") else ""
+}
+
+test "each field under Rain changes its own assumption" {
+  tab = fill_in("Rain", [
+    ("Rain soon comes after", "1"), ("Rain late comes after", "6"), ("Growth in Jun", "50"),
+    ("Growth while dry, percent", "20"), ("Growth while dry, weeks", "2"),
+    ("Growth after rain, percent", "90"), ("Growth after rain, weeks", "3"),
+  ])
+
+  var expected = small_ranch()
+  (expected.weather.soon_after, expected.weather.late_after) = (1, 6)
+  expected.weather.normal_growth[5] = 50
+  expected.weather.growth = Trend { dry_level: 20, dry_weeks: 2, wet_level: 90, wet_weeks: 3 }
+  expect saved_in(tab).ranch == expected
+  expect tab.texts(css(".key small")) == ["May 10", "Jun 14", "all season"]
+
+  // The top is 110 lb, and with no rain there grow 100, 60 and then 20.
+  expect curve(tab, "dry").starts_with("M50,91 L150,455 L250,818")
+  expect tab.texts(css(".curve .gridline")) == ["0 lb", "50 lb", "100 lb"]
+}
+
+test "each field under Prices changes its own assumption" {
+  tab = fill_in("Prices", [
+    ("Cows: price", "222"), ("Cows: value of gain", "111"), ("Cows: buy-back", "3333"),
+    ("Trucking and commission", "3.5"), ("Upkeep for each head", "1.75"),
+    ("Cattle while dry, weeks", "1"), ("If rain comes late", "133"),
+  ])
+
+  var expected = small_ranch()
+  expected.herd.cows = Stock { ..expected.herd.cows, price: 222, gain_price: 111, buy_back: 3333 }
+  (expected.market.selling_cost, expected.market.upkeep) = (3.5, 1.75)
+  expected.market.cattle.dry_weeks = 1
+  expected.market.buy_back = ByFuture { soon: 120, late: 133, dry: 100 }
+  expect saved_in(tab).ranch == expected
+  expect curve(tab, "soon").starts_with("M50,91 L150,545 L250,91")
+  expect tab.texts(css(".curve .gridline")) == ["0%", "50%", "100%"]
+}
+
+test "each field under Feed changes its own assumption" {
+  tab = fill_in("Feed", [
+    ("Hay today, delivered", "150"),
+    ("Hay while dry, weeks", "1"),
+    ("Hay on hand is worth", "90"),
+    ("Spare grass is worth", "25"),
+    ("Grazing the reserve costs", "410"),
+    ("Missing feed costs", "820"),
+  ])
+
+  var expected = small_ranch()
+  expected.market = Market {
+    ..expected.market,
+    hay_price: 150,
+    hay_value: 90,
+    grass_value: 25,
+    reserve_cost: 410,
+    shortage_cost: 820,
+  }
+
+  expected.market.hay.dry_weeks = 1
+  expect saved_in(tab).ranch == expected
+  expect curve(tab, "soon").starts_with("M50,545 L150,91 L250,545")
+  expect tab.texts(css(".curve .gridline")) == ["$0", "$100", "$200", "$300"]
+}

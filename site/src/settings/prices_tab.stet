@@ -1,0 +1,96 @@
+// The rancher's guesses at what cattle and feed will be worth.
+import ../model/future { Future }
+import ../model/herd { Class }
+import ../results
+import ../store { change_ranch, change_stock }
+import ../words
+import ./class_table { ClassTable, heading }
+import ./field { Field, Group, NumberBox }
+import ./trend { Curve, TrendFields }
+
+pub view PricesTab() {
+  headings = [
+    heading("price", "Today"), heading("value of gain", "Gain"), heading("buy-back", "Buy back"),
+  ]
+  market = store.ranch.market
+
+  <Group
+    title="Cattle prices"
+    note="Today's weight and later gain are in dollars a hundredweight. Buying back is in dollars a head."
+  >
+    <ClassTable label="Cattle prices" headings={headings}>
+      view entry(class, column) { <PriceBox kind={class} column={column}/> }
+    </ClassTable>
+    <Field
+      label="Trucking and commission"
+      unit="%"
+      limits={:fine}
+      value={market.selling_cost}
+      on.change={change_ranch(it => it.market.selling_cost = value)}
+    />
+    <Field
+      label="Upkeep for each head"
+      unit="$/week"
+      limits={:fee}
+      value={market.upkeep}
+      on.change={change_ranch(it => it.market.upkeep = value)}
+    />
+  </Group>
+  <Group title="The cattle market" note="It starts at 100% of today's prices.">
+    <TrendFields
+      name="Cattle"
+      trend={market.cattle}
+      on.change={change_ranch(it => it.market.cattle = value)}
+    />
+    <Curve
+      label="Cattle prices each week"
+      series={results.series(week => week.conditions.cattle_level)}
+      unit={10}
+      write={percent}
+    />
+  </Group>
+  <Group
+    title="Buying back"
+    note="Each cow or bull that you sell is replaced when the season ends, at this share of its buy-back price."
+  >
+    for future in Future.all {
+      <Field
+        label={words.capitalized(future.condition)}
+        unit="%"
+        limits={:percent}
+        value={market.buy_back.of(future)}
+        on.change={change_ranch(it => it.market.buy_back.of(future) = value)}
+      />
+    }
+  </Group>
+}
+
+view PriceBox(kind: Class, column: Str) {
+  stock = store.ranch.herd.of(kind)
+  label = "{kind.label}: {column}"
+
+  if column == "price" {
+    <NumberBox
+      label={label}
+      limits={:rate}
+      value={stock.price}
+      on.change={change_stock(kind, it => it.price = value)}
+    />
+  } else if column == "value of gain" {
+    <NumberBox
+      label={label}
+      limits={:rate}
+      value={stock.gain_price}
+      on.change={change_stock(kind, it => it.gain_price = value)}
+    />
+  } else if kind.is_breeding {
+    <NumberBox
+      label={label}
+      limits={:amount}
+      value={stock.buy_back}
+      on.change={change_stock(kind, it => it.buy_back = value)}
+    />
+  }
+}
+
+fn percent(thousandths: Int) -> Text { "{thousandths / 10}%" }
