@@ -2,6 +2,7 @@
 @import "./styles/charts.css";
 @import "./styles/calendar.css";
 @import "./styles/waiting.css";
+@import "./styles/pastures.css";
 @import "./styles/settings.css";
 
 @palette { color: #9a5b24; gray: warm; buttons: ink }

@@ -7,6 +7,7 @@ import ./views/axis { Axis }
 import ./views/calendar { Calendar }
 import ./views/charts { SeasonCharts }
 import ./views/masthead { Masthead }
+import ./views/pastures { Pastures }
 import ./views/verdict { Verdict }
 import ./views/waiting_chart { WaitingChart }
 
@@ -37,6 +38,7 @@ view Page() {
           <WaitingChart/>
           <Calendar/>
           <SeasonCharts/>
+          <Pastures/>
         </section>
       </div>
       <Assumptions/>

@@ -1,6 +1,6 @@
 #calendar { border-bottom: 1px solid var(--faint) }
 
-.plan-bar {
+.toolbar {
   display: flex;
   flex-wrap: wrap;
   align-items: center;

@@ -18,7 +18,7 @@ pub view Calendar() {
   var changing: Move? = none
 
   <div id="calendar" role="group" aria-label="Your plan" tabindex="-1">
-    <div class="plan-bar">
+    <div class="toolbar">
       <h3>"Your plan"</h3>
       for i, decision in new_decisions key i {
         <button
