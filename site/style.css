@@ -3,6 +3,7 @@
 @import "./styles/calendar.css";
 @import "./styles/waiting.css";
 @import "./styles/pastures.css";
+@import "./styles/books.css";
 @import "./styles/settings.css";
 
 @palette { color: #9a5b24; gray: warm; buttons: ink }
@@ -22,6 +23,11 @@
   --late: light-dark(#3b7f45, #86c98a);
   --dry: light-dark(#c04a17, #f58a55);
   --straw: light-dark(#c9a23f, #b89543);
+
+  /* Stet's own parts take their colors from these. */
+  --background: var(--sheet);
+  --card: var(--sheet);
+  --border: var(--rule);
 }
 
 html, body { background: var(--paper); color: var(--ink) }

@@ -4,6 +4,7 @@ import widgets/tooltips
 import ./settings/panel { Assumptions }
 import ./store
 import ./views/axis { Axis }
+import ./views/books { Books }
 import ./views/calendar { Calendar }
 import ./views/charts { SeasonCharts }
 import ./views/masthead { Masthead }
@@ -42,6 +43,7 @@ view Page() {
         </section>
       </div>
       <Assumptions/>
+      <Books/>
     </main>
     <tooltips.Tooltips/>
   </div>

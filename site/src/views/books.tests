@@ -1,0 +1,46 @@
+import test_tabs { BrowserTab, css }
+import ../helpers { open_ranch }
+import ../model/plan { Move }
+
+with test_tabs
+
+fn rows(tab: BrowserTab, book: Str, width: Size) -> List<Text> {
+  cells = tab.texts(css("{book} tbody td")).filter(cell => not cell.is_empty())
+  List.filled_by(cells.size / width, row => cells[row * width..(row + 1) * width].join(" | "))
+}
+
+test "the season's lines add up to where she ends, in each future" {
+  tab = open_ranch([
+    Move { id: 1, week: 3, decision: :sell(:older_cows, 20) },
+    Move { id: 2, week: 1, decision: :buy_hay(3) },
+  ])
+
+  // The pairs sell at 85%, and then the herd eats 40.6 tons in all, where it would have eaten 56.
+  expect rows(tab, "#season-book", 4) == [
+    "Cash at the start | $10,000 | $10,000 | $10,000",
+    "Cattle sold | $0 | $30,600 | $30,600",
+    "Hay bought | −$660 | −$660 | −$660",
+    "Upkeep and calf ration | $0 | $0 | $0",
+    "Calves and yearlings on hand | $47,000 | $31,000 | $20,150",
+    "Hay on hand | $500 | $500 | $0",
+    "Grass above the reserve | $340 | $194 | $0",
+    "Buying cows and bulls back | $0 | −$33,000 | −$30,000",
+    "Reserve grazed | $0 | $0 | −$1,680",
+    "Feed that was missing | $0 | $0 | $0",
+    "Where you end up | $57,180 | $38,634 | $28,410",
+  ]
+}
+
+test "each week's feed is shown by where it came from, in the future that's chosen" {
+  tab = open_ranch([Move { id: 1, week: 4, decision: :sell(:yearlings, 10) }])
+  expect rows(tab, "#feed-book", 8)[3..] == [
+    "May 24 | 91 | 14,000 | 14,000 | 0 | 0 | 0 | 0",
+    "May 31 | 81 | 12,600 | 4,000 | 4,000 | 4,600 | 0 | 0",
+    "Jun 7 | 81 | 12,600 | 0 | 0 | 12,600 | 0 | 0",
+    "Jun 14 | 81 | 12,600 | 0 | 0 | 2,800 | 9,800 | 6",
+    "Jun 21 | 81 | 12,600 | 0 | 0 | 0 | 12,600 | 7",
+  ]
+
+  tab.click("Feed: Rain soon")
+  expect rows(tab, "#feed-book", 8)[7] == "Jun 21 | 91 | 14,000 | 14,000 | 0 | 0 | 0 | 0"
+}

@@ -1,0 +1,17 @@
+.books {
+  display: flex;
+  flex-wrap: wrap;
+  gap: 24px 20px;
+
+  section { display: grid; flex: 1 1 440px; grid-template-columns: minmax(0, 1fr); align-content: start; gap: 6px; min-width: 0 }
+  header { display: flex; flex-wrap: wrap; align-items: center; justify-content: space-between }
+  h2 { font: 600 19px/32px var(--font-heading) }
+  p { color: var(--faint); font-size: 12px }
+  table { font-size: 12px; font-variant-numeric: tabular-nums }
+  th, td { height: 29px; padding: 0 7px; font-size: 12px }
+}
+
+#season-book {
+  td:first-child { white-space: normal }
+  tbody tr:last-child td { font-weight: 700 }
+}
