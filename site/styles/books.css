@@ -1,7 +1,8 @@
 .books {
   display: flex;
   flex-wrap: wrap;
-  gap: 24px 20px;
+  gap: 24px 36px;
+  padding-inline: 10px;
 
   section { display: grid; flex: 1 1 440px; grid-template-columns: minmax(0, 1fr); align-content: start; gap: 6px; min-width: 0 }
   header { display: flex; flex-wrap: wrap; align-items: center; justify-content: space-between }

@@ -11,11 +11,11 @@
 .band {
   display: grid;
   grid-template-columns: 160px minmax(0, 1fr) 216px;
-  --plot-height: 58px;
+  --plot-height: 54px;
 }
 
-#grass { --plot-height: 100px }
-#unfed { --plot-height: 28px }
+#grass { --plot-height: 94px }
+#unfed { --plot-height: 26px }
 #hay, #unfed, #head, #cash { border-top: 1px solid var(--rule) }
 
 .band-title {
@@ -92,6 +92,7 @@
   border-bottom: 2px solid;
   font-size: 12px;
   line-height: 1.25;
+  white-space: nowrap;
 
   small { display: block; color: var(--faint); font-size: 11px }
   &.future-late { border-bottom-style: dashed }
@@ -144,6 +145,6 @@
 @media (width < 720px) {
   .charts { padding-inline: 10px }
   .band { grid-template-columns: minmax(0, 1fr) 200px; padding-top: 6px; row-gap: 3px }
-  .plot { grid-area: 2 / 1 / 3 / 3 }
-  .gridline span { z-index: 1; top: -11px; right: auto; left: 0 }
+  .band > .plot { grid-area: 2 / 1 / 3 / 3; margin-left: 34px }
+  .key { margin-left: 6px }
 }

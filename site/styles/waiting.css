@@ -30,7 +30,7 @@
 }
 
 #waiting {
-  --plot-height: clamp(170px, 100vh - 720px, 300px);
+  --plot-height: clamp(165px, 100vh - 735px, 280px);
   position: relative;
   border-block: 1px solid var(--rule);
 

@@ -49,16 +49,33 @@ pub const sample_ranch = Ranch {
 }
 
 const sample_herd = ByClass {
-  cows: Stock { head: 130, weight: 1250, daily_gain: 0, intake: 2.3, price: 210, buy_back: 3100 },
+  cows: Stock {
+    head: 130,
+    weight: 1250,
+    daily_gain: 0,
+    intake: 2.3,
+    price: 210,
+    gain_price: 150,
+    buy_back: 3100,
+  },
   older_cows: Stock {
     head: 70,
     weight: 1300,
     daily_gain: 0,
     intake: 2.3,
     price: 155,
+    gain_price: 150,
     buy_back: 2100,
   },
-  bulls: Stock { head: 8, weight: 1900, daily_gain: 0, intake: 2, price: 180, buy_back: 6000 },
+  bulls: Stock {
+    head: 8,
+    weight: 1900,
+    daily_gain: 0,
+    intake: 2,
+    price: 180,
+    gain_price: 150,
+    buy_back: 6000,
+  },
   yearlings: Stock {
     head: 80,
     weight: 650,

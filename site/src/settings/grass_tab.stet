@@ -8,7 +8,7 @@ import ./field { Field, Group, NumberBox }
 pub view GrassTab() {
   <Group
     title="Reserve and hay"
-    note="The herd eats the grass above the reserve, then the hay, then the reserve, and then goes unfed."
+    note="The herd eats the grass above the reserve, then the hay, then the reserve, and then goes unfed. Leave out any hay that you need for after the season."
   >
     <Field
       label="Reserve to leave standing"

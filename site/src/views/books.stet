@@ -1,7 +1,7 @@
 // The figures behind the charts: how each future's season adds up, and where each week's feed came
 // from.
 import fields
-import extra/data_table { Column }
+import extra/data_table { Column, Query }
 import ../model/future { Future }
 import ../model/herd { head_in }
 import ../model/tally { Line, result_of }
@@ -91,12 +91,14 @@ const feed_columns = [
   column("unfed", "Unfed days"),
 ]
 
+const whole_season = Query { page_size: 52 }
+
 view FeedBook() {
   var future = Future.dry
 
   live weeks = results.seasons.of(@future)
   live rows = List.filled_by(@weeks.size, at => feed_row(results.date_of(at), @weeks[at]))
-  live table = data_table.table(@rows, row => row.week, feed_columns, is_paged: false)
+  live table = data_table.table(@rows, row => row.week, feed_columns, whole_season)
 
   <section id="feed-book">
     <header>

@@ -1,4 +1,4 @@
-import test_tabs { BrowserTab, css }
+import test_tabs { BrowserTab, css, open_tab }
 import ../helpers { open_ranch }
 import ../model/plan { Move }
 
@@ -43,4 +43,8 @@ test "each week's feed is shown by where it came from, in the future that's chos
 
   tab.click("Feed: Rain soon")
   expect rows(tab, "#feed-book", 8)[7] == "Jun 21 | 91 | 14,000 | 14,000 | 0 | 0 | 0 | 0"
+}
+
+test "every week of a long season is listed" {
+  expect rows(open_tab("/"), "#feed-book", 8).size == 30
 }
