@@ -1,5 +1,6 @@
 // A drought model that shows a rancher what each further week of waiting costs.
 import widgets/shortcuts { Command }
+import widgets/toasts
 import widgets/tooltips
 import ./settings/panel { Assumptions }
 import ./store
@@ -33,6 +34,11 @@ view Page() {
     <Masthead/>
     <main>
       <div class="answer">
+        if store.is_unreadable {
+          <p class="alert warning">
+            "The ranch that was saved in this browser couldn't be read, so this is the sample."
+          </p>
+        }
         <Verdict/>
         <section class="charts" aria-label="The season" style.--weeks={store.ranch.weeks}>
           <Axis/>
@@ -45,6 +51,7 @@ view Page() {
       <Assumptions/>
       <Books/>
     </main>
+    <toasts.ToastList/>
     <tooltips.Tooltips/>
   </div>
 }

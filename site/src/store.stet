@@ -11,9 +11,14 @@ import ./model/waiting { Subject, rescheduled }
 pub const storage_key = "waiting-for-rain"
 
 pub data Saved { ranch: Ranch, moves: List<Move> }
+  where are_distinct(moves.map(move => move.id))
+    and are_distinct(ranch.pastures.map(pasture => pasture.id))
+
 pub Saved is Json
 
-const first_visit = Saved { ranch: sample_ranch, moves: sample_moves }
+fn are_distinct(ids: [Int]) -> Bool { Set.of(ids).size == ids.size }
+
+pub const first_visit = Saved { ranch: sample_ranch, moves: sample_moves }
 
 var history = History<Saved>.new()
 
@@ -26,9 +31,14 @@ pub live ranch = @slot.value.ranch
 pub live moves = @slot.value.moves
 pub live can_undo = @history.can_undo()
 pub live can_redo = @history.can_redo()
+pub live is_unreadable = @slot.is_unreadable
 
-fn save(next: Saved) {
-  if next == @slot.value { return }
+pub fn is_current(saved: Saved) -> Bool { saved == @slot.value }
+
+pub fn as_json() -> Text { json.encode(@slot.value) }
+
+pub fn save(next: Saved) {
+  if is_current(next) { return }
   @sliding = none
   @history.record(@slot.value)
   @slot.set(next)
@@ -66,7 +76,7 @@ pub fn reschedule(subject: Subject, week: Weeks) { save_moves(rescheduled(@moves
 // pending. Undo takes the whole drag back at once.
 pub fn slide(id: Int, week: Weeks) {
   next = Saved { ranch: @ranch, moves: rescheduled(@moves, :one_move(id), week) }
-  if next == @slot.value { return }
+  if is_current(next) { return }
   if @sliding == id { @slot.set(next) } else { save(next) }
   @sliding = id
 }

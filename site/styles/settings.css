@@ -8,6 +8,8 @@
   [type="number"] { appearance: textfield; font-variant-numeric: tabular-nums; text-align: right }
 }
 
+#sample-note { color: var(--faint); font-size: 12px; line-height: 1.35 }
+
 .groups { display: grid; grid-template-columns: repeat(auto-fill, minmax(min(300px, 100%), 1fr)); gap: 20px 32px; padding: 14px 0 }
 
 .group {

@@ -1,5 +1,6 @@
 // The panel beside the charts, where every assumption can be seen and changed.
 import widgets/tabs
+import ../store
 import ./feed_tab { FeedTab }
 import ./grass_tab { GrassTab }
 import ./herd_tab { HerdTab }
@@ -19,6 +20,11 @@ pub view Assumptions() {
 
   <aside class="assumptions" aria-label="Assumptions">
     <h2>"Your ranch and your guesses"</h2>
+    if store.ranch.name == store.first_visit.ranch.name {
+      <p id="sample-note">
+        "{store.ranch.name} is invented. Type your own numbers over it, and they're kept in this browser."
+      </p>
+    }
     <tabs.Tabs
       id="topics"
       aria-label="Topics"

@@ -1,6 +1,7 @@
 // The bar along the top of the page.
 import icons { Icon }
 import ../store
+import ./ranch_menu { RanchMenu }
 
 pub view Masthead() {
   <header class="masthead">
@@ -25,6 +26,7 @@ pub view Masthead() {
       >
         <Icon name={icons.redo_2}/>
       </button>
+      <RanchMenu/>
     </div>
   </header>
 }

@@ -1,0 +1,63 @@
+// Keeps a ranch in a file, opens one, or goes back to the sample.
+import browser
+import icons { Icon }
+import json
+import widgets/dialog
+import widgets/menus
+import widgets/toasts
+import ../store { Saved }
+
+pub view RanchMenu() {
+  var is_opening = false
+
+  <menus.Menu class="ghost icon" aria-label="Ranch file" data-tip="Save, open or start over">
+    view label() { <Icon name={icons.folder_open}/> }
+    <menus.MenuItem on.click={Files.download(File([store.as_json()], "ranch.json"))}>
+      "Save to a file"
+    </menus.MenuItem>
+    <menus.MenuItem on.click={@is_opening = true}>"Open a file"</menus.MenuItem>
+    <menus.MenuItem on.click={switch_to(store.first_visit)}>
+      "Go back to the sample ranch"
+    </menus.MenuItem>
+  </menus.Menu>
+  if @is_opening { <OpenDialog on.close={@is_opening = false}/> }
+}
+
+fn switch_to(saved: Saved) {
+  if store.is_current(saved) { return toasts.show("{saved.ranch.name} is already open.") }
+  store.save(saved)
+  toasts.show("Opened {saved.ranch.name}. Undo brings back what you had.")
+}
+
+view OpenDialog(on.close) {
+  var failures = 0
+
+  action open(file: File) {
+    queue if running
+
+    text = await Files.read_text(file)
+    if json.try_decode<Saved>(text else "") is some(saved) {
+      switch_to(saved)
+      await on.close()
+    } else {
+      @failures += 1
+    }
+  }
+
+  <dialog.Dialog aria-label="Open a ranch" on.close={on.close()}>
+    <form on.submit={on.close()}>
+      <h2>"Open a ranch"</h2>
+      <label>
+        "A file that this page saved"
+        // A new key replaces the field, so that the same file can be chosen again.
+        <input type="file" key={@failures} on.change={for file in event.files { open(file) }}/>
+      </label>
+      if @failures > 0 {
+        <p class="alert danger" role="alert">
+          "That file isn't a ranch that this page can read, so nothing has changed."
+        </p>
+      }
+      <footer><button>"Cancel"</button></footer>
+    </form>
+  </dialog.Dialog>
+}

@@ -1,0 +1,52 @@
+import test_tabs { BrowserTab, css, open_tab, role }
+import ../helpers { cow_sales, open_ranch, saved_in }
+import ../model/small_ranch { small_ranch }
+
+with test_tabs
+
+fn choose(tab: BrowserTab, item: Str) {
+  tab.click("Ranch file")
+  tab.click(item)
+}
+
+fn open_file(tab: BrowserTab, bytes: [u8]) {
+  choose(tab, "Open a file")
+  tab.add_file("ranch.json", "application/json", bytes)
+  tab.type("A file that this page saved", "ranch.json")
+}
+
+test "a ranch that's saved to a file opens in another browser" {
+  tab = open_ranch(cow_sales)
+  choose(tab, "Save to a file")
+  other = open_tab("/", browser: "phone")
+  open_file(other, tab.downloads()[0].body)
+  expect saved_in(other) == saved_in(tab) and other.count(role(:dialog)) == 0
+}
+
+test "a file that's damaged, out of range or has two moves with one id changes nothing" {
+  good = json.encode(Saved { ranch: small_ranch(), moves: cow_sales })
+  tab = open_ranch([])
+  bad = each(
+    good.replace("herd", "hurd"),
+    good.replace(`"weeks":8`, `"weeks":0`),
+    good.replace(`"id":2,"week"`, `"id":1,"week"`),
+  )
+  open_file(tab, bad)
+  expect tab.has_text(css("dialog .alert"), "nothing has changed")
+  expect saved_in(tab).moves.is_empty()
+}
+
+test "going back to the sample can be undone" {
+  tab = open_ranch(cow_sales)
+  choose(tab, "Go back to the sample ranch")
+  expect tab.value("Ranch name") == "Dry Fork Ranch" and tab.count(css("#sample-note")) == 1
+  tab.click("Undo")
+  expect saved_in(tab).moves == cow_sales and tab.count(css("#sample-note")) == 0
+}
+
+test "the page says so if it can't read what was saved" {
+  tab = open_tab("/")
+  tab.store(:local, store.storage_key, "not a ranch")
+  tab.reload()
+  expect tab.has_text(css(".alert"), "couldn't be read")
+}
