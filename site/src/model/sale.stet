@@ -4,6 +4,8 @@ import ./plan { Count }
 
 // The calves that are still on a cow.
 pub fn nursing_calves(herd: Herd, is_weaned: Bool) -> Int {
+  claim 0 <= result <= herd.calves and result <= herd.cows + herd.older_cows
+
   if is_weaned { 0 } else { min(herd.calves, herd.cows + herd.older_cows) }
 }
 

@@ -1,6 +1,6 @@
 // One week on the ranch. The moves are made on its first morning, then the grass grows, and then
 // the animals that are left eat.
-import ./feed { Forage, Meal, Pounds, Stand, grass_in, pounds_per_ton }
+import ./feed { Forage, Meal, Pounds, Stand, grass_in, keeps_reserves, pounds_per_ton }
 import ./herd { ByClass, Class, Herd, by_class, head_in, total, worth }
 import ./outlook { Conditions, full_level }
 import ./plan { Orders }
@@ -44,6 +44,8 @@ pub type Week {
   claim if @meal.short > 0 {
     grass_in(@closing.forage.stands) == 0 and @closing.forage.hay == 0
   }
+  // A week that reports no use of the reserve has taken none from any pasture.
+  claim if @meal.reserve == 0 { keeps_reserves(@opening.forage.stands, @closing.forage.stands) }
   // The animals that leave are just those that are paid for, at this week's prices.
   claim every class: Class {
     @closing.herd.of(class) + @sold.of(class) == @opening.herd.of(class)
@@ -111,13 +113,15 @@ fn upkeep(ranch: Ranch, herd: Herd, is_weaned: Bool) -> Int {
 // Returns the pastures after a week's growth and weathering, and the pounds that they gained.
 fn grow(ranch: Ranch, conditions: Conditions, stands: [Stand]) -> (List<Stand>, Int) {
   claim grass_in(result.0) == grass_in(stands) + result.1
+  claim keeps_reserves(stands, result.0)
 
   var grown = List<Stand>(), gained = 0
   for at, stand in stands {
     invariant grass_in(grown) == grass_in(stands[..at]) + gained
+    invariant keeps_reserves(stands[..at], grown)
 
     pasture = ranch.pastures[at]
-    growth = pasture.acres * conditions.growth / full_level * pasture.vigor / 100
+    growth: Pounds = pasture.acres * conditions.growth / full_level * pasture.vigor / 100
     change = growth - stand.spare() * ranch.weather.weathering.units / 1000
     grown.push(Stand { ..stand, pounds: stand.pounds + change })
     gained += change

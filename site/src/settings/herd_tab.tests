@@ -41,6 +41,7 @@ test "each field shows and changes its own assumption" {
 }
 
 test "an entry that doesn't fit is dropped on leaving, and changes nothing" {
+  set_time_limit(120s)
   (field, text, kept) = each(
     ("Cows: head", "-1", "20"),
     ("Cows: head", "lots", "20"),

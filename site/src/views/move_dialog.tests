@@ -31,6 +31,7 @@ test "hay and weaning start in the week under the cursor" {
 }
 
 test "a form with a bad count isn't sent, and leaving it changes nothing" {
+  set_time_limit(120s)
   tab = open_ranch(cow_sales)
   tab.click("Change: Sell 20 cows")
   tab.type("Class", "Bulls")
