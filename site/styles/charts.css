@@ -42,6 +42,7 @@
 .gridline {
   position: absolute;
   inset-inline: 0;
+  margin-top: -1px;
   border-top: 1px dotted var(--rule);
 
   span { position: absolute; right: calc(100% + 5px); top: -6px; color: var(--faint); font-size: 10px; line-height: 1; white-space: nowrap }
@@ -86,6 +87,8 @@
   font-size: 11px;
   line-height: 18px;
 }
+
+.rain-cloud { position: absolute; top: 3px; margin-left: 3px; font-size: 14px }
 
 .key {
   margin-left: 10px;

@@ -46,8 +46,7 @@
   .bars { fill-opacity: 0.55 }
 }
 
-.unsafe, .safety.broken::before { background: color-mix(in srgb, var(--dry) 11%, transparent) }
-.unsafe { position: absolute; inset-block: 0 }
+.unsafe { position: absolute; inset-block: 0; background: color-mix(in srgb, var(--dry) 11%, transparent) }
 
 .deadline {
   position: absolute;
@@ -74,14 +73,10 @@
   position: absolute;
   top: calc(50% + 14px);
   right: 0;
-  display: flex;
-  align-items: center;
-  gap: 5px;
   color: var(--faint);
   font-size: 11px;
 
   &.broken { color: var(--dry) }
-  &.broken::before { width: 13px; height: 13px; border: 1px solid; content: "" }
 }
 
 @media (width < 720px) {

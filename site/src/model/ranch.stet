@@ -6,12 +6,13 @@ import ./future { ByFuture }
 import ./herd { ByClass, Head }
 
 pub type Tenths = Decimal(1)
+pub type Hundredths = Decimal(2)
 
 pub type Amount = Int where 0 <= it <= 1_000_000
 pub type Rate = Int where 0 <= it <= 10_000
 pub type Percent = Int where 0 <= it <= 500
 pub type Fine = Tenths where 0 <= it <= 100
-pub type Fee = Decimal(2) where 0 <= it <= 1000
+pub type Fee = Hundredths where 0 <= it <= 1000
 pub type Weeks = Int where 0 <= it <= 52
 
 pub type Balance = Int where -100_000_000 <= it <= 100_000_000

@@ -45,7 +45,9 @@ pub type Week {
     grass_in(@closing.forage.stands) == 0 and @closing.forage.hay == 0
   }
   // A week that reports no use of the reserve has taken none from any pasture.
-  claim if @meal.reserve == 0 { keeps_reserves(@opening.forage.stands, @closing.forage.stands) }
+  claim if @meal.reserve == 0 {
+    keeps_reserves(@opening.forage.stands, @closing.forage.stands)
+  }
   // The animals that leave are just those that are paid for, at this week's prices.
   claim every class: Class {
     @closing.herd.of(class) + @sold.of(class) == @opening.herd.of(class)

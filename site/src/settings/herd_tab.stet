@@ -1,5 +1,6 @@
 // The ranch, its season and its cattle.
 import time
+import widgets/toasts
 import ../model/herd { Class }
 import ../model/ranch { StartDate }
 import ../results
@@ -123,6 +124,11 @@ view StartField() {
   fn finish() {
     if @typed is some(day) and StartDate.of(day) is some(start) {
       change_ranch(it => it.start = start)
+    } else {
+      toasts.show(
+        "The first week needs a whole date, with a year from 1900 to 2999.",
+        kind: :warning,
+      )
     }
 
     @typed = store.ranch.start

@@ -60,6 +60,8 @@ test "a refused entry is explained" {
   tab.type("Season length", "45")
   tab.focus("Ranch name")
   expect tab.has_text(css("body"), "Season length: Value must be less than or equal to 44.")
+  enter(tab, "First week", "0027-05-03")
+  expect tab.has_text(css("body"), "with a year from 1900 to 2999")
 }
 
 test "Undo puts a field back" {

@@ -1,4 +1,5 @@
 // The months along the top of the charts, with the cursor's handle and the key to the colors.
+import icons { Icon }
 import ../model/future { Future }
 import ../model/outlook { first_rain }
 import ../results
@@ -14,6 +15,7 @@ pub view Axis() {
     </p>
     <Plot>
       <Months/>
+      <RainClouds/>
       <input
         type="range"
         class="week-slider"
@@ -36,6 +38,16 @@ pub view Axis() {
       }
     </div>
   </div>
+}
+
+view RainClouds() {
+  for future in Future.all {
+    if first_rain(store.ranch, future) is some(week) and week < store.ranch.weeks {
+      <span class="rain-cloud future-{future.name}" style.left="{across(F64(week))}%">
+        <Icon name={icons.cloud_rain}/>
+      </span>
+    }
+  }
 }
 
 view Months() {

@@ -40,7 +40,7 @@ view Deadline(deed: Str) {
   } else {
     <h2><em>"No week"</em> " to {deed} protects your reserve."</h2>
     <p id="reason">
-      "That isn't enough in all three futures. Sell more, buy hay, or bring other moves forward."
+      "At least one future runs short. Sell more, buy hay, bring other moves forward, or make them even if it rains."
     </p>
   }
 }
@@ -72,8 +72,10 @@ fn deficit(weeks: [Week]) -> Int { weeks.sum(week => week.meal.reserve + week.me
 view MoveButton(subject: Subject) {
   week = results.last_safe else return
 
+  is_needed = Future.all.any(future => deficit(results.seasons.of(future)) > 0)
+
   if store.moves.any(move => subject.covers(move) and move.week != week) {
-    <button class="primary small" on.click={store.reschedule(subject, week)}>
+    <button class="small" class.primary={is_needed} on.click={store.reschedule(subject, week)}>
       "Move {if subject is :all_sales { "them" } else { "it" }} to {results.date_of(week)}"
     </button>
   }

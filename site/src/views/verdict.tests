@@ -1,4 +1,4 @@
-import test_tabs { css }
+import test_tabs { css, role }
 import ../helpers { cow_sales, open_ranch }
 import ../model/plan { Move }
 
@@ -36,4 +36,15 @@ test "an empty plan asks for a move, and counts the unfed days" {
     css("#standing"),
     "May 31 if the rain fails, and the herd goes unfed for 14 days.",
   )
+}
+
+test "the page says so when acting too early isn't safe either" {
+  // Weaning by the week of the cow sales keeps the calves on the ranch, and there isn't grass for
+  // them.
+  sales = cow_sales.map(move => Move { ..move, week: 4 })
+  tab = open_ranch(sales + [Move { id: 3, week: 0, decision: :wean }])
+  tab.click("Decision to weigh")
+  tab.click(role(:option, "Waiting to wean early"))
+  expect tab.has_text(css("#reason"), "The shaded weeks before it don't.")
+  expect tab.count(css(".unsafe")) == 2
 }
