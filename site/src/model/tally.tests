@@ -26,3 +26,8 @@ test "cows that are sold are bought back at their future's price, and their calv
 }
 
 expect [149, 150, -149, -150].map(to_dollars) == [1, 2, -1, -2]
+
+test "upkeep and the calves' ration are charged for each week that they're needed" {
+  expect lines_for(:dry, [Move { id: 1, week: 5, decision: :wean }])[Int(Line.upkeep)]
+    == -3 * 40 * 7
+}

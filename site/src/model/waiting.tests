@@ -43,3 +43,13 @@ test "moving all the sales leaves the other moves where they are" {
   moves = cow_sales + [Move { id: 3, week: 1, decision: :wean }]
   expect rescheduled(moves, :all_sales, 5).map(move => move.week) == [5, 5, 1]
 }
+
+test "until another move is chosen, a sale of breeding stock is the one that's weighed" {
+  others = [
+    Move { id: 3, week: 1, decision: :sell(:yearlings, 5) },
+    Move { id: 4, week: 1, decision: :wean },
+  ]
+  expect subject_in(cow_sales + others, none) == :one_move(2)
+  expect subject_in(cow_sales + others, :one_move(4)) == :one_move(4)
+  expect subject_in(others, :one_move(2)) == :one_move(3)
+}

@@ -51,3 +51,11 @@ test "each pasture grows by its vigor, and loses a share of its spare grass" {
   expect stands[0].pounds == 50_000 + 15_000 - 4000 - 14_000
   expect stands[1].pounds == 30_000 + 5000 - 2000
 }
+
+test "an animal eats more as it grows" {
+  var ranch = small_ranch()
+  ranch.herd.yearlings.daily_gain = 2.5
+
+  // At 535 lb, each of the ten eats 149 lb and not 140.
+  expect week_with([], ranch: ranch).meal.need == 14_090
+}
