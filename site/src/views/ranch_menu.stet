@@ -2,6 +2,7 @@
 import browser
 import icons { Icon }
 import json
+import uploads
 import widgets/dialog
 import widgets/menus
 import widgets/toasts
@@ -30,7 +31,7 @@ fn switch_to(saved: Saved) {
 }
 
 view OpenDialog(on.close) {
-  var failures = 0
+  var has_failed = false
 
   action open(file: File) {
     queue if running
@@ -40,19 +41,20 @@ view OpenDialog(on.close) {
       switch_to(saved)
       await on.close()
     } else {
-      @failures += 1
+      @has_failed = true
     }
   }
 
   <dialog.Dialog aria-label="Open a ranch" on.close={on.close()}>
     <form on.submit={on.close()}>
       <h2>"Open a ranch"</h2>
-      <label>
-        "A file that this page saved"
-        // A new key replaces the field, so that the same file can be chosen again.
-        <input type="file" key={@failures} on.change={for file in event.files { open(file) }}/>
-      </label>
-      if @failures > 0 {
+      <uploads.DropZone class="empty" on.files={for file in value { open(file) }}>
+        <p>"Drop a saved ranch here."</p>
+        <uploads.FileButton on.files={for file in value { open(file) }}>
+          "Choose a file"
+        </uploads.FileButton>
+      </uploads.DropZone>
+      if @has_failed {
         <p class="alert danger" role="alert">
           "That file isn't a ranch that this page can read, so nothing has changed."
         </p>

@@ -12,7 +12,7 @@ fn choose(tab: BrowserTab, item: Str) {
 fn open_file(tab: BrowserTab, bytes: [u8]) {
   choose(tab, "Open a file")
   tab.add_file("ranch.json", "application/json", bytes)
-  tab.type("A file that this page saved", "ranch.json")
+  tab.drop_files(css(".drop-zone"), ["ranch.json"])
 }
 
 test "a ranch that's saved to a file opens in another browser" {
