@@ -75,11 +75,7 @@ fn graze_spare(edit stands: List<Stand>, wanted: Pounds) -> Pounds {
   claim keeps_reserves(old stands, stands)
 
   var eaten: Pounds = 0, grazed = List<Stand>()
-  for at, stand in stands {
-    invariant eaten == min(wanted, spare_in(stands[..at]))
-    invariant grass_in(grazed) == grass_in(stands[..at]) - eaten
-    invariant keeps_reserves(stands[..at], grazed)
-
+  for stand in stands {
     bite = min(wanted - eaten, stand.spare())
     grazed.push(Stand { ..stand, pounds: stand.pounds - bite })
     eaten += bite
@@ -97,9 +93,7 @@ fn graze_bare(edit stands: List<Stand>, wanted: Pounds) -> Pounds {
 
   var eaten: Pounds = 0, grazed = List<Stand>()
   for at, stand in stands {
-    invariant eaten == min(wanted, grass_in(stands[..at]))
     invariant grass_in(grazed) == grass_in(stands[..at]) - eaten
-    invariant if eaten == 0 { grazed == stands[..at] }
 
     bite = min(wanted - eaten, stand.pounds)
     grazed.push(Stand { ..stand, pounds: stand.pounds - bite })

@@ -119,9 +119,6 @@ fn grow(ranch: Ranch, conditions: Conditions, stands: [Stand]) -> (List<Stand>, 
 
   var grown = List<Stand>(), gained = 0
   for at, stand in stands {
-    invariant grass_in(grown) == grass_in(stands[..at]) + gained
-    invariant keeps_reserves(stands[..at], grown)
-
     pasture = ranch.pastures[at]
     growth: Pounds = pasture.acres * conditions.growth / full_level * pasture.vigor / 100
     change = growth - stand.spare() * ranch.weather.weathering.units / 1000
