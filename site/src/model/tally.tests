@@ -3,9 +3,9 @@ import ./plan { Move }
 import ./season { run }
 import ./small_ranch { small_ranch }
 
-fn lines_for(future: Future, moves: [Move]) -> List<Int> {
-  weeks = run(small_ranch(), forecast(small_ranch(), future), moves)
-  Line.all.map(line => line.dollars(small_ranch(), future, weeks))
+fn lines_for(future: Future, moves: [Move], ranch: Ranch = small_ranch()) -> List<Int> {
+  weeks = run(ranch, forecast(ranch, future), moves)
+  Line.all.map(line => line.dollars(ranch, future, weeks))
 }
 
 test "doing nothing in a drought pays for ten tons of reserve and fourteen of missing feed" {
@@ -30,4 +30,30 @@ expect [149, 150, -149, -150].map(to_dollars) == [1, 2, -1, -2]
 test "upkeep and the calves' ration are charged for each week that they're needed" {
   expect lines_for(:dry, [Move { id: 1, week: 5, decision: :wean }])[Int(Line.upkeep)]
     == -3 * 40 * 7
+}
+
+test "each class of breeding stock is bought back at its own price, and no other class is" {
+  (class, dollars) = each(
+    (Class.cows, -3600),
+    (Class.older_cows, -1800),
+    (Class.bulls, -6000),
+    (Class.yearlings, 0),
+    (Class.calves, 0),
+  )
+
+  // The page has no field for these two, but a file can hold them.
+  var ranch = small_ranch()
+  (ranch.herd.yearlings.buy_back, ranch.herd.calves.buy_back) = (900, 700)
+  moves = [Move { id: 1, week: 0, decision: :sell(class, 1) }]
+  expect lines_for(:soon, moves, ranch: ranch)[Int(Line.buy_back)] == dollars
+}
+
+test "reserve that's grazed and feed that's missing are counted from the first week to the last" {
+  // With no spare grass and no hay, all 56 tons come from the reserve, or are missing.
+  (reserve, grazed, missing) = each((600, -16_800, 0), (0, 0, -56_000))
+  var ranch = small_ranch()
+  (ranch.hay_tons, ranch.reserve_per_acre) = (0, reserve)
+  for edit pasture in ranch.pastures { pasture.standing_per_acre = reserve }
+  lines = lines_for(:dry, [], ranch: ranch)
+  expect (lines[Int(Line.reserve_eaten)], lines[Int(Line.shortage)]) == (grazed, missing)
 }

@@ -1,6 +1,7 @@
 import test_tabs { css }
 import ../helpers { open_ranch, readout }
 import ../model/plan { Move }
+import ../model/small_ranch { small_ranch }
 
 with test_tabs
 
@@ -51,4 +52,22 @@ test "pointing at one chart moves the cursor in all of them" {
   expect tab.is_visible("Week of May 24")
   expect readout(tab, "#grass") == ["32 t", "12 t", "12 t"]
   expect (tab.bounding_box(css("#cash .cursor")).x - plot.x - plot.width * 3.0 / 8.0).abs() < 1.0
+}
+
+test "cash is what's left after each week's sales, hay, upkeep and calf ration" {
+  var ranch = small_ranch()
+  ranch.market.upkeep = 10
+  moves: List<Move> = [
+    Move { id: 1, week: 1, decision: :buy_hay(10) },
+    Move { id: 2, week: 2, decision: :wean },
+    Move { id: 3, week: 2, decision: :sell(:bulls, 1) },
+  ]
+
+  // Upkeep is $910 a week, and the hay costs $2,200. Unless it rains soon, the bull then brings
+  // $2,700 and saves $10, and the ration costs $280.
+  tab = open_ranch(moves, ranch: ranch)
+  for week, cash in ["$9.1k $9.1k $9.1k", "$6k $6k $6k", "$5.1k $7.5k $7.5k"] {
+    tab.type("Cursor", "{week}")
+    expect readout(tab, "#cash").join(" ") == cash
+  }
 }

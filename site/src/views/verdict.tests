@@ -1,6 +1,7 @@
 import test_tabs { css, role }
 import ../helpers { cow_sales, open_ranch }
 import ../model/plan { Move }
+import ../model/small_ranch { small_ranch }
 
 with test_tabs
 
@@ -47,4 +48,34 @@ test "the page says so when acting too early isn't safe either" {
   tab.click(role(:option, "Waiting to wean early"))
   expect tab.has_text(css("#reason"), "The shaded weeks before it don't.")
   expect tab.count(css(".unsafe")) == 2
+}
+
+test "hunger raises the alarm on a ranch that keeps no reserve, until the plan is mended" {
+  var ranch = small_ranch()
+  ranch.reserve_per_acre = 0
+
+  // The 42 tons last six weeks, so the sale comes just too late.
+  tab = open_ranch([cow_sales[1]], ranch: ranch)
+  expect tab.texts(css("#standing.broken")) == [
+    "As planned, your spare grass and hay run out in the week of Jun 14 if the rain fails, and the herd goes unfed for 14 days.",
+  ]
+  expect tab.texts(css(".standing button.primary")) == ["Move it to May 24"]
+
+  tab.type("Week to sell 20 cows", "1")
+  expect tab.texts(css("#standing:not(.broken)"))
+    == ["As planned, the herd is fed and the reserve is never grazed, in all three futures."]
+  expect tab.texts(css(".standing button:not(.primary)")) == ["Move it to May 24"]
+}
+
+test "the warning names the future that's furthest short, counting reserve and missing feed alike" {
+  // Rain soon calls the sale off and grows nothing, so that future needs 56 tons and the others
+  // 40.6. With a reserve of 10 tons, they're 26 and 10.6 short, and all three graze the whole of
+  // it. With one of 30 tons on top of the same spare grass, none of them misses any feed.
+  (reserve, ending) = each((100, ", and the herd goes unfed for 16 days."), (300, "."))
+  var ranch = small_ranch()
+  (ranch.hay_tons, ranch.reserve_per_acre, ranch.weather.growth.wet_level) = (0, reserve, 0)
+  for edit pasture in ranch.pastures { pasture.standing_per_acre += reserve - 100 }
+  expect open_ranch([cow_sales[0]], ranch: ranch).texts(css("#standing.broken")) == [
+    "As planned, your spare grass and hay run out in the week of May 31 if rain comes soon{ending}",
+  ]
 }
