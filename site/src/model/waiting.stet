@@ -3,9 +3,9 @@ import ./future { ByFuture, Future, by_future }
 import ./outlook { Conditions }
 import ./plan { Move }
 import ./ranch { Ranch, Weeks }
+import ./reserve { first_breach }
 import ./season { differ_only_from, run }
 import ./tally { result_of }
-import ./week { Week }
 
 // The decision that's being weighed.
 pub type Subject = one_move(id: Int) | all_sales
@@ -52,14 +52,6 @@ pub fn is_safe(trial: Trial) -> Bool {
   claim result == every future: Future { trial.of(future).is_protected }
 
   trial.soon.is_protected and trial.late.is_protected and trial.dry.is_protected
-}
-
-// The first week in which the spare grass and the hay aren't enough. Hunger counts too, or a ranch
-// that kept no reserve would always look safe.
-pub fn first_breach(weeks: [Week]) -> Size? {
-  claim (result is none) == every week in weeks { week.meal.reserve == 0 and week.meal.short == 0 }
-
-  weeks.find_where(week => week.meal.grass + week.meal.hay < week.meal.need)
 }
 
 fn ending_of(ranch: Ranch, future: Future, forecast: [Conditions], moves: [Move]) -> Ending {

@@ -1,8 +1,8 @@
 // The answer in words: how long she can wait, and how the plan fares as it stands.
 import icons { Icon }
 import ../model/future { Future }
-import ../model/waiting { Subject, first_breach, is_safe }
-import ../model/week { Week }
+import ../model/reserve { deficit, first_breach, worst_future }
+import ../model/waiting { Subject, is_safe }
 import ../results
 import ../store
 import ../words
@@ -46,8 +46,7 @@ view Deadline(deed: Str) {
 }
 
 view PlanStanding() {
-  // Where the futures tie, the driest is named.
-  worst = Future.all.reversed().min_by(future => -deficit(results.seasons.of(future))) else :dry
+  worst = worst_future(results.seasons)
   weeks = results.seasons.of(worst)
   unfed_days = weeks.sum(week => week.meal.unfed_days())
 
@@ -65,9 +64,6 @@ view PlanStanding() {
     }
   </p>
 }
-
-// The pounds that the spare grass and the hay didn't cover.
-fn deficit(weeks: [Week]) -> Int { weeks.sum(week => week.meal.reserve + week.meal.short) }
 
 view MoveButton(subject: Subject) {
   week = results.last_safe else return

@@ -1,0 +1,58 @@
+// Whether a season protects the grass reserve, and if it doesn't, from when and by how much.
+import ./feed { keeps_reserves }
+import ./future { ByFuture, Future }
+import ./season { follows_on }
+import ./week { Week }
+
+// Hunger counts too, or a ranch that kept no reserve would always look safe.
+pub spec fn is_breach(week: Week) -> Bool { week.meal.reserve > 0 or week.meal.short > 0 }
+
+pub spec fn protects_reserve(weeks: [Week]) -> Bool {
+  every week in weeks { not is_breach(week) }
+}
+
+// The first week in which the spare grass and the hay aren't enough.
+pub fn first_breach(weeks: [Week]) -> Size? {
+  claim (result is none) == protects_reserve(weeks)
+  claim if result is some(first) {
+    first < weeks.size and is_breach(weeks[first]) and protects_reserve(weeks[..first])
+  }
+
+  weeks.find_where(week => week.meal.grass + week.meal.hay < week.meal.need)
+}
+
+pub spec fn uncovered_need(weeks: [Week]) -> Int {
+  weeks.sum(week => week.meal.need - week.meal.grass - week.meal.hay)
+}
+
+// The pounds that the spare grass and the hay didn't cover.
+pub fn deficit(weeks: [Week]) -> Int {
+  claim result == uncovered_need(weeks)
+  claim result >= 0 and (result == 0) == protects_reserve(weeks)
+
+  weeks.sum(week => week.meal.reserve + week.meal.short)
+}
+
+// The future that's furthest short. Where they tie, it's the driest.
+pub fn worst_future(seasons: ByFuture<List<Week>>) -> Future {
+  claim every other: Future {
+    uncovered_need(seasons.of(other)) <= uncovered_need(seasons.of(result))
+  }
+
+  // The page looks only at this future before it gives the all-clear for all three.
+  claim if protects_reserve(seasons.of(result)) {
+    every other: Future { protects_reserve(seasons.of(other)) }
+  }
+
+  Future.all.reversed().min_by(future => -deficit(seasons.of(future))) else :dry
+}
+
+// What a rancher means by "protected": no pasture ends a week under its reserve, or under what it
+// started with if that was less, and the herd never goes a day without feed.
+pub proof fn a_protected_season_does_no_harm(weeks: [Week], at: Size) {
+  require at < weeks.size and follows_on(weeks) and protects_reserve(weeks)
+  claim keeps_reserves(weeks[0].opening.forage.stands, weeks[at].closing.forage.stands)
+  claim weeks[at].meal.unfed_days() == 0
+
+  if at > 0 { a_protected_season_does_no_harm(weeks, at - 1) }
+}
