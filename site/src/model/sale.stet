@@ -2,11 +2,27 @@
 import ./herd { ByClass, Class, Herd }
 import ./plan { Count }
 
+spec fn mothers_in(herd: Herd) -> Int { herd.cows + herd.older_cows }
+
 // The calves that are still on a cow.
 pub fn nursing_calves(herd: Herd, is_weaned: Bool) -> Int {
-  claim 0 <= result <= herd.calves and result <= herd.cows + herd.older_cows
+  claim 0 <= result <= herd.calves and result <= mothers_in(herd)
+  claim if is_weaned { result == 0 } else { result == herd.calves or result == mothers_in(herd) }
 
   if is_weaned { 0 } else { min(herd.calves, herd.cows + herd.older_cows) }
+}
+
+// The calves that leave along with this many of the herd's cows.
+fn calves_at_side(herd: Herd, is_weaned: Bool, cows: Count) -> Count {
+  // It's those cows' share of the nursing calves, rounded down.
+  claim if mothers_in(herd) == 0 {
+    result == 0
+  } else {
+    0 <= nursing_calves(herd, is_weaned) * cows - result * mothers_in(herd) < mothers_in(herd)
+  }
+
+  mothers = herd.cows + herd.older_cows
+  if mothers == 0 { 0 } else { nursing_calves(herd, is_weaned) * cows / mothers }
 }
 
 // Takes as many of each class as were asked for, or all that are left. A cow that's sold before
@@ -19,16 +35,20 @@ pub fn pick_for_sale(herd: Herd, is_weaned: Bool, asked: ByClass<Count>) -> Herd
 
   claim min(asked.calves, herd.calves) <= result.calves
   claim result.calves <= asked.calves + result.cows + result.older_cows
+  claim result.calves == min(
+    asked.calves + calves_at_side(herd, is_weaned, result.cows + result.older_cows),
+    herd.calves,
+  )
+
+  // Before weaning, a sale never adds to the calves that have no cow.
+  claim if not is_weaned {
+    (herd.calves - result.calves) - (mothers_in(herd) - mothers_in(result))
+      <= max(herd.calves - mothers_in(herd), 0)
+  }
 
   cows = min(asked.cows, herd.cows)
   older_cows = min(asked.older_cows, herd.older_cows)
-  mothers = herd.cows + herd.older_cows
-  pairs = if mothers == 0 {
-    0
-  } else {
-    nursing_calves(herd, is_weaned) * (cows + older_cows) / mothers
-  }
-
+  pairs = calves_at_side(herd, is_weaned, cows + older_cows)
   ByClass {
     cows,
     older_cows,
