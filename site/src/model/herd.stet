@@ -39,6 +39,8 @@ pub type Head = Int where 0 <= it <= 100_000
 pub type Herd = ByClass<Head>
 
 pub fn head_in(herd: Herd) -> Int {
+  claim result == Class.all.sum(class => herd.of(class))
+
   herd.cows + herd.older_cows + herd.bulls + herd.yearlings + herd.calves
 }
 

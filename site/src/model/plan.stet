@@ -26,7 +26,46 @@ pub type Count = Int where it >= 0
 // One week's moves added together, so that their order in the plan can't matter.
 pub data Orders { weans: Bool, head_to_sell: ByClass<Count>, tons_to_buy: Count }
 
+// What the calendar asks of one week. These use none of the methods above, so that a slip in one of
+// those can't change the claims along with the code.
+pub spec fn is_due(move: Move, week: Int, has_rained: Bool) -> Bool {
+  move.week == week and if has_rained { not move.only_if_dry }
+}
+
+pub spec fn is_weaning_due(moves: [Move], week: Int, has_rained: Bool) -> Bool {
+  any move in moves { is_due(move, week, has_rained) and move.decision is :wean }
+}
+
+pub spec fn head_due(moves: [Move], week: Int, has_rained: Bool, class: Class) -> Int {
+  moves.sum(move => match move.decision {
+    :sell(sold, head) if sold == class and is_due(move, week, has_rained) => head
+    else => 0
+  })
+}
+
+pub spec fn tons_due(moves: [Move], week: Int, has_rained: Bool) -> Int {
+  moves.sum(move => match move.decision {
+    :buy_hay(tons) if is_due(move, week, has_rained) => tons
+    else => 0
+  })
+}
+
 pub fn orders_for(moves: [Move], week: Int, has_rained: Bool) -> Orders {
+  claim result.weans == is_weaning_due(moves, week, has_rained)
+  claim every class: Class {
+    result.head_to_sell.of(class) == head_due(moves, week, has_rained, class)
+  }
+
+  claim result.tons_to_buy == tons_due(moves, week, has_rained)
+
+  prove every class: Class {
+    moves.filter(move => move.is_made(week, has_rained)).sum(move => move.head_to_sell(class))
+      == head_due(moves, week, has_rained, class)
+  } by {
+    what_is_made_is_due(moves, week, has_rained, class)
+  }
+
+  proof what_is_made_is_due(moves, week, has_rained, :cows)
   add_up(moves.filter(move => move.is_made(week, has_rained)))
 }
 
@@ -35,5 +74,15 @@ fn add_up(moves: [Move]) -> Orders {
     weans: moves.any(move => move.decision is :wean),
     head_to_sell: by_class<Count>(class => moves.sum(move => move.head_to_sell(class))),
     tons_to_buy: moves.sum(move => move.tons_to_buy()),
+  }
+}
+
+proof fn what_is_made_is_due(moves: [Move], week: Int, has_rained: Bool, class: Class) {
+  spec made = moves.filter(move => move.is_made(week, has_rained))
+  claim made.sum(move => move.head_to_sell(class)) == head_due(moves, week, has_rained, class)
+  claim made.sum(move => move.tons_to_buy()) == tons_due(moves, week, has_rained)
+
+  if moves.size > 0 {
+    what_is_made_is_due(moves[..moves.size - 1], week, has_rained, class)
   }
 }

@@ -13,7 +13,7 @@ pub fn nursing_calves(herd: Herd, is_weaned: Bool) -> Int {
 }
 
 // The calves that leave along with this many of the herd's cows.
-fn calves_at_side(herd: Herd, is_weaned: Bool, cows: Count) -> Count {
+pub fn calves_at_side(herd: Herd, is_weaned: Bool, cows: Count) -> Count {
   // It's those cows' share of the nursing calves, rounded down.
   claim if mothers_in(herd) == 0 {
     result == 0

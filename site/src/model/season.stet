@@ -1,8 +1,9 @@
 // Runs a plan through one future, a week at a time.
 import ./herd { Class }
 import ./outlook { Conditions }
-import ./plan { Move, Orders, orders_for }
+import ./plan { Move, Orders, head_due, is_weaning_due, orders_for, tons_due }
 import ./ranch { Ranch }
+import ./sale { calves_at_side }
 import ./week { Week, live_week, opening_holdings }
 
 pub fn run(ranch: Ranch, forecast: [Conditions], moves: [Move]) -> List<Week> {
@@ -54,6 +55,39 @@ spec fn is_lived_with(
 // Each week opens with just what the one before it closed with.
 pub spec fn follows_on(weeks: [Week]) -> Bool {
   every at in 1..weeks.size { weeks[at].opening == weeks[at - 1].closing }
+}
+
+// Each week does all that the calendar asks of it, and nothing else.
+pub proof fn each_week_follows_the_calendar(
+  ranch: Ranch,
+  forecast: [Conditions],
+  moves: [Move],
+  at: Size,
+  class: Class,
+) {
+  require at < forecast.size and run(ranch, forecast, moves) returns _
+
+  spec week = run(ranch, forecast, moves)[at]
+  spec has_rained = forecast[at].has_rained
+  claim week.conditions == forecast[at]
+
+  spec tons = tons_due(moves, at, has_rained)
+  claim week.hay_bought == tons * 2000 and week.hay_cents == tons * forecast[at].hay_cents_per_ton
+
+  claim week.closing.is_weaned
+    == (week.opening.is_weaned
+      or is_weaning_due(moves, at, has_rained)
+      or at >= ranch.weaning.usual_after)
+
+  spec cows_sold = week.sold.cows + week.sold.older_cows
+  spec at_side = if class is :calves {
+    calves_at_side(week.opening.herd, week.closing.is_weaned, cows_sold)
+  } else {
+    0
+  }
+
+  claim week.sold.of(class)
+    == min(head_due(moves, at, has_rained, class) + at_side, week.opening.herd.of(class))
 }
 
 pub proof fn each_animal_is_sold_once_or_kept(weeks: [Week], class: Class) {

@@ -11,6 +11,15 @@ import ./sale { nursing_calves, pick_for_sale }
 pub data Holdings { herd: Herd, is_weaned: Bool, forage: Forage, cents: Int }
 
 pub fn opening_holdings(ranch: Ranch) -> Holdings {
+  claim every class: Class { result.herd.of(class) == ranch.herd.of(class).head }
+  claim not result.is_weaned
+  claim result.forage.hay == ranch.hay_tons * 2000 and result.cents == ranch.cash * 100
+  claim result.forage.stands.size == ranch.pastures.size
+  claim every at, pasture in ranch.pastures {
+    result.forage.stands[at].pounds == pasture.acres * pasture.standing_per_acre
+      and result.forage.stands[at].reserve == pasture.acres * ranch.reserve_per_acre
+  }
+
   stands = ranch.pastures.map(pasture => Stand {
     pounds: pasture.acres * pasture.standing_per_acre,
     reserve: pasture.acres * ranch.reserve_per_acre,
@@ -64,6 +73,18 @@ pub fn live_week(
 ) -> Week {
   claim result.opening == opening and result.conditions == conditions
   claim result.sold == pick_for_sale(opening.herd, result.closing.is_weaned, orders.head_to_sell)
+  claim result.hay_bought == orders.tons_to_buy * 2000
+  claim result.hay_cents == orders.tons_to_buy * conditions.hay_cents_per_ton
+
+  // Calves stay on their cows until they're ordered off or the usual week comes, and never go back.
+  claim (not result.closing.is_weaned)
+    == (not opening.is_weaned and not orders.weans and week < ranch.weaning.usual_after)
+
+  // Upkeep is paid on just the animals that stay, and the ration on just the weaned calves.
+  spec rationed = if result.closing.is_weaned { result.closing.herd.calves } else { 0 }
+  claim result.upkeep_cents
+    == head_in(result.closing.herd) * ranch.market.upkeep.units
+      + 7 * rationed * ranch.weaning.ration_cost.units
 
   // Only the animals that stay are fed, so one that's sold eats nothing from that week on.
   claim result.meal.need == appetite(ranch, week, result.closing.herd, result.closing.is_weaned)
