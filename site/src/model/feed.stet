@@ -8,11 +8,15 @@ pub type Pounds = Int where it >= 0
 // The grass in one pasture, and how much of it the rancher means to leave standing.
 pub data Stand { pounds: Pounds, reserve: Pounds }
 
-pub fn Stand.spare(self) -> Pounds { max(@pounds - @reserve, 0) }
+pub fn Stand.spare(self) -> Pounds {
+  claim @pounds - result == min(@pounds, @reserve)
+
+  max(@pounds - @reserve, 0)
+}
 
 pub spec fn grass_in(stands: [Stand]) -> Int { stands.sum(stand => stand.pounds) }
 
-spec fn spare_in(stands: [Stand]) -> Int { stands.sum(stand => stand.spare()) }
+pub spec fn spare_in(stands: [Stand]) -> Int { stands.sum(stand => stand.spare()) }
 
 pub data Forage { stands: List<Stand>, hay: Pounds }
 

@@ -1,10 +1,13 @@
 // Puts one figure on a season, so that two plans can be compared. Cash alone would flatter a plan
 // that sells the cows or eats the reserve, so the breeding herd is bought back to its first size,
 // and all that's left or owed is priced.
-import ./feed { pounds_per_ton }
+import ./feed { pounds_per_ton, spare_in }
 import ./future { Future }
-import ./herd { Class }
+import ./herd { ByClass, Class, Herd }
+import ./outlook { Conditions }
+import ./plan { Move }
 import ./ranch { Ranch }
+import ./season { each_animal_is_sold_once_or_kept, each_sale_is_paid_once, follows_on, run }
 import ./week { Week }
 
 pub table Line  | label: Str {
@@ -22,11 +25,15 @@ pub table Line  | label: Str {
 
 // The season's result in whole dollars, which is the sum of its lines as they're shown.
 pub fn result_of(ranch: Ranch, future: Future, weeks: [Week]) -> Int {
+  require weeks.size > 0
+  claim result == season_result(ranch, future, weeks)
+
   Line.all.sum(line => line.dollars(ranch, future, weeks))
 }
 
 pub fn Line.dollars(self, ranch: Ranch, future: Future, weeks: [Week]) -> Int {
   require weeks.size > 0
+  claim result == nearest_dollar(cents_on(self, ranch, future, weeks))
 
   last = weeks[weeks.size - 1]
   market = ranch.market
@@ -45,11 +52,15 @@ pub fn Line.dollars(self, ranch: Ranch, future: Future, weeks: [Week]) -> Int {
 }
 
 fn market_stock_cents(last: Week) -> Int {
+  claim result == worth_of_young(last.closing.herd, last.conditions.cents_per_head)
+
   classes = Class.all.filter(class => not class.is_breeding)
   classes.sum(class => last.closing.herd.of(class) * last.conditions.cents_per_head.of(class))
 }
 
 fn buy_back_cents(ranch: Ranch, future: Future, last: Week) -> Int {
+  claim result == cost_to_restock(ranch, last.closing.herd) * ranch.market.buy_back.of(future)
+
   dollars = Class.all.filter(class => class.is_breeding).sum(class => {
     stock = ranch.herd.of(class)
     (stock.head - last.closing.herd.of(class)) * stock.buy_back
@@ -65,5 +76,85 @@ fn feed_cents(pounds: Int, dollars_per_ton: Int) -> Int {
 
 // Rounds half away from zero.
 pub fn to_dollars(cents: Int) -> Int {
+  claim result == nearest_dollar(cents)
+  claim -50 <= result * 100 - cents <= 50
+
   if cents < 0 { (cents - 50) / 100 } else { (cents + 50) / 100 }
+}
+
+// The rest of this file says what the tally has to come to. It names each class and shares no
+// helper with the code above, so that one slip can't change both.
+
+pub spec fn season_result(ranch: Ranch, future: Future, weeks: [Week]) -> Int {
+  require weeks.size > 0
+
+  Line.all.sum(line => nearest_dollar(cents_on(line, ranch, future, weeks)))
+}
+
+spec fn cents_on(line: Line, ranch: Ranch, future: Future, weeks: [Week]) -> Int {
+  require weeks.size > 0
+
+  market = ranch.market
+  end = weeks[weeks.size - 1].closing
+  prices = weeks[weeks.size - 1].conditions.cents_per_head
+  match line {
+    :opening_cash => weeks[0].opening.cents
+    :sales => weeks.sum(week => week.sale_cents)
+    :hay_bought => -weeks.sum(week => week.hay_cents)
+    :upkeep => -weeks.sum(week => week.upkeep_cents)
+    :market_stock => worth_of_young(end.herd, prices)
+    :hay_left => by_the_ton(end.forage.hay, market.hay_value)
+    :grass_left => by_the_ton(spare_in(end.forage.stands), market.grass_value)
+    :buy_back => -cost_to_restock(ranch, end.herd) * market.buy_back.of(future)
+    :reserve_eaten => -by_the_ton(weeks.sum(week => week.meal.reserve), market.reserve_cost)
+    :shortage => -by_the_ton(weeks.sum(week => week.meal.short), market.shortage_cost)
+  }
+}
+
+spec fn worth_of_young(herd: Herd, prices: ByClass<Int>) -> Int {
+  herd.yearlings * prices.yearlings + herd.calves * prices.calves
+}
+
+spec fn cost_to_restock(ranch: Ranch, left: Herd) -> Int {
+  (ranch.herd.cows.head - left.cows) * ranch.herd.cows.buy_back
+    + (ranch.herd.older_cows.head - left.older_cows) * ranch.herd.older_cows.buy_back
+    + (ranch.herd.bulls.head - left.bulls) * ranch.herd.bulls.buy_back
+}
+
+spec fn by_the_ton(pounds: Int, dollars: Int) -> Int { pounds * dollars * 100 / 2000 }
+
+spec fn nearest_dollar(cents: Int) -> Int {
+  if cents < 0 { -((50 - cents) / 100) } else { (50 + cents) / 100 }
+}
+
+// The tally and the cash chart tell the same story, so no sale or cost is left out or counted
+// twice.
+pub proof fn the_cash_lines_come_to_the_closing_cash(ranch: Ranch, future: Future, weeks: [Week]) {
+  require weeks.size > 0 and follows_on(weeks)
+  claim weeks[weeks.size - 1].closing.cents
+    == [Line.opening_cash, :sales, :hay_bought, :upkeep].sum(
+      line => cents_on(line, ranch, future, weeks)
+    )
+
+  each_sale_is_paid_once(weeks)
+}
+
+// Selling the breeding herd can't pass for income.
+pub proof fn each_cow_and_bull_that_is_sold_is_bought_back(
+  ranch: Ranch,
+  future: Future,
+  forecast: [Conditions],
+  moves: [Move],
+) {
+  require forecast.size > 0 and run(ranch, forecast, moves) returns _
+
+  spec weeks = run(ranch, forecast, moves)
+  spec dollars = weeks.sum(week => week.sold.of(:cows)) * ranch.herd.cows.buy_back
+    + weeks.sum(week => week.sold.of(:older_cows)) * ranch.herd.older_cows.buy_back
+    + weeks.sum(week => week.sold.of(:bulls)) * ranch.herd.bulls.buy_back
+  claim cents_on(:buy_back, ranch, future, weeks) == -(dollars * ranch.market.buy_back.of(future))
+
+  each_animal_is_sold_once_or_kept(weeks, :cows)
+  each_animal_is_sold_once_or_kept(weeks, :older_cows)
+  each_animal_is_sold_once_or_kept(weeks, :bulls)
 }
