@@ -1,7 +1,6 @@
 // What the model makes of the ranch and its plan, and the week that's being looked at.
 import ./model/future { ByFuture, by_future }
-import ./model/outlook { forecast }
-import ./model/season { run }
+import ./model/season { season_in }
 import ./model/waiting { Subject, last_safe_week, subject_in, try_every_week }
 import ./model/week { Week }
 import ./store
@@ -10,14 +9,13 @@ import ./words
 var pointed_week: Int? = none
 var chosen_subject: Subject? = none
 
-live forecasts = by_future(future => forecast(store.ranch, future))
-pub live seasons = by_future(future => run(store.ranch, @forecasts.of(future), store.moves))
+pub live seasons = by_future(future => season_in(store.ranch, future, store.moves))
 
 // With an empty plan there's no subject, and so there are no trials.
 pub live subject = subject_in(store.moves, @chosen_subject)
 
 pub live trials = match @subject {
-  some(weighed) => try_every_week(store.ranch, @forecasts, store.moves, weighed)
+  some(weighed) => try_every_week(store.ranch, store.moves, weighed)
   none => []
 }
 

@@ -1,9 +1,6 @@
-import ./future { by_future }
-import ./outlook { forecast }
 import ./waiting { last_safe_week, try_every_week }
 
 test "the sample's cow sale has a safe week, and is planned after it" {
-  forecasts = by_future(future => forecast(sample_ranch, future))
-  trials = try_every_week(sample_ranch, forecasts, sample_moves, :one_move(4))
+  trials = try_every_week(sample_ranch, sample_moves, :one_move(4))
   expect last_safe_week(trials) is some(week) and week < sample_moves[3].week
 }

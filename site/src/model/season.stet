@@ -1,10 +1,18 @@
 // Runs a plan through one future, a week at a time.
+import ./future { Future }
 import ./herd { Class }
 import ./outlook { Conditions }
 import ./plan { Move, Orders, head_due, is_weaning_due, orders_for, tons_due }
 import ./ranch { Ranch }
 import ./sale { calves_at_side }
 import ./week { Week, live_week, opening_holdings }
+
+// The season that the page shows for a plan.
+pub fn season_in(ranch: Ranch, future: Future, moves: [Move]) -> List<Week> {
+  claim result.size == ranch.weeks
+
+  run(ranch, outlook.forecast(ranch, future), moves)
+}
 
 pub fn run(ranch: Ranch, forecast: [Conditions], moves: [Move]) -> List<Week> {
   claim result.size == forecast.size

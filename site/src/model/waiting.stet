@@ -1,11 +1,11 @@
 // What waiting is worth. The whole plan is run again with one decision in each week of the season.
 import ./future { ByFuture, Future, by_future }
-import ./outlook { Conditions }
+import ./outlook { Conditions, forecast }
 import ./plan { Move }
 import ./ranch { Ranch, Weeks }
-import ./reserve { first_breach }
-import ./season { differ_only_from, run }
-import ./tally { result_of }
+import ./reserve { first_breach, protects_reserve }
+import ./season { differ_only_from, run, season_in }
+import ./tally { result_of, season_result }
 
 // The decision that's being weighed.
 pub type Subject = one_move(id: Int) | all_sales
@@ -54,18 +54,30 @@ pub fn is_safe(trial: Trial) -> Bool {
   trial.soon.is_protected and trial.late.is_protected and trial.dry.is_protected
 }
 
-fn ending_of(ranch: Ranch, future: Future, forecast: [Conditions], moves: [Move]) -> Ending {
-  weeks = run(ranch, forecast, moves)
+fn ending_of(ranch: Ranch, future: Future, conditions: [Conditions], moves: [Move]) -> Ending {
+  proved require forecast(ranch, future) returns _ and conditions == forecast(ranch, future)
+  claim is_ending_of(result, ranch, future, moves)
+
+  weeks = run(ranch, conditions, moves)
   Ending { dollars: result_of(ranch, future, weeks), is_protected: first_breach(weeks) is none }
 }
 
+spec fn is_ending_of(ending: Ending, ranch: Ranch, future: Future, moves: [Move]) -> Bool {
+  season_in(ranch, future, moves) returns _
+    and ending.dollars == season_result(ranch, future, season_in(ranch, future, moves))
+    and ending.is_protected == protects_reserve(season_in(ranch, future, moves))
+}
+
 // Returns a trial for each week of the season.
-pub fn try_every_week(
-  ranch: Ranch,
-  forecasts: ByFuture<List<Conditions>>,
-  moves: [Move],
-  subject: Subject,
-) -> List<Trial> {
+pub fn try_every_week(ranch: Ranch, moves: [Move], subject: Subject) -> List<Trial> {
+  claim result.size == ranch.weeks
+  claim every week in 0..ranch.weeks {
+    every future: Future {
+      is_ending_of(result[week].of(future), ranch, future, rescheduled(moves, subject, week))
+    }
+  }
+
+  forecasts = by_future(future => forecast(ranch, future))
   List.filled_by(ranch.weeks, week => {
     plan = rescheduled(moves, subject, week)
     by_future(future => ending_of(ranch, future, forecasts.of(future), plan))
@@ -83,5 +95,53 @@ pub fn last_safe_week(trials: [Trial]) -> Size? {
 
 // For each week, the dollars that are gained by waiting until then and not acting in the first.
 pub fn gains(trials: [Trial], future: Future) -> List<Int> {
+  claim result.size == trials.size
+  claim every week in 0..trials.size {
+    trials[0].of(future).dollars + result[week] == trials[week].of(future).dollars
+  }
+
   trials.map(trial => trial.of(future).dollars - trials[0].of(future).dollars)
+}
+
+// Once the decision is moved to this week, the page shows three seasons that protect the reserve.
+spec fn can_wait_until(week: Weeks, ranch: Ranch, moves: [Move], subject: Subject) -> Bool {
+  every future: Future {
+    protects_reserve(season_in(ranch, future, rescheduled(moves, subject, week)))
+  }
+}
+
+// The page's main answer. Moving the decision to the marked week protects the reserve, and moving
+// it to any later week doesn't. If none is marked, no week does.
+pub proof fn the_marked_week_is_the_last_safe_one(ranch: Ranch, moves: [Move], subject: Subject) {
+  require try_every_week(ranch, moves, subject) returns _
+
+  spec marked = last_safe_week(try_every_week(ranch, moves, subject))
+  claim if marked is some(week) {
+    week < ranch.weeks and can_wait_until(week, ranch, moves, subject)
+  }
+
+  claim every week in 0..ranch.weeks {
+    if can_wait_until(week, ranch, moves, subject) { marked is some(last) and week <= last }
+  }
+}
+
+// A column's shading and its bars tell what she'd really get by moving the decision to its week.
+pub proof fn each_column_is_what_waiting_does(
+  ranch: Ranch,
+  moves: [Move],
+  subject: Subject,
+  week: Weeks,
+  future: Future,
+) {
+  require week < ranch.weeks and try_every_week(ranch, moves, subject) returns _
+
+  spec trials = try_every_week(ranch, moves, subject)
+  claim is_safe(trials[week]) == can_wait_until(week, ranch, moves, subject)
+
+  spec at_once = season_in(ranch, future, rescheduled(moves, subject, 0))
+  spec after_waiting = season_in(ranch, future, rescheduled(moves, subject, week))
+  claim if gains(trials, future) returns gained {
+    gained[week]
+      == season_result(ranch, future, after_waiting) - season_result(ranch, future, at_once)
+  }
 }

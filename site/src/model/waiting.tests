@@ -1,4 +1,3 @@
-import ./outlook { forecast }
 import ./small_ranch { small_ranch }
 
 // Together these leave only the bull and the yearlings, who eat 1,680 lb a week.
@@ -8,7 +7,7 @@ const cow_sales: List<Move> = [
 ]
 
 fn trials_for(moves: [Move], subject: Subject, ranch: Ranch = small_ranch()) -> List<Trial> {
-  try_every_week(ranch, by_future(future => forecast(ranch, future)), moves, subject)
+  try_every_week(ranch, moves, subject)
 }
 
 test "the last safe week is the last that the spare grass and hay can carry" {
