@@ -50,6 +50,7 @@ pub fn Forage.feed(edit self, need: Pounds) -> Meal {
   claim grass_in(@stands) == old grass_in(@stands) - result.grass - result.reserve
   claim @hay == old @hay - result.hay
   claim result.grass == min(need, old spare_in(@stands))
+  claim if result.grass < need { spare_in(@stands) == 0 }
   claim if result.reserve > 0 { @hay == 0 }
 
   // No animal goes hungry while there's anything left to eat.
@@ -76,6 +77,7 @@ pub spec fn keeps_reserves(before: [Stand], after: [Stand]) -> Bool {
 fn graze_spare(edit stands: List<Stand>, wanted: Pounds) -> Pounds {
   claim result == min(wanted, old spare_in(stands))
   claim grass_in(stands) == old grass_in(stands) - result
+  claim spare_in(stands) == old spare_in(stands) - result
   claim keeps_reserves(old stands, stands)
 
   var eaten: Pounds = 0, grazed = List<Stand>()
@@ -93,6 +95,7 @@ fn graze_spare(edit stands: List<Stand>, wanted: Pounds) -> Pounds {
 fn graze_bare(edit stands: List<Stand>, wanted: Pounds) -> Pounds {
   claim result == min(wanted, old grass_in(stands))
   claim grass_in(stands) == old grass_in(stands) - result
+  claim 0 <= spare_in(stands) <= old spare_in(stands)
   claim if result == 0 { stands == old stands }
 
   var eaten: Pounds = 0, grazed = List<Stand>()

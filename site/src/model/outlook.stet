@@ -1,6 +1,6 @@
 // The growth and prices that each future brings. Nothing here depends on the plan.
 import ./future { Future }
-import ./herd { ByClass, by_class }
+import ./herd { ByClass, Class, by_class }
 import ./ranch { Percent, Ranch, Stock, Trend }
 
 // Levels are in thousandths, so this is 100%.
@@ -26,7 +26,31 @@ pub fn first_rain(ranch: Ranch, future: Future) -> Int? {
 
 // Returns the conditions for each week of the season.
 pub fn forecast(ranch: Ranch, future: Future) -> List<Conditions> {
+  claim result.size == ranch.weeks
+  claim every week in 0..ranch.weeks {
+    result[week].has_rained == has_rained_by(week, ranch, future)
+  }
+
+  // Grass never grows backward, and she never pays to sell an animal or is paid to take hay.
+  claim every week in result {
+    week.growth >= 0
+      and week.hay_cents_per_ton >= 0
+      and every class: Class { week.cents_per_head.of(class) >= 0 }
+  }
+
   List.filled_by(ranch.weeks, week => conditions_in(ranch, first_rain(ranch, future), week))
+}
+
+spec fn has_rained_by(week: Int, ranch: Ranch, future: Future) -> Bool {
+  (future is :soon and week >= ranch.weather.soon_after)
+    or (future is :late and week >= ranch.weather.late_after)
+}
+
+// Nothing gives away which future she's in before its rain falls.
+pub proof fn the_futures_are_alike_until_it_rains(ranch: Ranch, future: Future, week: Size) {
+  require week < ranch.weeks and not has_rained_by(week, ranch, future)
+  require forecast(ranch, future) returns _ and forecast(ranch, :dry) returns _
+  claim forecast(ranch, future)[week] == forecast(ranch, :dry)[week]
 }
 
 fn conditions_in(ranch: Ranch, rain_week: Int?, week: Int) -> Conditions {
@@ -57,5 +81,7 @@ fn level_in(trend: Trend, rain_week: Int?, week: Int) -> Int {
 
 // Goes in a straight line from one level to another, and then stays there.
 fn slide(from: Int, to: Int, weeks_gone: Int, weeks: Int) -> Int {
+  claim if weeks_gone >= 0 { min(from, to) <= result <= max(from, to) }
+
   if weeks_gone >= weeks { to } else { from + (to - from) * weeks_gone / weeks }
 }

@@ -4,7 +4,7 @@ import ./outlook { Conditions, forecast }
 import ./plan { Move }
 import ./ranch { Ranch, Weeks }
 import ./reserve { first_breach, protects_reserve }
-import ./season { differ_only_from, run, season_in }
+import ./season { differ_only_from, moving_a_decision_keeps_the_past, run, season_in }
 import ./tally { result_of, season_result }
 
 // The decision that's being weighed.
@@ -41,6 +41,30 @@ pub fn rescheduled(moves: [Move], subject: Subject, week: Weeks) -> List<Move> {
   }
 
   moves.map(move => if subject.covers(move) { Move { ..move, week } } else { move })
+}
+
+// Every figure stays as it was in a week that's before both the old date and the new one.
+pub proof fn rescheduling_keeps_the_past(
+  ranch: Ranch,
+  future: Future,
+  moves: [Move],
+  subject: Subject,
+  week: Weeks,
+  earlier: Size,
+) {
+  require earlier < ranch.weeks and earlier < week
+  require every move in moves {
+    if subject.covers(move) { earlier < move.week }
+  }
+
+  require season_in(ranch, future, moves) returns _
+  require rescheduled(moves, subject, week) returns _
+  require season_in(ranch, future, rescheduled(moves, subject, week)) returns _
+
+  spec moved = rescheduled(moves, subject, week)
+  claim season_in(ranch, future, moved)[earlier] == season_in(ranch, future, moves)[earlier]
+
+  moving_a_decision_keeps_the_past(ranch, forecast(ranch, future), moves, moved, earlier + 1)
 }
 
 // How a plan ends in one future.

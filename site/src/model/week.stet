@@ -1,6 +1,6 @@
 // One week on the ranch. The moves are made on its first morning, then the grass grows, and then
 // the animals that are left eat.
-import ./feed { Forage, Meal, Pounds, Stand, grass_in, keeps_reserves, pounds_per_ton }
+import ./feed { Forage, Meal, Pounds, Stand, grass_in, keeps_reserves, pounds_per_ton, spare_in }
 import ./herd { ByClass, Class, Herd, by_class, head_in, total, worth }
 import ./outlook { Conditions, full_level }
 import ./plan { Orders }
@@ -53,6 +53,9 @@ pub type Week {
   claim if @meal.short > 0 {
     grass_in(@closing.forage.stands) == 0 and @closing.forage.hay == 0
   }
+  // Hay is fed only when the spare grass is gone, and the reserve only when the hay is too.
+  claim if @meal.hay > 0 or @meal.reserve > 0 { spare_in(@closing.forage.stands) == 0 }
+  claim if @meal.reserve > 0 { @closing.forage.hay == 0 }
   // A week that reports no use of the reserve has taken none from any pasture.
   claim if @meal.reserve == 0 {
     keeps_reserves(@opening.forage.stands, @closing.forage.stands)
