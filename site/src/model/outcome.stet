@@ -1,7 +1,7 @@
 // What became of one move in one future.
 import ./herd { Class }
 import ./plan { Move }
-import ./sale { nursing_calves }
+import ./sale { calves_at_side, nursing_calves }
 import ./week { Week }
 
 pub type Outcome =
@@ -19,8 +19,8 @@ pub fn outcome_of(move: Move, moves: [Move], weeks: [Week]) -> Outcome {
     :buy_hay(tons) => :bought(tons * week.conditions.hay_cents_per_ton)
     :sell(class, _) => {
       head = share_of_sale(move, class, moves, week)
-      has_calves =
-        nursing_calves(week.opening.herd, week.closing.is_weaned) > 0 and week.sold.calves > 0
+      cows_sold = week.sold.cows + week.sold.older_cows
+      has_calves = calves_at_side(week.opening.herd, week.closing.is_weaned, cows_sold) > 0
       :sold(head, head > 0 and has_calves and class is :cows | :older_cows)
     }
   }
