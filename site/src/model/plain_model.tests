@@ -1,0 +1,227 @@
+// A second model of the ranch, as one plain loop that rounds where the real one does. It checks the
+// growth, prices, appetites and order of grazing, which no claim gives exactly. It must share no
+// code with the real model, or one slip would change both.
+import random
+import time
+import ./future { Future, by_future }
+import ./herd { Class, by_class }
+import ./plan { Decision, Move }
+import ./ranch { Hundredths, Market, Pasture, Ranch, Stock, Tenths, Trend, Weaning, Weather }
+import ./season { season_in }
+import ./waiting { Subject, last_safe_week, try_every_week }
+
+test "every week of a random ranch agrees with the plain model" (seed: u64, future: Future) {
+  (ranch, moves) = random_ranch_and_plan(seed)
+  weeks = season_in(ranch, future, moves)
+  for at, expected in plain_season(ranch, future, moves) {
+    (closing, meal) = (weeks[at].closing, weeks[at].meal)
+    actual = PlainWeek {
+      head: Class.all.map(class => Int(closing.herd.of(class))),
+      grass: closing.forage.stands.map(stand => Int(stand.pounds)),
+      hay: closing.forage.hay,
+      cents: closing.cents,
+      missing: meal.short,
+      is_safe: meal.reserve + meal.short == 0,
+    }
+
+    expect actual == expected
+  }
+}
+
+test "the last safe week of a random ranch is the one that the plain model finds" {
+  var deadlines_in_mid_season = 0
+  for seed in 0..100 {
+    (ranch, moves) = random_ranch_and_plan(u64(seed))
+    var expected: Int? = none
+    for week in 0..ranch.weeks {
+      plan =
+        moves.map(move => if move.decision is :sell(_, _) { Move { ..move, week } } else { move })
+      if Future.all.all(future => plain_season(ranch, future, plan).all(it => it.is_safe)) {
+        expected = week
+      }
+    }
+
+    expect last_safe_week(try_every_week(ranch, moves, Subject.all_sales)) == expected
+    if expected is some(week) and 0 < week < ranch.weeks - 1 { deadlines_in_mid_season += 1 }
+  }
+
+  // Ranches that are always safe, or never, would show little.
+  expect deadlines_in_mid_season >= 5
+}
+
+data PlainWeek {
+  head: List<Int>,
+  grass: List<Int>,
+  hay: Int,
+  cents: Int,
+  missing: Int,
+  is_safe: Bool,
+}
+
+fn plain_season(ranch: Ranch, future: Future, moves: [Move]) -> List<PlainWeek> {
+  (weather, market) = (ranch.weather, ranch.market)
+  (cows, older_cows, calves) = (Int(Class.cows), Int(Class.older_cows), Int(Class.calves))
+  herd = ranch.herd
+  stocks = [herd.cows, herd.older_cows, herd.bulls, herd.yearlings, herd.calves]
+  reserves = ranch.pastures.map(pasture => pasture.acres * ranch.reserve_per_acre)
+  rain: Int = match future {
+    :soon => weather.soon_after
+    :late => weather.late_after
+    :dry => ranch.weeks
+  }
+
+  var head = stocks.map(stock => Int(stock.head))
+  var grass = ranch.pastures.map(pasture => pasture.acres * pasture.standing_per_acre)
+  var hay = ranch.hay_tons * 2000, cents = ranch.cash * 100, is_weaned = false
+  var weeks = List<PlainWeek>()
+  for week in 0..ranch.weeks {
+    // The moves come first.
+    var asked = [0; 5]
+    if week == ranch.weaning.usual_after { is_weaned = true }
+    for move in moves {
+      if move.week != week or (move.only_if_dry and week >= rain) { continue }
+      match move.decision {
+        :wean => is_weaned = true
+        :sell(class, count) => asked[Int(class)] += count
+        :buy_hay(tons) => {
+          hay += tons * 2000
+          cents -= tons * (market.hay_price * level(market.hay, rain, week) / 10)
+        }
+      }
+    }
+
+    mothers = head[cows] + head[older_cows]
+    leaving = min(asked[cows], head[cows]) + min(asked[older_cows], head[older_cows])
+    if leaving > 0 and not is_weaned {
+      asked[calves] += min(head[calves], mothers) * leaving / mothers
+    }
+
+    var need = 0
+    for class, stock in stocks {
+      gained = 7 * week * stock.daily_gain.units / 10
+      at_todays_prices = stock.weight * stock.price + gained * stock.gain_price
+      bid = at_todays_prices * level(market.cattle, rain, week) / 1000
+      sold = min(asked[class], head[class])
+      head[class] -= sold
+      cents += sold * (bid - bid * market.selling_cost.units / 1000)
+      cents -= head[class] * market.upkeep.units
+      need += head[class] * (7 * (stock.weight + gained) * stock.intake.units / 1000)
+    }
+
+    if is_weaned {
+      cents -= 7 * head[calves] * ranch.weaning.ration_cost.units
+    } else {
+      nursing = min(head[calves], head[cows] + head[older_cows])
+      need += nursing * (7 * ranch.weaning.milk_pounds.units / 10)
+    }
+
+    // Then the grass grows.
+    day = ranch.start.plus_days(7 * week) else panic("no such date")
+    growth = weather.normal_growth[day.month - 1] * level(weather.growth, rain, week)
+    for at, pasture in ranch.pastures {
+      grass[at] -= max(grass[at] - reserves[at], 0) * weather.weathering.units / 1000
+      grass[at] += pasture.acres * growth / 1000 * pasture.vigor / 100
+    }
+
+    // Then the herd eats.
+    for at in 0..grass.size { eat(edit need, edit grass[at], down_to: reserves[at]) }
+    eat(edit need, edit hay)
+    is_safe = need == 0
+    for edit pounds in grass { eat(edit need, edit pounds) }
+    weeks.push(PlainWeek { head, grass, hay, cents, missing: need, is_safe })
+  }
+
+  weeks
+}
+
+fn eat(edit need: Int, edit pounds: Int, down_to: Int = 0) {
+  bite = (pounds - down_to).clamp(0, need)
+  need -= bite
+  pounds -= bite
+}
+
+// Where a trend stands, in thousandths.
+fn level(trend: Trend, rain: Int, week: Int) -> Int {
+  if week < rain { return toward(1000, trend.dry_level, week, trend.dry_weeks) }
+  at_rain = toward(1000, trend.dry_level, rain, trend.dry_weeks)
+  toward(at_rain, trend.wet_level, week - rain, trend.wet_weeks)
+}
+
+fn toward(from: Int, percent: Int, gone: Int, weeks: Int) -> Int {
+  if weeks == 0 { 10 * percent } else { from + (10 * percent - from) * min(gone, weeks) / weeks }
+}
+
+// A generated Ranch leans to the ends of its ranges, so it's seldom near the edge of its feed.
+// These are of a real ranch's size.
+fn random_ranch_and_plan(seed: u64) -> (Ranch, List<Move>) {
+  var dice = random.new(seed)
+  trends = List.filled_by(3, _ => Trend {
+    dry_level: dice.below(150),
+    dry_weeks: dice.below(20),
+    wet_level: dice.below(200),
+    wet_weeks: dice.below(10),
+  })
+
+  var normal_growth: [ranch.Rate; 12] = [0; 12]
+  for edit pounds in normal_growth { pounds = dice.below(40) }
+  made = Ranch {
+    name: "Random",
+    start: time.Date { year: 2027, month: 1 + dice.below(12), day: 1 + dice.below(28) },
+    weeks: 8 + dice.below(37),
+    cash: dice.below(100_000) - 20_000,
+    hay_tons: dice.below(60),
+    herd: by_class(_ => Stock {
+      head: dice.below(60),
+      weight: dice.below(1500),
+      daily_gain: Tenths.units(dice.below(30)),
+      intake: Tenths.units(dice.below(40)),
+      price: dice.below(500),
+      gain_price: dice.below(200),
+      buy_back: dice.below(5000),
+    }),
+    weaning: Weaning {
+      usual_after: dice.below(40),
+      milk_pounds: Tenths.units(dice.below(120)),
+      ration_cost: Hundredths.units(dice.below(200)),
+    },
+    pastures: List.filled_by(dice.below(5), id => Pasture {
+      id,
+      name: "Pasture",
+      acres: dice.below(600),
+      standing_per_acre: dice.below(700),
+      vigor: dice.below(200),
+    }),
+    reserve_per_acre: dice.below(300),
+    weather: Weather {
+      soon_after: dice.below(20),
+      late_after: dice.below(53),
+      normal_growth,
+      growth: trends[0],
+      weathering: Tenths.units(dice.below(30)),
+    },
+    market: Market {
+      cattle: trends[1],
+      hay: trends[2],
+      hay_price: dice.below(300),
+      hay_value: dice.below(300),
+      grass_value: dice.below(100),
+      reserve_cost: dice.below(500),
+      shortage_cost: dice.below(1000),
+      selling_cost: Tenths.units(dice.below(100)),
+      upkeep: Hundredths.units(dice.below(500)),
+      buy_back: by_future(_ => dice.below(150)),
+    },
+  }
+
+  moves = List.filled_by(dice.below(12), id => {
+    decision: Decision = match dice.below(6) {
+      0 => :wean
+      1 => :buy_hay(dice.below(50))
+      else => :sell(Class.all[dice.below(5)], dice.below(60))
+    }
+
+    Move { id, week: dice.below(made.weeks + 2), decision, only_if_dry: dice.below(2) == 0 }
+  })
+
+  (made, moves)
+}
