@@ -24,6 +24,13 @@ pub const cow_sales: List<Move> = [
   Move { id: 2, week: 6, decision: :sell(:cows, 20) },
 ]
 
+// Here rain calls a move off and grows nothing, so a wet future can be worse than the dry one.
+pub fn ranch_with_useless_rain() -> Ranch {
+  var ranch = small_ranch()
+  ranch.weather.growth.wet_level = 0
+  ranch
+}
+
 pub fn enter(tab: BrowserTab, field: Str, text: Str) {
   tab.type(field, text)
   tab.press("enter")

@@ -1,5 +1,5 @@
 import test_tabs { css, role }
-import ../helpers { cow_sales, open_ranch }
+import ../helpers { cow_sales, open_ranch, ranch_with_useless_rain }
 import ../model/plan { Move }
 import ../model/small_ranch { small_ranch }
 
@@ -72,10 +72,27 @@ test "the warning names the future that's furthest short, counting reserve and m
   // 40.6. With a reserve of 10 tons, they're 26 and 10.6 short, and all three graze the whole of
   // it. With one of 30 tons on top of the same spare grass, none of them misses any feed.
   (reserve, ending) = each((100, ", and the herd goes unfed for 16 days."), (300, "."))
-  var ranch = small_ranch()
-  (ranch.hay_tons, ranch.reserve_per_acre, ranch.weather.growth.wet_level) = (0, reserve, 0)
+  var ranch = ranch_with_useless_rain()
+  (ranch.hay_tons, ranch.reserve_per_acre) = (0, reserve)
   for edit pasture in ranch.pastures { pasture.standing_per_acre += reserve - 100 }
   expect open_ranch([cow_sales[0]], ranch: ranch).texts(css("#standing.broken")) == [
     "As planned, your spare grass and hay run out in the week of May 31 if rain comes soon{ending}",
   ]
+}
+
+test "a plan that fails only if rain comes soon is mended by moving all the sales" {
+  // One sale is in the marked week already, and the button is for the other.
+  moves = [Move { ..cow_sales[0], week: 1 }, Move { ..cow_sales[1], week: 3 }]
+  tab = open_ranch(moves, ranch: ranch_with_useless_rain())
+  expect tab.texts(css(".lane.weighed .band-title")) == ["Sell 20 cows"]
+  tab.click("Decision to weigh")
+  tab.click(role(:option, "Waiting to make all your sales"))
+  expect tab.count(css(".lane.weighed")) == 2
+  expect tab.texts(css("#reason")) == [
+    "May 10 is the last week that protects your grass reserve whether rain comes soon, late or never.",
+  ]
+  expect tab.has_text(css("#standing.broken"), "in the week of Jun 21 if rain comes soon.")
+
+  tab.click(css(".standing button.primary", text: "Move them to May 10"))
+  expect tab.has_text(css("#standing:not(.broken)"), "the reserve is never grazed")
 }

@@ -1,6 +1,7 @@
 import test_tabs { css, role }
-import ../helpers { cow_sales, open_ranch, readout }
+import ../helpers { cow_sales, open_ranch, ranch_with_useless_rain, readout }
 import ../model/plan { Move }
+import ../model/small_ranch { small_ranch }
 
 with test_tabs
 
@@ -63,4 +64,38 @@ test "any move can be weighed, or all the sales together" {
 
   tab.click("Move them to May 31")
   expect tab.texts(css(".lane .tag")) == ["May 31", "May 31"]
+}
+
+test "a week is shaded if any future fails in it, even when the dry one doesn't" {
+  tab = open_ranch(cow_sales, ranch: ranch_with_useless_rain())
+  tab.click("Decision to weigh")
+  tab.click(role(:option, "Waiting to make all your sales"))
+
+  // The sales are needed by May 31, but rain soon calls them off from May 17.
+  expect tab.texts(css(".deadline")) == ["Last safe week: May 10"]
+  expect List.filled_by(8, week => tab.count(css(".unsafe[data-week='{week}']")))
+    == [0, 0, 1, 1, 1, 1, 1, 1]
+  expect tab.texts(css(".safety:not(.broken)")) == ["The reserve holds in all three"]
+  tab.type("Cursor", "4")
+  expect tab.texts(css(".safety.broken")) == ["Not safe if rain comes soon"]
+  tab.type("Cursor", "5")
+  expect tab.texts(css(".safety.broken")) == ["Not safe in any of the three"]
+}
+
+test "the scale has room for late rain's bars when those are the tallest" {
+  // The two rains change places, so late rain gains the $15,754 that sets the top of the scale.
+  var ranch = small_ranch()
+  (ranch.weather.soon_after, ranch.weather.late_after) = (5, 2)
+  (ranch.market.buy_back.soon, ranch.market.buy_back.late) = (110, 120)
+  tab = open_ranch([cow_sales[0]], ranch: ranch)
+  expect tab.attribute(css("#waiting path.future-late"), "d") is some(path)
+    and path.contains("M237,393V83h")
+}
+
+test "waiting to sell animals that she doesn't have changes nothing" {
+  var ranch = small_ranch()
+  ranch.herd.older_cows.head = 0
+  tab = open_ranch([cow_sales[0]], ranch: ranch)
+  tab.type("Cursor", "3")
+  expect tab.texts(css("#stakes b")) == ["changes nothing", "changes nothing", "changes nothing"]
 }
