@@ -1,5 +1,5 @@
 import test_tabs { css }
-import ../helpers { open_ranch, readout }
+import ../helpers { cow_sales, open_ranch, ranch_with_useless_rain, readout }
 import ../model/plan { Move }
 import ../model/small_ranch { small_ranch }
 
@@ -70,4 +70,33 @@ test "cash is what's left after each week's sales, hay, upkeep and calf ration" 
     tab.type("Cursor", "{week}")
     expect readout(tab, "#cash").join(" ") == cash
   }
+}
+
+test "the charts show the end of a week, so its own moves are in them" {
+  tab = open_ranch([
+    Move { id: 1, week: 1, decision: :sell(:yearlings, 10) },
+    Move { id: 2, week: 1, decision: :buy_hay(5) },
+  ])
+
+  for week, expected in ["91, 2 t", "81, 7 t"] {
+    tab.type("Cursor", "{week}")
+    expect "{readout(tab, "#head")[2]}, {readout(tab, "#hay")[2]}" == expected
+  }
+}
+
+test "a scale reaches a peak that only the dry future has, and a reserve that's above all the grass" {
+  var ranch = small_ranch()
+  ranch.reserve_per_acre = 1000
+
+  // Either rain calls the sale off. With none, it takes the cash to $49,200.
+  tab = open_ranch([cow_sales[1]], ranch: ranch)
+  expect tab.texts(css("#cash .gridline")) == ["$0", "$20k", "$40k"]
+  expect tab.texts(css("#grass .gridline")) == ["0 t", "50 t", "100 t"]
+}
+
+test "a herd that goes unfed only after rain isn't said to be always fed" {
+  sales = cow_sales.map(move => Move { ..move, week: 3 })
+  tab = open_ranch(sales, ranch: ranch_with_useless_rain())
+  tab.type("Cursor", "7")
+  expect readout(tab, "#unfed") == ["7", "0", "0"] and tab.count(css("#unfed .plot-note")) == 0
 }

@@ -13,6 +13,7 @@ test "each pasture's strip follows its own grass, in the future that's chosen" {
 
   // East has 360, 220, 100, 100, 40 and then none. West has 300, 300, 280, 140, 100 and then none.
   expect (covers(tab, 1), covers(tab, 2)) == ([2, 0, 2, 1, 3], [3, 1, 1, 0, 3])
+  expect tab.attribute(css("[data-pasture='1'] .cover-below"), "x") == "404"
   tab.type("Cursor", "3")
   expect readout(tab, "[data-pasture='1']") == ["240", "100", "100"]
   expect readout(tab, "[data-pasture='2']") == ["400", "140", "140"]
@@ -36,3 +37,6 @@ test "a pasture with no acres has no strip" {
   enter(tab, "East: acres", "0")
   expect tab.texts(css(".strip .band-title")) == ["West"]
 }
+
+expect [0, 1, 99, 100, 101, 199, 200].map(pounds => cover_of(Stand { pounds, reserve: 100 }))
+  == [:bare, :below, :below, :at_reserve, :spare, :spare, :ample]
