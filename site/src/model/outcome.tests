@@ -19,6 +19,18 @@ test "a cow isn't said to take calves that another move sold" {
     == [:sold(cows, takes_calves), :sold(5, false), :sold(1, false)]
 }
 
+test "a weaning counts the calves that were nursing as its week began" {
+  moves = [
+    Move { id: 1, week: 1, decision: :sell(:cows, 20) },
+    Move { id: 2, week: 1, decision: :wean },
+    Move { id: 3, week: 2, decision: :wean },
+  ]
+
+  weeks = season_in(small_ranch(), :dry, moves)
+  expect moves.map(move => outcome_of(move, moves, weeks))
+    == [:sold(20, false), :weaned(40), :weaned(0)]
+}
+
 // These are small, so that moves often share a week and run out of animals. Rain soon is in week 2.
 type NearTheRain = Int where 1 <= it <= 2
 type Lot = Int where 0 <= it <= 25

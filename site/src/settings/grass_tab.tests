@@ -41,3 +41,11 @@ test "with every pasture removed, the hay lasts two days" {
   expect tab.is_visible("With no pastures, the herd has only hay to eat.")
   expect readout(tab, "#unfed") == ["5", "5", "5"]
 }
+
+test "a pasture can be added after an earlier one was removed" {
+  tab = open_ranch([])
+  tab.click(role(:tab, "Grass"))
+  tab.click("Remove East")
+  tab.click("Add a pasture")
+  expect saved_in(tab).ranch.pastures.map(pasture => pasture.name) == ["West", "Pasture 3"]
+}

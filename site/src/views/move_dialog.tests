@@ -1,5 +1,5 @@
 import test_tabs { css, open_tab, role }
-import ../helpers { cow_sales, lane, open_ranch, readout }
+import ../helpers { cow_sales, lane, open_ranch, readout, saved_in }
 
 with test_tabs
 
@@ -64,4 +64,21 @@ test "saving a move that another tab has removed puts it back" {
   tab.type("Head to sell", "5")
   tab.click("Save")
   expect tab.texts(css(".lane .band-title")) == ["Sell 20 older cows", "Sell 5 cows"]
+}
+
+test "changing a move's week keeps all else about it" {
+  decision = each(Decision.sell(:yearlings, 7), Decision.buy_hay(9), Decision.wean)
+  move = Move { id: 1, week: 2, decision, only_if_dry: each(false, true) }
+  tab = open_ranch([move])
+  tab.click(css(".lane button"))
+  tab.type("In the week of", "May 31")
+  tab.click("Save")
+  expect saved_in(tab).moves == [Move { ..move, week: 4 }]
+}
+
+test "a move can be added after an earlier one was removed" {
+  tab = open_ranch([cow_sales[1]])
+  tab.click("Add a move: Wean early")
+  tab.click("Add to plan")
+  expect tab.texts(css(".lane .band-title")) == ["Sell 20 cows", "Wean early"]
 }

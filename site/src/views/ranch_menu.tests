@@ -23,13 +23,14 @@ test "a ranch that's saved to a file opens in another browser" {
   expect saved_in(other) == saved_in(tab) and other.count(role(:dialog)) == 0
 }
 
-test "a file that's damaged, out of range or has two moves with one id changes nothing" {
+test "a file that's damaged, out of range or uses an id twice changes nothing" {
   good = json.encode(Saved { ranch: small_ranch(), moves: cow_sales })
   tab = open_ranch([])
   bad = each(
     good.replace("herd", "hurd"),
     good.replace(`"weeks":8`, `"weeks":0`),
     good.replace(`"id":2,"week"`, `"id":1,"week"`),
+    good.replace(`"id":2,"name"`, `"id":1,"name"`),
   )
   open_file(tab, bad)
   expect tab.has_text(css("dialog .alert"), "nothing has changed")
