@@ -5,6 +5,7 @@ import ./model/herd { by_class }
 import ./model/plan { Move }
 import ./model/ranch { Market, Pasture, Ranch, Stock, Trend }
 import ./model/small_ranch { small_ranch }
+import ./model/waiting { last_safe_week, try_every_week }
 
 with test_tabs
 
@@ -78,6 +79,11 @@ test "the largest numbers that can be entered are still charted" {
 
   tab = open_ranch(moves, ranch: largest_ranch(each(0, 12)))
   expect tab.count(css("#waiting path")) == 3 and tab.count(css("#season-book tbody tr")) == 11
+}
+
+test "the grass on a hundred of the largest pastures can be priced" {
+  set_time_limit(120s)
+  expect last_safe_week(try_every_week(largest_ranch(100), [], :all_sales)) == 43
 }
 
 test "clicking and typing at random never breaks the page" {

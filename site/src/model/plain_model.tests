@@ -12,6 +12,19 @@ import ./waiting { Subject, last_safe_week, try_every_week }
 
 test "every week of a random ranch agrees with the plain model" (seed: u64, future: Future) {
   (ranch, moves) = random_ranch_and_plan(seed)
+  expect_agreement(ranch, future, moves)
+}
+
+test "a ranch with odd or extreme numbers agrees too, and can be tallied" (
+  ranch: Ranch,
+  moves: List<Move>,
+  future: Future,
+) {
+  expect_agreement(ranch, future, moves)
+  expect try_every_week(ranch, moves, :all_sales).size == ranch.weeks
+}
+
+fn expect_agreement(ranch: Ranch, future: Future, moves: [Move]) {
   weeks = season_in(ranch, future, moves)
   for at, expected in plain_season(ranch, future, moves) {
     (closing, meal) = (weeks[at].closing, weeks[at].meal)

@@ -71,7 +71,7 @@ fn buy_back_cents(ranch: Ranch, future: Future, last: Week) -> Int {
 }
 
 fn feed_cents(pounds: Int, dollars_per_ton: Int) -> Int {
-  pounds * dollars_per_ton / (pounds_per_ton / 100)
+  Int(i128(pounds) * dollars_per_ton / (pounds_per_ton / 100))
 }
 
 // Rounds half away from zero.
