@@ -82,6 +82,7 @@ fn level_in(trend: Trend, rain_week: Int?, week: Int) -> Int {
 // Goes in a straight line from one level to another, and then stays there.
 fn slide(from: Int, to: Int, weeks_gone: Int, weeks: Int) -> Int {
   claim if weeks_gone >= 0 { min(from, to) <= result <= max(from, to) }
+  claim if weeks_gone >= weeks { result == to } else if weeks_gone == 0 { result == from }
 
   if weeks_gone >= weeks { to } else { from + (to - from) * weeks_gone / weeks }
 }
