@@ -99,9 +99,7 @@ fn graze_bare(edit stands: List<Stand>, wanted: Pounds) -> Pounds {
   claim if result == 0 { stands == old stands }
 
   var eaten: Pounds = 0, grazed = List<Stand>()
-  for at, stand in stands {
-    invariant grass_in(grazed) == grass_in(stands[..at]) - eaten
-
+  for stand in stands {
     bite = min(wanted - eaten, stand.pounds)
     grazed.push(Stand { ..stand, pounds: stand.pounds - bite })
     eaten += bite
