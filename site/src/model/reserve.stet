@@ -39,6 +39,12 @@ pub fn worst_future(seasons: ByFuture<List<Week>>) -> Future {
     uncovered_need(seasons.of(other)) <= uncovered_need(seasons.of(result))
   }
 
+  claim every drier: Future {
+    if Int(drier) > Int(result) {
+      uncovered_need(seasons.of(drier)) < uncovered_need(seasons.of(result))
+    }
+  }
+
   // The page looks only at this future before it gives the all-clear for all three.
   claim if protects_reserve(seasons.of(result)) {
     every other: Future { protects_reserve(seasons.of(other)) }

@@ -96,3 +96,8 @@ test "a plan that fails only if rain comes soon is mended by moving all the sale
   tab.click(css(".standing button.primary", text: "Move them to May 10"))
   expect tab.has_text(css("#standing:not(.broken)"), "the reserve is never grazed")
 }
+
+test "where the futures are equally short, the warning names the driest" {
+  tab = open_ranch([], ranch: ranch_with_useless_rain())
+  expect tab.has_text(css("#standing"), "May 31 if the rain fails")
+}
