@@ -25,27 +25,38 @@ The brief left these open.
 - **A week** begins with its moves, and weaning comes before selling. Then the grass grows, and then the herd eats. The charts show the end of each week.
 - **The herd eats** the grass above the reserve, a pasture at a time, then the hay, then the reserve. What's still missing is shown as unfed days, rounded up.
 - **The reserve is protected** if none of it is grazed and no animal goes unfed before the season ends. A pasture that starts under its reserve is rested, and doesn't count against you.
+- **The warning about your plan** names the future with the most reserve grazed and feed missing, or the driest if they tie. That isn't always the one with no rain, since rain can call off a move that was needed.
 - **A move is called off** if the rain has come by its week, unless you say otherwise. That's where most of the gain from waiting comes from.
-- **A sale** takes no more than are left. Cows that are sold before weaning take their share of the calves, so the top chart jumps at the week of weaning.
+- **A sale** takes no more than are left. Cows that are sold before weaning take their share of the calves, rounded down, so the top chart jumps at the week of weaning.
 - **A season's result** is its cash, plus the calves, yearlings, hay and spare grass that are left. Taken from that are the cost of buying back every cow and bull that was sold, and a price for each ton of reserve that was grazed or feed that was missing. Waiting is measured against acting in the first week.
 - **Left out** are the winter after the season, calving, deaths, wasted hay, interest and tax. Cash may go below zero, and unfed cattle keep their weight, since the price of missing feed stands in for that.
 
 ## What's proved
 
-These hold for every ranch and plan that the model finishes running. That it does finish, with no overflow, is only tested, on the largest numbers that the fields take.
+These hold for every ranch and plan that the model finishes running. They're about the figures that the model works out, and stop where the page draws them.
 
-- **Feed balances every week.** What the herd needs equals the grass, hay and reserve that it ate, plus what was missing. The pastures and the stack change by just what grew, was bought and was eaten. Feed is missing only when both are empty, and there are unfed days exactly when some is missing.
-- **Sold animals stop eating.** A week's need is worked out from just the animals that are left after its sales.
-- **Sold animals are paid for exactly once.** Each class ends the season with its starting count less its sales. A week's takings are the head that left at that week's prices, and the closing cash has each week's takings once.
+- **Feed balances every week.** What the herd needs equals the grass, hay and reserve that it ate, plus what was missing. The grass in all the pastures together, and the stack, change by just what grew, weathered, was bought and was eaten. Hay is fed only when the spare grass is gone, and the reserve only when the hay is too. Feed is missing only when nothing is left, and there are unfed days exactly when some is missing. How much grows or weathers is only tested.
+- **Sold animals stop eating.** A week's need and its upkeep are worked out from just the animals that are left after its sales. One animal's appetite is only tested.
+- **Sold animals are paid for exactly once.** Each class ends the season with its starting count less its sales. A week's takings are the head that left at that week's prices, and the closing cash has each week's takings once. No price is below zero, but what the prices are is only tested.
 - **Moving a decision never changes the weeks before it.** Every figure is the same in each week that's before both its old date and its new one.
-- **The last safe week is the last of the reruns that are safe in all three futures.** The test that a rerun has to pass accepts just the seasons that graze no reserve and miss no feed, and a week that grazes no reserve takes none from any pasture.
+- **Each week does just what the calendar says.** The season opens with the herd, grass, hay and cash that you entered. A week buys the hay that its moves ask for, at that week's price, and sells the head that they ask for, or all that are left. Calves are weaned by a move or in the usual week, and no sooner. A move that waits on the rain is called off from the week that you gave for that rain, and until then a future's growth and prices are the dry one's.
+- **Cows that are sold before weaning take their share of the nursing calves,** rounded down. Such a sale never adds to the calves that have no cow.
+- **The marked week is the last safe one.** Moving the decision to it protects the reserve in all three futures, and moving it to any later week of the season doesn't. If no week is marked, none does. In a protected season the herd has no unfed day, and no pasture ends a week under its reserve, or under what it started with if that was less.
+- **Each column of the top chart is the plan with the decision in that week.** It counts as safe just when that plan protects the reserve in all three futures. Its gain in a future is that plan's result, less the result of acting in the first week. Which moves count as the decision is only tested.
+- **A season's result is the sum that's described above,** with each line rounded to the dollar. Before rounding, its four cash lines come to the closing cash, and each cow and bull that was sold is bought back once, at that future's price.
+- **The warning about your plan** is for the future that's furthest short, and gives the first week in which that future's spare grass and hay aren't enough. If that future has no such week, none of the three does.
 
 ## What's only tested
 
-- The growth and price curves, one animal's appetite, the number of nursing calves, the costs, and the season's result in dollars, buying back included.
-- Turning the ranch into its opening stocks, and the calendar into each week's orders, which includes calling a move off.
-- That each column of the top chart comes from the right rerun, and is put to that test of safety.
-- All that the page draws, saves and undoes. The page tests mostly use a small ranch whose figures were worked out by hand, in site/src/model/small_ranch.tests.
+- The growth and price curves, weathering, one animal's appetite, and the order in which pastures are grazed. These are compared with a second, plain model on generated ranches, in site/src/model/plain_model.tests.
+- Which decision is weighed, which moves it covers, and what each lane of the calendar says became of its move.
+- That the model finishes with no overflow. It's tried on generated ranches, and on 100 pastures with the largest numbers that the fields take. Nothing limits how many pastures there are, and about 1,700 of those would overflow.
+- That the page hands the model your ranch and plan, and all that it draws, saves and undoes, including the figures for "One more week". The page tests mostly use a small ranch whose figures were worked out by hand, in site/src/model/small_ranch.tests.
+
+## What's checked as it runs
+
+- Each number is in its field's range, and no two moves or pastures share an id. An entry, a file or a saved ranch that breaks this is refused.
+- No sum overflows. One that did would stop the model, and never give a wrong figure.
 
 ## The code
 
