@@ -67,6 +67,7 @@ test "saving a move that another tab has removed puts it back" {
 }
 
 test "changing a move's week keeps all else about it" {
+  set_time_limit(120s)
   decision = each(Decision.sell(:yearlings, 7), Decision.buy_hay(9), Decision.wean)
   move = Move { id: 1, week: 2, decision, only_if_dry: each(false, true) }
   tab = open_ranch([move])

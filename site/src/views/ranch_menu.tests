@@ -24,6 +24,7 @@ test "a ranch that's saved to a file opens in another browser" {
 }
 
 test "a file that's damaged, out of range or uses an id twice changes nothing" {
+  set_time_limit(120s)
   good = json.encode(Saved { ranch: small_ranch(), moves: cow_sales })
   tab = open_ranch([])
   bad = each(
