@@ -101,3 +101,15 @@ test "where the futures are equally short, the warning names the driest" {
   tab = open_ranch([], ranch: ranch_with_useless_rain())
   expect tab.has_text(css("#standing"), "May 31 if the rain fails")
 }
+
+test "the warning also names a future that runs out sooner, or goes hungry for longer" {
+  // With no rain, the 62,000 lb last four weeks, and the reserve is gone a day before the new hay
+  // comes. Rain soon calls that hay off and grows 5,000 lb a week. That future grazes more of the
+  // reserve in all, but it starts a week later and never goes hungry.
+  var ranch = small_ranch()
+  (ranch.hay_tons, ranch.weather.late_after, ranch.weather.growth.wet_level) = (1, 8, 25)
+  tab = open_ranch([Move { id: 1, week: 6, decision: :buy_hay(14) }], ranch: ranch)
+  expect tab.texts(css("#standing.broken")) == [
+    "As planned, your spare grass and hay run out in the week of Jun 7 if rain comes soon. They run out in the week of May 31 if the rain fails, and the herd goes unfed for 1 day.",
+  ]
+}
