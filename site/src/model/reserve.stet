@@ -53,6 +53,40 @@ pub fn worst_future(seasons: ByFuture<List<Week>>) -> Future {
   Future.all.reversed().min_by(future => -deficit(seasons.of(future))) else :dry
 }
 
+// A future that runs short, the week in which it first does, and its unfed days in all.
+pub data Warning { future: Future, week: Size, unfed_days: Int }
+
+spec fn unfed_days_in(weeks: [Week]) -> Int { weeks.sum(week => week.meal.unfed_days()) }
+
+spec fn is_true_of(warning: Warning, weeks: [Week]) -> Bool {
+  warning.week < weeks.size
+    and is_breach(weeks[warning.week])
+    and protects_reserve(weeks[..warning.week])
+    and warning.unfed_days == unfed_days_in(weeks)
+}
+
+// What the rancher is told about her plan as it stands.
+pub fn warnings_for(seasons: ByFuture<List<Week>>) -> List<Warning> {
+  claim every warning in result { is_true_of(warning, seasons.of(warning.future)) }
+  claim if result.size > 0 { result[0].future == worst_future(seasons) }
+
+  // No future runs short sooner than she's told, or leaves the herd unfed for longer.
+  claim every future: Future {
+    every at, week in seasons.of(future) {
+      if is_breach(week) {
+        any warning in result {
+          warning.week <= at and warning.unfed_days >= unfed_days_in(seasons.of(future))
+        }
+      }
+    }
+  }
+
+  future = worst_future(seasons)
+  weeks = seasons.of(future)
+  week = first_breach(weeks) else return []
+  [Warning { future, week, unfed_days: weeks.sum(it => it.meal.unfed_days()) }]
+}
+
 // What a rancher means by "protected": no pasture ends a week under its reserve, or under what it
 // started with if that was less, and the herd never goes a day without feed.
 pub proof fn a_protected_season_does_no_harm(weeks: [Week], at: Size) {

@@ -1,7 +1,7 @@
 // The answer in words: how long she can wait, and how the plan fares as it stands.
 import icons { Icon }
 import ../model/future { Future }
-import ../model/reserve { deficit, first_breach, worst_future }
+import ../model/reserve { deficit, warnings_for }
 import ../model/waiting { Subject, is_safe }
 import ../results
 import ../store
@@ -46,18 +46,19 @@ view Deadline(deed: Str) {
 }
 
 view PlanStanding() {
-  worst = worst_future(results.seasons)
-  weeks = results.seasons.of(worst)
-  unfed_days = weeks.sum(week => week.meal.unfed_days())
+  warnings = warnings_for(results.seasons)
 
-  <p id="standing" class.broken={deficit(weeks) > 0} role="status">
-    if first_breach(weeks) is some(week) {
+  <p id="standing" class.broken={not warnings.is_empty()} role="status">
+    if not warnings.is_empty() {
       <Icon name={icons.triangle_alert}/>
-      "As planned, your spare grass and hay run out in the week of {results.date_of(week)} {worst.condition}"
-      if unfed_days > 0 {
-        ", and the herd goes unfed for {unfed_days.with_noun("day", "days")}"
+      for i, warning in warnings key i {
+        if i == 0 { "As planned, your spare grass and hay" } else { " They" }
+        " run out in the week of {results.date_of(warning.week)} {warning.future.condition}"
+        if warning.unfed_days > 0 {
+          ", and the herd goes unfed for {warning.unfed_days.with_noun("day", "days")}"
+        }
+        "."
       }
-      "."
     } else {
       <Icon name={icons.circle_check}/>
       "As planned, the herd is fed and the reserve is never grazed, in all three futures."
