@@ -25,7 +25,7 @@ The brief left these open.
 - **A week** begins with its moves, and weaning comes before selling. Then the grass grows, and then the herd eats. The charts show the end of each week.
 - **The herd eats** the grass above the reserve, a pasture at a time, then the hay, then the reserve. What's still missing is shown as unfed days, rounded up.
 - **The reserve is protected** if none of it is grazed and no animal goes unfed before the season ends. A pasture that starts under its reserve is rested, and doesn't count against you.
-- **The warning about your plan** names the future with the most reserve grazed and feed missing, or the driest if they tie. That isn't always the one with no rain, since rain can call off a move that was needed.
+- **The warning about your plan** names the future with the most reserve grazed and feed missing, or the driest if they tie. That isn't always the one with no rain, since rain can call off a move that was needed. It goes on to name any other future that runs short sooner, or leaves the herd unfed for longer.
 - **A move is called off** if the rain has come by its week, unless you say otherwise. That's where most of the gain from waiting comes from.
 - **A sale** takes no more than are left. Cows that are sold before weaning take their share of the calves, rounded down, so the top chart jumps at the week of weaning.
 - **A season's result** is its cash, plus the calves, yearlings, hay and spare grass that are left. Taken from that are the cost of buying back every cow and bull that was sold, and a price for each ton of reserve that was grazed or feed that was missing. Waiting is measured against acting in the first week.
@@ -44,7 +44,7 @@ These hold for every ranch and plan that the model finishes running. They're abo
 - **The marked week is the last safe one.** Moving the decision to it protects the reserve in all three futures, and moving it to any later week of the season doesn't. If no week is marked, none does. In a protected season the herd has no unfed day, and no pasture ends a week under its reserve, or under what it started with if that was less.
 - **Each column of the top chart is the plan with the decision in that week.** It counts as safe just when that plan protects the reserve in all three futures. Its gain in a future is that plan's result, less the result of acting in the first week. Which moves count as the decision is only tested.
 - **A season's result is the sum that's described above,** with each line rounded to the dollar. Before rounding, its four cash lines come to the closing cash, and each cow and bull that was sold is bought back once, at that future's price.
-- **The warning about your plan** is for the future that's furthest short, and gives the first week in which that future's spare grass and hay aren't enough. If that future has no such week, none of the three does.
+- **The warning about your plan** starts with the future that's furthest short. For each future that it names, it gives the first week in which the spare grass and hay aren't enough, and the unfed days. No future runs short sooner than it says or goes unfed for longer, and if there's no warning, none runs short.
 
 ## What's only tested
 

@@ -45,7 +45,6 @@ pub fn worst_future(seasons: ByFuture<List<Week>>) -> Future {
     }
   }
 
-  // The page looks only at this future before it gives the all-clear for all three.
   claim if protects_reserve(seasons.of(result)) {
     every other: Future { protects_reserve(seasons.of(other)) }
   }
@@ -65,7 +64,8 @@ spec fn is_true_of(warning: Warning, weeks: [Week]) -> Bool {
     and warning.unfed_days == unfed_days_in(weeks)
 }
 
-// What the rancher is told about her plan as it stands.
+// What the rancher is told about her plan as it stands. The future that's furthest short comes
+// first, and then any that runs short sooner or leaves the herd unfed for longer.
 pub fn warnings_for(seasons: ByFuture<List<Week>>) -> List<Warning> {
   claim every warning in result { is_true_of(warning, seasons.of(warning.future)) }
   claim if result.size > 0 { result[0].future == worst_future(seasons) }
@@ -81,10 +81,23 @@ pub fn warnings_for(seasons: ByFuture<List<Week>>) -> List<Warning> {
     }
   }
 
-  future = worst_future(seasons)
-  weeks = seasons.of(future)
-  week = first_breach(weeks) else return []
-  [Warning { future, week, unfed_days: weeks.sum(it => it.meal.unfed_days()) }]
+  var warnings = List<Warning>()
+  for future in [worst_future(seasons), :dry, :late, :soon] {
+    next = warning_for(future, seasons.of(future)) else continue
+    if not warnings.any(given => given.week <= next.week and given.unfed_days >= next.unfed_days) {
+      warnings.push(next)
+    }
+  }
+
+  warnings
+}
+
+fn warning_for(future: Future, weeks: [Week]) -> Warning? {
+  claim (result is none) == protects_reserve(weeks)
+  claim if result is some(warning) { warning.future == future and is_true_of(warning, weeks) }
+
+  unfed_days = weeks.sum(week => week.meal.unfed_days())
+  Warning { future, week: try first_breach(weeks), unfed_days }
 }
 
 // What a rancher means by "protected": no pasture ends a week under its reserve, or under what it
