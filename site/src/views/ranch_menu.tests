@@ -52,3 +52,20 @@ test "the page says so if it can't read what was saved" {
   tab.reload()
   expect tab.has_text(css(".alert"), "couldn't be read")
 }
+
+test "her own ranch isn't replaced until she says so" {
+  set_time_limit(120s)
+  tab = open_ranch(cow_sales)
+  if each(false, true) {
+    open_file(tab, json.encode(store.first_visit))
+  } else {
+    choose(tab, "Go back to the sample ranch")
+  }
+
+  hers = Saved { ranch: small_ranch(), moves: cow_sales }
+  expect saved_in(tab) == hers
+  (answer, kept) = each(("Keep mine", hers), ("Replace it", store.first_visit))
+  tab.click(answer)
+  tab.reload()
+  expect saved_in(tab) == kept
+}
