@@ -1,4 +1,5 @@
 // A drought model that shows a rancher what each further week of waiting costs.
+import widgets/dialog
 import widgets/shortcuts { Command }
 import widgets/toasts
 import widgets/tooltips
@@ -12,6 +13,11 @@ import ./views/masthead { Masthead }
 import ./views/pastures { Pastures }
 import ./views/verdict { Verdict }
 import ./views/waiting_chart { WaitingChart }
+
+// The browser keeps one ranch, and Undo doesn't outlast the tab, so hers goes only if she agrees.
+claim before store.replace_everything(_) {
+  store.holds_just_the_sample returned true or dialog.confirm returned true
+}
 
 type Shortcut = undo | redo
 

@@ -37,7 +37,11 @@ pub fn is_current(saved: Saved) -> Bool { saved == @slot.value }
 
 pub fn as_json() -> Text { json.encode(@slot.value) }
 
-pub fn save(next: Saved) {
+pub fn holds_just_the_sample() -> Bool { is_current(first_visit) }
+
+pub fn replace_everything(next: Saved) { save(next) }
+
+fn save(next: Saved) {
   if is_current(next) { return }
   @sliding = none
   @history.record(@slot.value)

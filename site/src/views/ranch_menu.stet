@@ -26,7 +26,7 @@ pub view RanchMenu() {
 
 fn switch_to(saved: Saved) {
   if store.is_current(saved) { return toasts.show("{saved.ranch.name} is already open.") }
-  store.save(saved)
+  store.replace_everything(saved)
   toasts.show("Opened {saved.ranch.name}. Undo brings back what you had.")
 }
 
