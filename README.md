@@ -16,7 +16,7 @@ It's written in Stet, whose pages are experimental. This one has been tried only
 3. **Read the top chart.** It reruns the whole plan with one move, or all your sales, in each week of the season. Bars above the line are what waiting until then gains, and those below are what it loses. Weeks that don't protect the reserve in all three futures are shaded, and the last one that does is marked.
 4. **Point at any chart** to read that week in all of them. The tables at the bottom have the figures behind them.
 
-Your ranch is kept in the browser, and can be saved to a file. Changes can be undone, until you reload or change it in another tab.
+Your ranch is kept in the browser, and can be saved to a file. The browser keeps just one, so the page asks before a file or the sample takes its place. Changes can be undone, until you reload or change it in another tab.
 
 ## How the model works
 
@@ -45,6 +45,8 @@ These hold for every ranch and plan that the model finishes running. They're abo
 - **Each column of the top chart is the plan with the decision in that week.** It counts as safe just when that plan protects the reserve in all three futures. Its gain in a future is that plan's result, less the result of acting in the first week. Which moves count as the decision is only tested.
 - **A season's result is the sum that's described above,** with each line rounded to the dollar. Before rounding, its four cash lines come to the closing cash, and each cow and bull that was sold is bought back once, at that future's price.
 - **The warning about your plan** starts with the future that's furthest short. For each future that it names, it gives the first week in which the spare grass and hay aren't enough, and the unfed days. No future runs short sooner than it says or goes unfed for longer, and if there's no warning, none runs short.
+
+One rule is proved of the page itself. **A file or the sample replaces your ranch only after you've said yes to a question,** unless all that's there is the untouched sample.
 
 ## What's only tested
 

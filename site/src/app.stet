@@ -57,6 +57,7 @@ view Page() {
       <Assumptions/>
       <Books/>
     </main>
+    <dialog.ConfirmDialog/>
     <toasts.ToastList/>
     <tooltips.Tooltips/>
   </div>

@@ -17,7 +17,7 @@ pub view RanchMenu() {
       "Save to a file"
     </menus.MenuItem>
     <menus.MenuItem on.click={@is_opening = true}>"Open a file"</menus.MenuItem>
-    <menus.MenuItem on.click={switch_to(store.first_visit)}>
+    <menus.MenuItem on.click={await switch_to(store.first_visit)}>
       "Go back to the sample ranch"
     </menus.MenuItem>
   </menus.Menu>
@@ -26,8 +26,19 @@ pub view RanchMenu() {
 
 fn switch_to(saved: Saved) {
   if store.is_current(saved) { return toasts.show("{saved.ranch.name} is already open.") }
+  if not store.holds_just_the_sample() and not await may_replace_with(saved) { return }
   store.replace_everything(saved)
   toasts.show("Opened {saved.ranch.name}. Undo brings back what you had.")
+}
+
+fn may_replace_with(saved: Saved) -> Bool {
+  await dialog.confirm(
+    "Replace your ranch with {saved.ranch.name}?",
+    detail: "This browser keeps one ranch and its plan. To come back to yours later, save it to a file first.",
+    accept: "Replace it",
+    decline: "Keep mine",
+    is_destructive: true,
+  )
 }
 
 view OpenDialog(on.close) {
@@ -38,7 +49,7 @@ view OpenDialog(on.close) {
 
     text = await Files.read_text(file)
     if json.try_decode<Saved>(text else "") is some(saved) {
-      switch_to(saved)
+      await switch_to(saved)
       await on.close()
     } else {
       @has_failed = true

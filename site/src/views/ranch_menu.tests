@@ -41,6 +41,7 @@ test "a file that's damaged, out of range or uses an id twice changes nothing" {
 test "going back to the sample can be undone" {
   tab = open_ranch(cow_sales)
   choose(tab, "Go back to the sample ranch")
+  tab.click("Replace it")
   expect tab.value("Ranch name") == "Dry Fork Ranch" and tab.count(css("#sample-note")) == 1
   tab.click("Undo")
   expect saved_in(tab).moves == cow_sales and tab.count(css("#sample-note")) == 0
