@@ -1,5 +1,6 @@
 import test_tabs { css, open_tab, role }
 import ../helpers { cow_sales, lane, open_ranch, readout, saved_in }
+import ../model/small_ranch { small_ranch }
 
 with test_tabs
 
@@ -82,4 +83,47 @@ test "a move can be added after an earlier one was removed" {
   tab.click("Add a move: Wean early")
   tab.click("Add to plan")
   expect tab.texts(css(".lane .band-title")) == ["Sell 20 cows", "Wean early"]
+}
+
+test "a form that was left open spares a move that another tab added in its move's place" {
+  tab = open_ranch(cow_sales)
+  tab.click("Change: Sell 20 cows")
+  other = open_tab("/")
+  other.click("Change: Sell 20 cows")
+  other.click("Remove")
+  other.click("Add a move: Buy hay")
+  other.click("Add to plan")
+  tab.click(each("Save", "Remove"))
+  expect tab.is_visible("Change: Buy 25 tons of hay")
+}
+
+test "saving a form keeps the week that another tab gave its move" {
+  tab = open_ranch(cow_sales)
+  tab.click("Change: Sell 20 cows")
+  open_tab("/").type("Week to sell 20 cows", "1")
+  tab.type("Head to sell", "5")
+  tab.click("Save")
+  expect saved_in(tab).moves[1] == Move { id: 2, week: 1, decision: :sell(:cows, 5) }
+}
+
+test "a new move isn't weighed because a removed one was" {
+  tab = open_ranch(cow_sales)
+  tab.click("Decision to weigh")
+  tab.click(role(:option, "Waiting to sell 20 cows"))
+  tab.click("Change: Sell 20 cows")
+  tab.click("Remove")
+  tab.click("Add a move: Buy hay")
+  tab.click("Add to plan")
+  expect tab.texts(css(".lane.weighed .band-title")) == ["Sell 20 older cows"]
+}
+
+test "a move and a pasture can be added whatever ids a file gave the others" {
+  var ranch = small_ranch()
+  ranch.pastures[1].id = Int.max_value()
+  tab = open_ranch([Move { ..cow_sales[0], id: Int.max_value() }], ranch: ranch)
+  tab.click("Add a move: Wean early")
+  tab.click("Add to plan")
+  tab.click(role(:tab, "Grass"))
+  tab.click("Add a pasture")
+  expect (saved_in(tab).moves.size, saved_in(tab).ranch.pastures.size) == (2, 3)
 }
