@@ -1,4 +1,4 @@
-import test_tabs { css, open_tab, role }
+import test_tabs { BrowserTab, css, open_tab, role }
 import ../helpers { cow_sales, lane, open_ranch, readout, saved_in }
 import ../model/small_ranch { small_ranch }
 
@@ -126,4 +126,65 @@ test "a move and a pasture can be added whatever ids a file gave the others" {
   tab.click(role(:tab, "Grass"))
   tab.click("Add a pasture")
   expect (saved_in(tab).moves.size, saved_in(tab).ranch.pastures.size) == (2, 3)
+}
+
+type Meanwhile = add | remove_last | slide_last | resize_last | flip_last
+type FormEdit = nothing | head | week | condition | removal
+type FewSteps = List<Meanwhile> where it.size <= 4
+
+test "a form changes just what was changed in it, whatever another tab did meanwhile" (
+  steps: FewSteps,
+  change: FormEdit,
+) {
+  set_time_limit(120s)
+  tab = open_ranch([cow_sales[1]])
+  tab.click("Change: Sell 20 cows")
+
+  // New moves go last, so the form's move is the first until the plan has been emptied.
+  other = open_tab("/")
+  var is_gone = false
+  for step in steps {
+    act_on_plan(other, step)
+    is_gone = is_gone or saved_in(other).moves.is_empty()
+  }
+
+  var others = saved_in(other).moves
+  var expected = if is_gone { cow_sales[1] } else { others.remove(0) }
+  match change {
+    :nothing | :removal => {}
+    :head => {
+      tab.type("Head to sell", "5")
+      expected.decision = :sell(:cows, 5)
+    }
+    :week => {
+      tab.type("In the week of", "May 31")
+      expected.week = 4
+    }
+    :condition => {
+      tab.click("Call it off if the rain has come by then")
+      expected.only_if_dry = false
+    }
+  }
+
+  tab.click(if change is :removal { "Remove" } else { "Save" })
+  var plan = saved_in(tab).moves
+  if change is not :removal {
+    expect Move { ..plan.remove(if is_gone { plan.size - 1 } else { 0 }), id: 2 } == expected
+  }
+
+  expect plan == others
+}
+
+fn act_on_plan(tab: BrowserTab, step: Meanwhile) {
+  if step is :add {
+    tab.click("Add a move: Sell cattle")
+    return tab.click("Add to plan")
+  }
+
+  last = saved_in(tab).moves.last() else return
+  if step is :slide_last { return tab.type(css("[data-move='{last.id}'] input"), "1") }
+  tab.click(css("[data-move='{last.id}'] button"))
+  if step is :resize_last { tab.type("Head to sell", "9") }
+  if step is :flip_last { tab.click("Call it off if the rain has come by then") }
+  tab.click(if step is :remove_last { "Remove" } else { "Save" })
 }
