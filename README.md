@@ -53,6 +53,7 @@ One rule is proved of the page itself. **A file or the sample replaces your ranc
 - The growth and price curves, weathering, one animal's appetite, and the order in which pastures are grazed. These are compared with a second, plain model on generated ranches, in site/src/model/plain_model.tests.
 - Which decision is weighed, which moves it covers, and what each lane of the calendar says became of its move.
 - That the model finishes with no overflow. It's tried on generated ranches, and on 100 pastures with the largest numbers that the fields take. Nothing limits how many pastures there are, and about 1,700 of those would overflow.
+- That saving a move's form keeps what another tab did meanwhile, apart from what you changed in the form.
 - That the page hands the model your ranch and plan, and all that it draws, saves and undoes, including the figures for "One more week". The page tests mostly use a small ranch whose figures were worked out by hand, in site/src/model/small_ranch.tests.
 
 ## What's checked as it runs

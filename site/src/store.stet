@@ -3,6 +3,7 @@ import json { Json }
 import storage
 import extra/undo { History }
 import ./model/herd { Class }
+import ./model/ids { unused_id }
 import ./model/plan { Move }
 import ./model/ranch { Ranch, Stock, Weeks }
 import ./model/sample { sample_moves, sample_ranch }
@@ -60,16 +61,19 @@ pub fn change_stock(class: Class, make_change: fn(edit Stock)) {
 
 fn save_moves(plan: List<Move>) { save(Saved { ranch: @ranch, moves: plan }) }
 
-// The move gets a new id.
+// The move gets a new id. It's drawn at random, since a form in another tab or the top chart may
+// still hold the id of a move that has gone.
 pub fn add_move(move: Move) {
-  id = (@moves.map(other => other.id).max() else 0) + 1
+  id = unused_id(@moves.map(other => other.id), Random.below(1_000_000_000_000))
   save_moves(@moves + [Move { ..move, id }])
 }
 
 // If another tab has removed the move meanwhile, it's added again.
-pub fn replace_move(move: Move) {
-  if not @moves.any(other => other.id == move.id) { return add_move(move) }
-  save_moves(@moves.map(other => if other.id == move.id { move } else { other }))
+pub fn edit_move(before: Move, after: Move) {
+  at = @moves.find_where(move => move.id == before.id) else return add_move(after)
+  var plan = copy @moves
+  plan[at].apply_edit(before, after)
+  save_moves(plan)
 }
 
 pub fn remove_move(id: Int) { save_moves(@moves.filter(move => move.id != id)) }

@@ -21,6 +21,13 @@ pub fn Move.tons_to_buy(self) -> Amount {
   if @decision is :buy_hay(tons) { tons } else { 0 }
 }
 
+// Takes just what an edit changed, since the rest may have been changed elsewhere meanwhile.
+pub fn Move.apply_edit(edit self, before: Move, after: Move) {
+  if after.week != before.week { @week = after.week }
+  if after.decision != before.decision { @decision = after.decision }
+  if after.only_if_dry != before.only_if_dry { @only_if_dry = after.only_if_dry }
+}
+
 pub type Count = Int where it >= 0
 
 // One week's moves added together, so that their order in the plan can't matter.

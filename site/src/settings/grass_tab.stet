@@ -1,6 +1,7 @@
 // The pastures, the reserve and the hay.
 import icons { Icon }
 import extra/sortable { Sortable }
+import ../model/ids { unused_id }
 import ../model/ranch { Pasture }
 import ../store { change_ranch }
 import ./field { Field, Group, NumberBox }
@@ -53,7 +54,7 @@ pub view GrassTab() {
 }
 
 fn add_pasture() {
-  id = (store.ranch.pastures.map(pasture => pasture.id).max() else 0) + 1
+  id = unused_id(store.ranch.pastures.map(pasture => pasture.id), store.ranch.pastures.size + 1)
   added = Pasture { id, name: "Pasture {id}", acres: 0, standing_per_acre: 0, vigor: 100 }
   change_ranch(it => it.pastures.push(added))
 }

@@ -22,7 +22,7 @@ pub view MoveDialog(move: Move, is_new: Bool, on.close) {
     }
 
     changed = Move { id: move.id, week: @week, decision, only_if_dry: @only_if_dry }
-    if is_new { store.add_move(changed) } else { store.replace_move(changed) }
+    if is_new { store.add_move(changed) } else { store.edit_move(move, changed) }
     on.close()
   }
 

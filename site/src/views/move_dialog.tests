@@ -13,7 +13,7 @@ test "a sale is added with the class, head, week and condition that were entered
   tab.click("Call it off if the rain has come by then")
   tab.click("Add to plan")
   expect tab.texts(css(".lane .tag")) == ["May 31, rain or not"]
-  expect lane(tab, 1) == ["4 sold", "4 sold", "4 sold"]
+  expect lane(tab, saved_in(tab).moves[0].id) == ["4 sold", "4 sold", "4 sold"]
   tab.type("Cursor", "4")
   expect readout(tab, "#cash") == ["$16k", "$14.8k", "$14.8k"]
 }
@@ -27,7 +27,7 @@ test "hay and weaning start in the week under the cursor" {
   tab.click("Add a move: Wean early")
   tab.click("Add to plan")
   expect tab.texts(css(".lane .tag")) == ["May 24", "May 24"]
-  expect lane(tab, 1) == ["called off", "−$1.3k", "−$1.3k"]
+  expect lane(tab, saved_in(tab).moves[0].id) == ["called off", "−$1.3k", "−$1.3k"]
   expect readout(tab, "#hay") == ["2 t", "7 t", "7 t"]
 }
 
