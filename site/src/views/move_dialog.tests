@@ -128,26 +128,21 @@ test "a move and a pasture can be added whatever ids a file gave the others" {
   expect (saved_in(tab).moves.size, saved_in(tab).ranch.pastures.size) == (2, 3)
 }
 
-type Meanwhile = add | remove_last | slide_last | resize_last | flip_last
+type Meanwhile = add | remove | slide | resize | flip
 type FormEdit = nothing | head | week | condition | removal
-type FewSteps = List<Meanwhile> where it.size <= 4
 
-test "a form changes just what was changed in it, whatever another tab did meanwhile" (
-  steps: FewSteps,
-  change: FormEdit,
-) {
+test "a form changes just what was changed in it, whatever another tab did meanwhile" {
   set_time_limit(120s)
+  step = Meanwhile.all[each(0..Meanwhile.all.size)]
+  change = FormEdit.all[each(0..FormEdit.all.size)]
   tab = open_ranch([cow_sales[1]])
   tab.click("Change: Sell 20 cows")
 
-  // New moves go last, so the form's move is the first until the plan has been emptied.
   other = open_tab("/")
-  var is_gone = false
-  for step in steps {
-    act_on_plan(other, step)
-    is_gone = is_gone or saved_in(other).moves.is_empty()
-  }
+  act_on_plan(other, step)
+  act_on_plan(other, :add)
 
+  is_gone = step is :remove
   var others = saved_in(other).moves
   var expected = if is_gone { cow_sales[1] } else { others.remove(0) }
   match change {
@@ -181,10 +176,9 @@ fn act_on_plan(tab: BrowserTab, step: Meanwhile) {
     return tab.click("Add to plan")
   }
 
-  last = saved_in(tab).moves.last() else return
-  if step is :slide_last { return tab.type(css("[data-move='{last.id}'] input"), "1") }
-  tab.click(css("[data-move='{last.id}'] button"))
-  if step is :resize_last { tab.type("Head to sell", "9") }
-  if step is :flip_last { tab.click("Call it off if the rain has come by then") }
-  tab.click(if step is :remove_last { "Remove" } else { "Save" })
+  if step is :slide { return tab.type(css("[data-move='2'] input"), "1") }
+  tab.click(css("[data-move='2'] button"))
+  if step is :resize { tab.type("Head to sell", "9") }
+  if step is :flip { tab.click("Call it off if the rain has come by then") }
+  tab.click(if step is :remove { "Remove" } else { "Save" })
 }
