@@ -70,3 +70,17 @@ test "a change in another tab shows here, and can't be erased by Undo" {
   open_tab("/").type(slider, "5")
   expect tab.value(slider) == "5" and tab.is_disabled("Undo")
 }
+
+test "a calf that leaves with its cow isn't also counted in a sale of calves" {
+  tab = open_ranch([
+    Move { id: 1, week: 0, decision: :sell(:calves, 30) },
+    Move { id: 2, week: 0, decision: :sell(:cows, 20) },
+  ])
+
+  expect [1, 2].map(id => lane(tab, id)[2]) == ["20 sold", "20 +calves"]
+}
+
+test "two weanings in one week don't both wean the calves" {
+  tab = open_ranch([1, 2].map(id => Move { id, week: 0, decision: :wean }))
+  expect [1, 2].map(id => lane(tab, id)[2]) == ["40 calves", "none left"]
+}
