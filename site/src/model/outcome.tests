@@ -34,11 +34,13 @@ test "a weaning counts the calves that were nursing as its week began" {
 // These are small, so that moves often share a week and run out of animals. Rain soon is in week 2.
 type NearTheRain = Int where 1 <= it <= 2
 type Lot = Int where 0 <= it <= 25
+type Calves = Int where 0 <= it <= 45
 type Step = sell(Class, Lot) | buy_hay(Lot) | wean
 
-test "the calendar's lanes add up to the head that were sold and the hay that was bought" (
+test "the calendar's lanes add up to the cattle that were sold or weaned and the hay that was bought" (
   steps: List<(Step, NearTheRain, Bool)>,
   future: Future,
+  calves: Calves,
 ) {
   var moves = List<Move>()
   for id, (step, week, only_if_dry) in steps {
@@ -51,15 +53,25 @@ test "the calendar's lanes add up to the head that were sold and the hay that wa
     moves.push(Move { id, week, decision, only_if_dry })
   }
 
-  weeks = season_in(small_ranch(), future, moves)
+  var ranch = small_ranch()
+  ranch.herd.calves.head = calves
+  weeks = season_in(ranch, future, moves)
   for at, week in weeks {
-    var unexplained = Class.all.map(class => Int(week.sold.of(class))), cents = 0, has_pairs = false
+    var unexplained = Class.all.map(class => Int(week.sold.of(class)))
+    var cents = 0, weaned = 0, has_weaning = false, lanes_with_pairs = 0, cows_in_pairs = 0
     for move in moves.filter(move => move.week == at) {
       match (move.decision, outcome_of(move, moves, weeks)) {
         (:sell(class, asked), :sold(head, as_pairs)) => {
           expect head <= asked
           unexplained[Int(class)] -= head
-          has_pairs = has_pairs or as_pairs
+          if as_pairs {
+            lanes_with_pairs += 1
+            cows_in_pairs += head
+          }
+        }
+        (_, :weaned(count)) => {
+          weaned += count
+          has_weaning = true
         }
         (_, :bought(cost)) => cents += cost
         else => {}
@@ -67,9 +79,21 @@ test "the calendar's lanes add up to the head that were sold and the hay that wa
     }
 
     expect cents == week.hay_cents
-    for class in Class.all {
-      left = unexplained[Int(class)]
-      expect left == 0 or (left > 0 and class is :calves and has_pairs)
+
+    herd = week.opening.herd
+    mothers = herd.cows + herd.older_cows
+    nursing = if week.opening.is_weaned { 0 } else { min(herd.calves, mothers) }
+    expect weaned == if has_weaning { nursing } else { 0 }
+
+    // No lane counts the calves that left with their cows, and each "+calves" means at least one.
+    cows_sold = week.sold.cows + week.sold.older_cows
+    at_side = if week.closing.is_weaned or cows_sold == 0 {
+      0
+    } else {
+      nursing * cows_sold / mothers
     }
+
+    expect unexplained == Class.all.map(class => if class is :calves { at_side } else { 0 })
+    expect lanes_with_pairs <= at_side <= cows_in_pairs
   }
 }
