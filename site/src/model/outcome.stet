@@ -1,6 +1,6 @@
 // What became of one move in one future.
 import ./herd { Class }
-import ./plan { Move }
+import ./plan { Count, Move, Orders, orders_for }
 import ./sale { calves_at_side, nursing_calves }
 import ./week { Week }
 
@@ -14,25 +14,38 @@ pub type Outcome =
 pub fn outcome_of(move: Move, moves: [Move], weeks: [Week]) -> Outcome {
   week = weeks.get(move.week) else return :after_the_season
   if not move.is_made(move.week, week.conditions.has_rained) { return :called_off }
+
+  // If several moves want the same animals in one week, they go to the first in the plan. So a move
+  // gets the credit for what it adds to those before it.
+  at = moves.find_where(other => other.id == move.id) else panic("the move is in the plan")
+  before = orders_for(moves[..at], move.week, week.conditions.has_rained)
+  after = orders_for(moves[..at + 1], move.week, week.conditions.has_rained)
   match move.decision {
+    :wean if before.weans => :weaned(0)
     :wean => :weaned(nursing_calves(week.opening.herd, week.opening.is_weaned))
     :buy_hay(tons) => :bought(tons * week.conditions.hay_cents_per_ton)
-    :sell(class, _) => {
-      head = share_of_sale(move, class, moves, week)
-      cows_sold = week.sold.cows + week.sold.older_cows
-      has_calves = calves_at_side(week.opening.herd, week.closing.is_weaned, cows_sold) > 0
-      :sold(head, head > 0 and has_calves and class is :cows | :older_cows)
-    }
+    :sell(class, _) => :sold(
+      head_sold(after, class, week) - head_sold(before, class, week),
+      pairs_sold(after, week) > pairs_sold(before, week),
+    )
   }
 }
 
-// If several moves sell one class in one week, the animals go to those that are first in the plan.
-fn share_of_sale(move: Move, class: Class, moves: [Move], week: Week) -> Int {
-  var left: Int = week.sold.of(class)
-  for other in moves {
-    if other.id == move.id { break }
-    if other.is_made(move.week, week.conditions.has_rained) { left -= other.head_to_sell(class) }
+// The head that these orders get from the week's sales, apart from calves that leave with a cow.
+fn head_sold(orders: Orders, class: Class, week: Week) -> Count {
+  at_side = if class is :calves {
+    calves_with(week.sold.cows + week.sold.older_cows, week)
+  } else {
+    0
   }
 
-  left.clamp(0, move.head_to_sell(class))
+  min(orders.head_to_sell.of(class), week.sold.of(class) - at_side)
+}
+
+fn pairs_sold(orders: Orders, week: Week) -> Count {
+  calves_with(head_sold(orders, :cows, week) + head_sold(orders, :older_cows, week), week)
+}
+
+fn calves_with(cows: Count, week: Week) -> Count {
+  calves_at_side(week.opening.herd, week.closing.is_weaned, cows)
 }
