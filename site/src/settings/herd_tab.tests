@@ -80,3 +80,10 @@ test "shortening the season brings the cursor in, and keeps a later move for whe
   enter(tab, "Season length", "20")
   expect tab.value("Week to sell 20 cows") == "15"
 }
+
+test "a first week that was picked is still there after a reload" {
+  tab = open_ranch([])
+  tab.type("First week", "2027-06-07")
+  tab.reload()
+  expect tab.value("First week") == "2027-06-07"
+}
