@@ -1,4 +1,4 @@
-import test_tabs { BrowserTab, css, role }
+import test_tabs { BrowserTab, css, open_tab, role }
 import ../helpers { enter, open_ranch, saved_in }
 import ../model/future { ByFuture }
 import ../model/ranch { Market, Stock, Trend }
@@ -81,4 +81,26 @@ test "each field under Feed changes its own assumption" {
   expect saved_in(tab).ranch == expected
   expect curve(tab, "soon").starts_with("M50,545 L150,91 L250,545")
   expect tab.texts(css(".curve .gridline")) == ["$0", "$100", "$200", "$300"]
+}
+
+test "leaving the page does just what leaving the field does" {
+  set_time_limit(120s)
+  (topic, field, typed, kept) = each(
+    ("Herd", "Cows: head", "77", "77"),
+    ("Herd", "Ranch name", "Lazy J", "Lazy J"),
+    ("Herd", "Season length", "45", "8"),
+    ("Herd", "First week", "0027-05-03", "2027-05-03"),
+    ("Grass", "East: acres", "5", "5"),
+    ("Rain", "Growth in Jun", "50", "50"),
+    ("Prices", "Upkeep for each head", "1.25", "1.25"),
+    ("Feed", "Hay while dry, weeks", "3", "3"),
+  )
+  tab = open_ranch([])
+  tab.click(role(:tab, topic))
+  tab.type(field, typed)
+  if each(false, true) { tab.close() } else { tab.reload() }
+
+  later = open_tab("/")
+  later.click(role(:tab, topic))
+  expect later.value(field) == kept
 }
