@@ -18,7 +18,15 @@ table Topic | label: Str {
 pub view Assumptions() {
   var topic = Topic.herd
 
-  <aside class="assumptions" aria-label="Assumptions">
+  // A field is saved as it loses the focus, and closing or reloading the page doesn't take that.
+  task save_last_entry {
+    loop {
+      await Window.wait_for(["pagehide"])
+      Window.focus("assumptions")
+    }
+  }
+
+  <aside id="assumptions" tabindex="-1" class="assumptions" aria-label="Assumptions">
     <h2>"Your ranch and your guesses"</h2>
     if store.ranch.name == store.first_visit.ranch.name {
       <p id="sample-note">
