@@ -90,3 +90,16 @@ test "clicking and typing at random never breaks the page" {
   set_time_limit(120s)
   open_ranch(cow_sales).run_random_steps(120)
 }
+
+test "the dates that stay at the top never cover a control that the keyboard has reached" {
+  set_time_limit(120s)
+  tab = open_tab("/")
+  tab.resize(each(360, 1366), 700)
+  tab.focus("Feed: No rain")
+  tab.focus("Pastures: Rain soon")
+  while not tab.is_focused("Cursor") {
+    axis = tab.bounding_box(css("#axis"))
+    expect tab.bounding_box(css(":focus")).y >= axis.y + axis.height
+    tab.press("shift+tab")
+  }
+}
