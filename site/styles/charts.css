@@ -78,6 +78,9 @@
   --plot-height: 44px;
 }
 
+/* A control that's scrolled into view has to clear the axis, which is tallest on a phone. */
+.charts > :not(#axis) :is(button, input) { scroll-margin-top: 100px }
+
 .month {
   position: absolute;
   bottom: 0;
