@@ -46,7 +46,7 @@ These hold for every ranch and plan that the model finishes running. They're abo
 - **A season's result is the sum that's described above,** with each line rounded to the dollar. Before rounding, its four cash lines come to the closing cash, and each cow and bull that was sold is bought back once, at that future's price.
 - **The warning about your plan** starts with the future that's furthest short. For each future that it names, it gives the first week in which the spare grass and hay aren't enough, and the unfed days. No future runs short sooner than it says or goes unfed for longer, and if there's no warning, none runs short.
 
-One rule is proved of the page itself. **A file or the sample replaces your ranch only after you've said yes to a question,** unless all that's there is the untouched sample.
+One rule is proved of the page itself. **A file or the sample replaces your ranch only after you've said yes to a question,** unless all that's there is the untouched sample. Telling your ranch from the sample is only tested.
 
 ## What's only tested
 

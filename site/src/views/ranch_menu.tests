@@ -1,5 +1,5 @@
 import test_tabs { BrowserTab, css, open_tab, role }
-import ../helpers { cow_sales, open_ranch, saved_in }
+import ../helpers { cow_sales, enter, open_ranch, saved_in }
 import ../model/small_ranch { small_ranch }
 
 with test_tabs
@@ -69,4 +69,12 @@ test "her own ranch isn't replaced until she says so" {
   tab.click(answer)
   tab.reload()
   expect saved_in(tab) == kept
+}
+
+test "the sample is her own once she has changed its ranch or its plan" {
+  tab = open_tab("/")
+  enter(tab, each("Cows: head", "Week to wean early"), "2")
+  hers = saved_in(tab)
+  choose(tab, "Go back to the sample ranch")
+  expect tab.is_visible("Replace your ranch with Dry Fork Ranch?") and saved_in(tab) == hers
 }
