@@ -9,6 +9,16 @@ A drought model for a cow-calf ranch. It shows what each further week of waiting
 
 It's written in Stet, whose pages are experimental. This one has been tried only in Chromium.
 
+## Questions for the owner
+
+The brief doesn't settle these. The first can change the marked week, so answer it before a release.
+
+1. **Is the reserve protected if a pasture starts under it?** Today that pasture is rested, and the others are grazed down to their own reserves. Give the sample's The Breaks 20 lb an acre and 20% growth, and a week is marked as safe although the dry season ends with 243 tons against a reserve of 300. The other pastures could be made to hold back the difference, which would bring the week forward or leave none.
+2. **Should the calves and yearlings that are left be valued with the last week's gain?** Today they're priced as that week begins, though they're fed through it. So on the sample, with rain soon and no other move, selling the calves in the last week beats keeping them by $1,872. Pricing them a week later would add a little to each gain from a sale that's called off.
+3. **Should the calves' share of a cow sale round down?** It's out by less than one calf a week, but that adds up. On the sample, 20 cows that are sold one a week take 6 calves, and sold together they take 18. The fraction could be carried forward, or you could say how many are pairs.
+4. **Should the page refuse guesses that make no sense?** Today "soon" may come after "late", and there may be more calves than cows. The extra calves then need neither milk nor a ration until weaning.
+5. **Should there be a limit on pastures?** There's none, and a file with about 1,700 of a million acres each, with every field at its largest, opens and then stops the model.
+
 ## Using it
 
 1. **Enter your ranch** over the sample: the herd, the pastures, the hay, and your guesses at rain, growth and prices. Every number that the model uses is a field there. The sample's are invented, and aren't advice.
@@ -16,7 +26,7 @@ It's written in Stet, whose pages are experimental. This one has been tried only
 3. **Read the top chart.** It reruns the whole plan with one move, or all your sales, in each week of the season. Bars above the line are what waiting until then gains, and those below are what it loses. Weeks that don't protect the reserve in all three futures are shaded, and the last one that does is marked.
 4. **Point at any chart** to read that week in all of them. The tables at the bottom have the figures behind them.
 
-Your ranch is kept in the browser, and can be saved to a file. The browser keeps just one, so the page asks before a file or the sample takes its place. Changes can be undone, until you reload or change it in another tab.
+Your ranch is kept in the browser, and can be saved to a file. The browser keeps just one, so the page asks before a file or the sample takes its place. Changes can be undone, until you reload or change it in another tab. A browser that crashes can lose about the last minute of them.
 
 ## How the model works
 
@@ -52,13 +62,13 @@ One rule is proved of the page itself. **A file or the sample replaces your ranc
 
 - The growth and price curves, weathering, one animal's appetite, and the order in which pastures are grazed. These are compared with a second, plain model on generated ranches, in site/src/model/plain_model.tests.
 - Which decision is weighed, which moves it covers, and what each lane of the calendar says became of its move.
-- That the model finishes with no overflow. It's tried on generated ranches, and on 100 pastures with the largest numbers that the fields take. Nothing limits how many pastures there are, and about 1,700 of those would overflow.
+- That the model finishes with no overflow. It's tried on generated ranches, and on 100 pastures with the largest numbers that the fields take.
 - That saving a move's form keeps what another tab did meanwhile, apart from what you changed in the form.
 - That the page hands the model your ranch and plan, and all that it draws, saves and undoes, including the figures for "One more week". The page tests mostly use a small ranch whose figures were worked out by hand, in site/src/model/small_ranch.tests.
 
 ## What's checked as it runs
 
-- Each number is in its field's range, and no two moves or pastures share an id. An entry, a file or a saved ranch that breaks this is refused.
+- Each number is in its field's range, and no two moves or pastures share an id. An entry, a file or a saved ranch that breaks this is refused. A file that's edited by hand can still have a move of 0 head or tons. If it leaves out a buy-back price or a value of gain, that's read as 0.
 - No sum overflows. One that did would stop the model, and never give a wrong figure.
 
 ## The code
