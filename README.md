@@ -9,16 +9,6 @@ A drought model for a cow-calf ranch. It shows what each further week of waiting
 
 It's written in Stet, whose pages are experimental. This one has been tried only in Chromium.
 
-## Questions for the owner
-
-The brief doesn't settle these. The first can change the marked week, so answer it before a release.
-
-1. **Is the reserve protected if a pasture starts under it?** Today that pasture is rested, and the others are grazed down to their own reserves. Give the sample's The Breaks 20 lb an acre and 20% growth, and a week is marked as safe although the dry season ends with 243 tons against a reserve of 300. The other pastures could be made to hold back the difference, which would bring the week forward or leave none.
-2. **Should the calves and yearlings that are left be valued with the last week's gain?** Today they're priced as that week begins, though they're fed through it. So on the sample, with rain soon and no other move, selling the calves in the last week beats keeping them by $1,872. Pricing them a week later would add a little to each gain from a sale that's called off.
-3. **Should the calves' share of a cow sale round down?** It's out by less than one calf a week, but that adds up. On the sample, 20 cows that are sold one a week take 6 calves, and sold together they take 18. The fraction could be carried forward, or you could say how many are pairs.
-4. **Should the page refuse guesses that make no sense?** Today "soon" may come after "late", and there may be more calves than cows. The extra calves then need neither milk nor a ration until weaning.
-5. **Should there be a limit on pastures?** There's none, and a file with about 1,700 of a million acres each, with every field at its largest, opens and then stops the model.
-
 ## Using it
 
 1. **Enter your ranch** over the sample: the herd, the pastures, the hay, and your guesses at rain, growth and prices. Every number that the model uses is a field there. The sample's are invented, and aren't advice.
@@ -28,17 +18,24 @@ The brief doesn't settle these. The first can change the marked week, so answer 
 
 Your ranch is kept in the browser, and can be saved to a file. The browser keeps just one, so the page asks before a file or the sample takes its place. Changes can be undone, until you reload or change it in another tab. A browser that crashes can lose about the last minute of them.
 
+A drag is one step to undo, or none if the move ends in the week where it began. If another ranch takes the place of yours while a form is open, that form changes nothing, and says why. A date gives its year only if it's both after the season's last week and in a later year than its first.
+
 ## How the model works
 
 The brief left these open.
 
 - **A week** begins with its moves, and weaning comes before selling. Then the grass grows, and then the herd eats. The charts show the end of each week.
 - **The herd eats** the grass above the reserve, a pasture at a time, then the hay, then the reserve. What's still missing is shown as unfed days, rounded up.
-- **The reserve is protected** if none of it is grazed and no animal goes unfed before the season ends. A pasture that starts under its reserve is rested, and doesn't count against you.
+- **The reserve is protected** if none of it is grazed and no animal goes unfed before the season ends.
+- **Each pasture has its own reserve,** since grass in one doesn't cover the soil in another. One that starts under it is rested, and may still be under it when a safe season ends. The others don't make up the difference. The page names such pastures under the headline, or the first three and a count of the rest, and gives the tons that they're short there and on the Grass chart.
 - **The warning about your plan** names the future with the most reserve grazed and feed missing, or the driest if they tie. That isn't always the one with no rain, since rain can call off a move that was needed. It goes on to name any other future that runs short sooner, or leaves the herd unfed for longer.
 - **A move is called off** if the rain has come by its week, unless you say otherwise. That's where most of the gain from waiting comes from.
-- **A sale** takes no more than are left. Cows that are sold before weaning take their share of the calves, rounded down, so the top chart jumps at the week of weaning.
+- **A sale** takes no more than are left. Cows that are sold before weaning take their share of the calves, so the top chart jumps at the week of weaning.
+- **The calves' share is a running count.** Those that have left with cows so far are the nursing calves at the start, times the cows sold so far, over the cows at the start, rounded down. Both classes of cow count. After a week in which a move sells calves on their own, the count starts afresh from the herd that's left.
 - **A season's result** is its cash, plus the calves, yearlings, hay and spare grass that are left. Taken from that are the cost of buying back every cow and bull that was sold, and a price for each ton of reserve that was grazed or feed that was missing. Waiting is measured against acting in the first week.
+- **The calves and yearlings that you keep** are valued at their weight when the last week ends, at that week's price level, less the cost of selling. A sale pays for their weight as its week begins.
+- **Odd guesses are accepted, with a note beside their fields.** Rain soon may come after rain late. There may be more calves than cows, and those that have no cow need neither milk nor a ration until weaning.
+- **There's no limit on pastures.** A file with about 1,700 of a million acres each, with every field at its largest, opens and then stops the model.
 - **Left out** are the winter after the season, calving, deaths, wasted hay, interest and tax. Cash may go below zero, and unfed cattle keep their weight, since the price of missing feed stands in for that.
 
 ## What's proved
