@@ -1,6 +1,7 @@
 import test_tabs { css, open_tab }
 import ../helpers { lane, open_ranch, readout }
-import ../model/plan { Move }
+import ../model/plan { Decision, Move }
+import ../model/sample { sample_ranch }
 
 with test_tabs
 
@@ -83,4 +84,35 @@ test "a calf that leaves with its cow isn't also counted in a sale of calves" {
 test "two weanings in one week don't both wean the calves" {
   tab = open_ranch([1, 2].map(id => Move { id, week: 0, decision: :wean }))
   expect [1, 2].map(id => lane(tab, id)[2]) == ["40 calves", "none left"]
+}
+
+// Makes one sale a week on the sample ranch, rain or not, and reads Head in each of those weeks.
+fn head_through(sales: [Decision]) -> List<Text> {
+  moves = List.filled_by(sales.size, week => Move {
+    id: week,
+    week,
+    decision: sales[week],
+    only_if_dry: false,
+  })
+
+  tab = open_ranch(moves, ranch: sample_ranch)
+  moves.map(move => {
+    tab.type("Cursor", "{move.week}")
+    readout(tab, "#head")[2]
+  })
+}
+
+test "twenty cows take eighteen calves, whether they're sold together or one a week" {
+  set_time_limit(120s)
+  expect head_through([:sell(:cows, 20)]) == ["436"]
+
+  // A calf leaves in every week but the first and the fifteenth.
+  expect head_through(List.filled(20, Decision.sell(:cows, 1))).join(" ")
+    == "473 471 469 467 465 463 461 459 457 455 453 451 449 447 446 444 442 440 438 436"
+}
+
+test "the calves' share is counted afresh once some are sold on their own" {
+  // That leaves 100 calves on 199 cows, so only the last cow takes one.
+  expect head_through([:sell(:cows, 1), :sell(:calves, 86), :sell(:cows, 1), :sell(:older_cows, 1)])
+    == ["473", "387", "386", "384"]
 }
