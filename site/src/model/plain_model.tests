@@ -86,6 +86,7 @@ fn plain_season(ranch: Ranch, future: Future, moves: [Move]) -> List<PlainWeek> 
   var head = stocks.map(stock => Int(stock.head))
   var grass = ranch.pastures.map(pasture => pasture.acres * pasture.standing_per_acre)
   var hay = ranch.hay_tons * 2000, cents = ranch.cash * 100, is_weaned = false
+  var counted = head, cows_gone = 0, calves_gone = 0
   var weeks = List<PlainWeek>()
   for week in 0..ranch.weeks {
     // The moves come first.
@@ -103,12 +104,17 @@ fn plain_season(ranch: Ranch, future: Future, moves: [Move]) -> List<PlainWeek> 
       }
     }
 
-    mothers = head[cows] + head[older_cows]
+    mothers = counted[cows] + counted[older_cows]
     leaving = min(asked[cows], head[cows]) + min(asked[older_cows], head[older_cows])
+    var with_cows = 0
     if leaving > 0 and not is_weaned {
-      asked[calves] += min(head[calves], mothers) * leaving / mothers
+      cows_gone += leaving
+      with_cows = min(counted[calves], mothers) * cows_gone / mothers - calves_gone
+      calves_gone += with_cows
     }
 
+    sells_calves_alone = asked[calves] > 0 and head[calves] > with_cows
+    asked[calves] += with_cows
     var need = 0
     for class, stock in stocks {
       gained = 7 * week * stock.daily_gain.units / 10
@@ -120,6 +126,8 @@ fn plain_season(ranch: Ranch, future: Future, moves: [Move]) -> List<PlainWeek> 
       cents -= head[class] * market.upkeep.units
       need += head[class] * (7 * (stock.weight + gained) * stock.intake.units / 1000)
     }
+
+    if sells_calves_alone { (counted, cows_gone, calves_gone) = (head, 0, 0) }
 
     if is_weaned {
       cents -= 7 * head[calves] * ranch.weaning.ration_cost.units

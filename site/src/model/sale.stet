@@ -2,7 +2,13 @@
 import ./herd { ByClass, Class, Herd }
 import ./plan { Count }
 
-spec fn mothers_in(herd: Herd) -> Int { herd.cows + herd.older_cows }
+pub spec fn mothers_in(herd: Herd) -> Int { herd.cows + herd.older_cows }
+
+// These are that many cows' share of the herd's nursing calves, rounded down.
+pub spec fn is_share_of(calves: Int, cows: Int, herd: Herd) -> Bool {
+  if mothers_in(herd) == 0 { return calves == 0 }
+  0 <= min(herd.calves, mothers_in(herd)) * cows - calves * mothers_in(herd) < mothers_in(herd)
+}
 
 // The calves that are still on a cow.
 pub fn nursing_calves(herd: Herd, is_weaned: Bool) -> Int {

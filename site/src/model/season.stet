@@ -4,7 +4,7 @@ import ./herd { Class }
 import ./outlook { Conditions }
 import ./plan { Move, Orders, head_due, is_weaning_due, orders_for, tons_due }
 import ./ranch { Ranch }
-import ./sale { calves_at_side }
+import ./sale { calves_at_side, is_share_of, mothers_in }
 import ./week { Week, live_week, opening_holdings }
 
 // The season that the page shows for a plan.
@@ -96,6 +96,30 @@ pub proof fn each_week_follows_the_calendar(
 
   claim week.sold.of(class)
     == min(head_due(moves, at, has_rained, class) + at_side, week.opening.herd.of(class))
+}
+
+// The calves that have left by the end of week `last` depend on how many cows have, and not on how
+// their sales were split up. They're counted from the start, or from the latest sale of calves.
+pub proof fn cows_take_their_share_however_they_are_sold(
+  ranch: Ranch,
+  forecast: [Conditions],
+  moves: [Move],
+  first: Size,
+  last: Size,
+) {
+  require first <= last < forecast.size and run(ranch, forecast, moves) returns _
+  require first == 0 or head_due(moves, first - 1, forecast[first - 1].has_rained, :calves) > 0
+  require every at in first..=last { head_due(moves, at, forecast[at].has_rained, :calves) == 0 }
+  require not run(ranch, forecast, moves)[last].closing.is_weaned
+
+  spec weeks = run(ranch, forecast, moves)
+  spec start = weeks[first].opening.herd
+  spec left = weeks[last].closing.herd
+  claim is_share_of(start.calves - left.calves, mothers_in(start) - mothers_in(left), start)
+
+  if last > first {
+    cows_take_their_share_however_they_are_sold(ranch, forecast, moves, first, last - 1)
+  }
 }
 
 pub proof fn each_animal_is_sold_once_or_kept(weeks: [Week], class: Class) {
