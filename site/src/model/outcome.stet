@@ -47,5 +47,5 @@ fn pairs_sold(orders: Orders, week: Week) -> Count {
 }
 
 fn calves_with(cows: Count, week: Week) -> Count {
-  calves_at_side(week.opening.herd, week.closing.is_weaned, cows)
+  calves_at_side(week.opening.herd, week.opening.counted_from, week.closing.is_weaned, cows)
 }

@@ -56,6 +56,7 @@ test "the calendar's lanes add up to the cattle that were sold or weaned and the
   var ranch = small_ranch()
   ranch.herd.calves.head = calves
   weeks = season_in(ranch, future, moves)
+  var counted = copy weeks[0].opening.herd
   for at, week in weeks {
     var unexplained = Class.all.map(class => Int(week.sold.of(class)))
     var cents = 0, weaned = 0, has_weaning = false, lanes_with_pairs = 0, cows_in_pairs = 0
@@ -90,10 +91,13 @@ test "the calendar's lanes add up to the cattle that were sold or weaned and the
     at_side = if week.closing.is_weaned or cows_sold == 0 {
       0
     } else {
-      nursing * cows_sold / mothers
+      at_start = counted.cows + counted.older_cows
+      min(counted.calves, at_start) * (at_start - mothers + cows_sold) / at_start
+        - (counted.calves - herd.calves)
     }
 
     expect unexplained == Class.all.map(class => if class is :calves { at_side } else { 0 })
     expect lanes_with_pairs <= at_side <= cows_in_pairs
+    if week.sold.calves > at_side { counted = week.closing.herd }
   }
 }

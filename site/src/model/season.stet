@@ -4,7 +4,7 @@ import ./herd { Class }
 import ./outlook { Conditions }
 import ./plan { Move, Orders, head_due, is_weaning_due, orders_for, tons_due }
 import ./ranch { Ranch }
-import ./sale { calves_at_side, is_share_of, mothers_in }
+import ./sale { calves_at_side, is_counted_from }
 import ./week { Week, live_week, opening_holdings }
 
 // The season that the page shows for a plan.
@@ -89,7 +89,7 @@ pub proof fn each_week_follows_the_calendar(
 
   spec cows_sold = week.sold.cows + week.sold.older_cows
   spec at_side = if class is :calves {
-    calves_at_side(week.opening.herd, week.closing.is_weaned, cows_sold)
+    calves_at_side(week.opening.herd, week.opening.counted_from, week.closing.is_weaned, cows_sold)
   } else {
     0
   }
@@ -113,9 +113,8 @@ pub proof fn cows_take_their_share_however_they_are_sold(
   require not run(ranch, forecast, moves)[last].closing.is_weaned
 
   spec weeks = run(ranch, forecast, moves)
-  spec start = weeks[first].opening.herd
-  spec left = weeks[last].closing.herd
-  claim is_share_of(start.calves - left.calves, mothers_in(start) - mothers_in(left), start)
+  claim weeks[last].closing.counted_from == weeks[first].opening.herd
+  claim is_counted_from(weeks[last].closing.herd, weeks[first].opening.herd)
 
   if last > first {
     cows_take_their_share_however_they_are_sold(ranch, forecast, moves, first, last - 1)

@@ -5,14 +5,21 @@ import ./herd { ByClass, Class, Herd, by_class, head_in, total, worth }
 import ./outlook { Conditions, full_level }
 import ./plan { Orders }
 import ./ranch { Ranch }
-import ./sale { nursing_calves, pick_for_sale }
+import ./sale { is_counted_from, nursing_calves, pick_for_sale }
 
 // What the ranch has between one week and the next.
-pub data Holdings { herd: Herd, is_weaned: Bool, forage: Forage, cents: Int }
+pub type Holdings {
+  pub readonly herd: Herd,
+  pub readonly counted_from: Herd,  // The herd at the start, or after the latest sale of calves.
+  pub readonly is_weaned: Bool,
+  pub readonly forage: Forage,
+  pub readonly cents: Int,
+}
+  claim @is_weaned or is_counted_from(@herd, @counted_from)
 
 pub fn opening_holdings(ranch: Ranch) -> Holdings {
   claim every class: Class { result.herd.of(class) == ranch.herd.of(class).head }
-  claim not result.is_weaned
+  claim not result.is_weaned and result.counted_from == result.herd
   claim result.forage.hay == ranch.hay_tons * 2000 and result.cents == ranch.cash * 100
   claim result.forage.stands.size == ranch.pastures.size
   claim every at, pasture in ranch.pastures {
@@ -25,8 +32,10 @@ pub fn opening_holdings(ranch: Ranch) -> Holdings {
     reserve: pasture.acres * ranch.reserve_per_acre,
   })
 
+  herd: Herd = by_class(class => ranch.herd.of(class).head)
   Holdings {
-    herd: by_class(class => ranch.herd.of(class).head),
+    herd,
+    counted_from: herd,
     is_weaned: false,
     forage: Forage { stands, hay: ranch.hay_tons * pounds_per_ton },
     cents: ranch.cash * 100,
@@ -75,13 +84,19 @@ pub fn live_week(
   opening: Holdings,
 ) -> Week {
   claim result.opening == opening and result.conditions == conditions
-  claim result.sold == pick_for_sale(opening.herd, result.closing.is_weaned, orders.head_to_sell)
+  claim result.sold == pick_for_sale(
+    opening.herd, opening.counted_from, result.closing.is_weaned, orders.head_to_sell,
+  )
   claim result.hay_bought == orders.tons_to_buy * 2000
   claim result.hay_cents == orders.tons_to_buy * conditions.hay_cents_per_ton
 
   // Calves stay on their cows until they're ordered off or the usual week comes, and never go back.
   claim (not result.closing.is_weaned)
     == (not opening.is_weaned and not orders.weans and week < ranch.weaning.usual_after)
+
+  // Only a sale of calves on their own starts the count of their share afresh.
+  claim result.closing.counted_from
+    == if orders.head_to_sell.calves > 0 { result.closing.herd } else { opening.counted_from }
 
   // Upkeep is paid on just the animals that stay, and the ration on just the weaned calves.
   spec rationed = if result.closing.is_weaned { result.closing.herd.calves } else { 0 }
@@ -93,8 +108,9 @@ pub fn live_week(
   claim result.meal.need == appetite(ranch, week, result.closing.herd, result.closing.is_weaned)
 
   is_weaned = opening.is_weaned or orders.weans or week >= ranch.weaning.usual_after
-  sold = pick_for_sale(opening.herd, is_weaned, orders.head_to_sell)
+  sold = pick_for_sale(opening.herd, opening.counted_from, is_weaned, orders.head_to_sell)
   herd: Herd = by_class(class => opening.herd.of(class) - sold.of(class))
+  counted_from = if orders.head_to_sell.calves > 0 { herd } else { opening.counted_from }
 
   hay_bought = orders.tons_to_buy * pounds_per_ton
   (stands, growth) = grow(ranch, conditions, opening.forage.stands)
@@ -105,7 +121,7 @@ pub fn live_week(
   hay_cents = orders.tons_to_buy * conditions.hay_cents_per_ton
   upkeep_cents = upkeep(ranch, herd, is_weaned)
   cents = opening.cents + sale_cents - hay_cents - upkeep_cents
-  closing = Holdings { herd, is_weaned, forage, cents }
+  closing = Holdings { herd, counted_from, is_weaned, forage, cents }
   Week {
     opening,
     closing,
