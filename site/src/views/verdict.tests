@@ -1,5 +1,5 @@
-import test_tabs { css, role }
-import ../helpers { cow_sales, open_ranch, ranch_with_useless_rain }
+import test_tabs { css, open_tab, role }
+import ../helpers { cow_sales, enter, open_ranch, ranch_with_useless_rain }
 import ../model/plan { Move }
 import ../model/small_ranch { small_ranch }
 
@@ -112,4 +112,25 @@ test "the warning also names a future that runs out sooner, or goes hungry for l
   expect tab.texts(css("#standing.broken")) == [
     "As planned, your spare grass and hay run out in the week of Jun 7 if rain comes soon. They run out in the week of May 31 if the rain fails, and the herd goes unfed for 1 day.",
   ]
+}
+
+test "a pasture that starts under its reserve is named, and the safe week stays" {
+  set_time_limit(120s)
+  tab = open_tab("/")
+  expect tab.count(css("#short-pastures")) == 0
+  tab.click(role(:tab, "Grass"))
+  enter(tab, "The Breaks: standing", "20")
+  enter(tab, "The Breaks: growth", "20")
+  expect tab.is_visible("Last safe week: Apr 26")
+  expect tab.texts(css(".verdict #short-pastures")) == [
+    "The Breaks starts 77.4 tons short of its reserve. It's rested, and may still be under its reserve when a safe season ends.",
+  ]
+  expect tab.texts(css("#grass small")) == ["reserve of 300 t, 77.4 t short at the start"]
+
+  (field, text, note) = each(
+    ("The Breaks: standing", "200", "reserve of 300 t"),
+    ("The Breaks: acres", "0", "reserve of 214 t"),
+  )
+  enter(tab, field, text)
+  expect tab.count(css("#short-pastures")) == 0 and tab.texts(css("#grass small")) == [note]
 }
