@@ -1,6 +1,7 @@
 import test_tabs { css, open_tab, role }
 import ../helpers { cow_sales, enter, open_ranch, ranch_with_useless_rain }
 import ../model/plan { Move }
+import ../model/ranch { Pasture }
 import ../model/small_ranch { small_ranch }
 
 with test_tabs
@@ -133,4 +134,46 @@ test "a pasture that starts under its reserve is named, and the safe week stays"
   )
   enter(tab, field, text)
   expect tab.count(css("#short-pastures")) == 0 and tab.texts(css("#grass small")) == [note]
+}
+
+test "just the short pastures are named or counted, under every kind of headline" {
+  set_time_limit(120s)
+  (count, opening) = each(
+    (0, ""),
+    (1, "A starts 1 ton short of its reserve. It's rested,"),
+    (2, "A and B start 3 tons short of their reserves in all. They're rested,"),
+    (3, "A, B and C start 6 tons short"),
+    (4, "A, B, C and 1 more pasture start 10 tons short"),
+    (5, "A, B, C and 2 more pastures start 15 tons short"),
+  )
+
+  // Before each short pasture comes one that's lush, has no acres, or is just at its reserve.
+  var ranch = small_ranch()
+  ranch.pastures.clear()
+  for at, name in ["A", "B", "C", "D", "E"] {
+    (acres, standing_per_acre) = [(100, 900), (0, 0), (100, 100)][at % 3]
+    sound = Pasture { id: 2 * at, name: "Sound", acres, standing_per_acre, vigor: 0 }
+    ranch.pastures.push(sound)
+    if at < count {
+      ranch.pastures.push(Pasture {
+        ..sound,
+        id: 2 * at + 1,
+        name,
+        acres: 2000 * (at + 1),
+        standing_per_acre: 99,
+      })
+    }
+  }
+
+  // There's no plan, one that's never safe, and one that is.
+  ranch.herd.yearlings.head = 100
+  for hay in [0, 1, 100] {
+    moves = [Move { id: 1, week: 0, decision: :buy_hay(hay) }].filter(_ => hay > 0)
+    tab = open_ranch(moves, ranch: ranch)
+    expect tab.has_text(css("#reason"), "protects your grass reserve") == (hay == 100)
+    notes = tab.texts(css("#short-pastures"))
+    expect notes.size == min(count, 1) and notes.all(note => note.starts_with(opening))
+    expect tab.has_text(css("#grass small"), ", {count * (count + 1) / 2} t short") == (count > 0)
+    tab.close()
+  }
 }
