@@ -37,6 +37,9 @@ h1, h2, h3, p { margin: 0 }
 .future-late { color: var(--late) }
 .future-dry { color: var(--dry) }
 
+/* A word about something that was entered, and is accepted all the same. */
+.caution { padding-left: 8px; border-left: 3px solid var(--straw); overflow-wrap: anywhere }
+
 .masthead {
   display: flex;
   align-items: center;

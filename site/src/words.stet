@@ -2,6 +2,7 @@
 import time
 import ./model/feed { pounds_per_ton }
 import ./model/plan { Decision, Move }
+import ./model/ranch { Pasture }
 import ./model/waiting { Subject }
 
 pub const month_names: List<Text> = [
@@ -38,6 +39,12 @@ pub fn tons(pounds: Int) -> Text {
   "{((pounds + pounds_per_ton / 2) / pounds_per_ton).with_commas()} t"
 }
 
+// The same figure, for a sentence.
+pub fn tons_in_full(pounds: Int) -> Text {
+  short = tons(pounds)
+  if short == "1 t" { "1 ton" } else { short.replace(" t", " tons") }
+}
+
 pub fn count(number: Int) -> Text { number.with_commas() }
 
 // A decision in the middle of a sentence, such as "sell 70 older cows".
@@ -55,6 +62,17 @@ pub fn deed_of(subject: Subject, moves: [Move]) -> Text {
   } else {
     "make all your sales"
   }
+}
+
+// Names up to three pastures, and counts the rest.
+pub fn pasture_list(pastures: [Pasture]) -> Text {
+  var names = pastures[..min(pastures.size, 3)].map(pasture => pasture.name)
+  if pastures.size > 3 {
+    names.push((pastures.size - 3).with_noun("more pasture", "more pastures"))
+  }
+
+  last = names.pop() else return ""
+  if names.is_empty() { last } else { "{names.join(", ")} and {last}" }
 }
 
 pub fn capitalized(phrase: Str) -> Text { phrase[..1].upper_ascii() + phrase[1..] }

@@ -3,6 +3,7 @@ import ../drawing { Scale, height, scale_for }
 import ../model/feed { pounds_per_ton }
 import ../model/future { ByFuture, Future, by_future }
 import ../model/herd { head_in }
+import ../model/reserve { pounds_short }
 import ../model/tally { to_dollars }
 import ../results
 import ../store
@@ -11,11 +12,13 @@ import ./band { Bars, Gridlines, Lines, Picture, Plot, Readout, Title }
 
 pub view SeasonCharts() {
   live reserve = store.ranch.pastures.sum(pasture => pasture.acres * store.ranch.reserve_per_acre)
+  live short = pounds_short(store.ranch)
+  live short_note = if @short > 0 { ", {words.tons(@short)} short at the start" } else { "" }
 
   <LineChart
     id="grass"
     name="Grass"
-    note="reserve of {words.tons(@reserve)}"
+    note="reserve of {words.tons(@reserve)}{@short_note}"
     series={results.series(week => week.closing.forage.grass())}
     write={words.tons}
     unit={pounds_per_ton}

@@ -1,7 +1,7 @@
 // The answer in words: how long she can wait, and how the plan fares as it stands.
 import icons { Icon }
 import ../model/future { Future }
-import ../model/reserve { deficit, warnings_for }
+import ../model/reserve { deficit, pounds_short, short_pastures, warnings_for }
 import ../model/waiting { Subject, is_safe }
 import ../results
 import ../store
@@ -17,6 +17,7 @@ pub view Verdict() {
         "Add a move to the calendar, and see what each week of putting it off costs."
       </p>
     }
+    <ShortPastures/>
     <div class="standing">
       <PlanStanding/>
       if results.subject is some(subject) { <MoveButton subject={subject}/> }
@@ -43,6 +44,23 @@ view Deadline(deed: Str) {
       "At least one future runs short. Sell more, buy hay, bring other moves forward, or make them even if it rains."
     </p>
   }
+}
+
+view ShortPastures() {
+  pastures = short_pastures(store.ranch)
+
+  if pastures.is_empty() { return }
+
+  names = words.pasture_list(pastures)
+  tons = words.tons_in_full(pounds_short(store.ranch))
+
+  <p id="short-pastures" class="caution">
+    if pastures.size == 1 {
+      "{names} starts {tons} short of its reserve. It's rested, and may still be under its reserve when a safe season ends."
+    } else {
+      "{names} start {tons} short of their reserves in all. They're rested, and may still be under their reserves when a safe season ends."
+    }
+  </p>
 }
 
 view PlanStanding() {
