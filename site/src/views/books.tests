@@ -1,6 +1,7 @@
 import test_tabs { BrowserTab, css, open_tab }
 import ../helpers { open_ranch }
 import ../model/plan { Move }
+import ../model/sample { sample_ranch }
 
 with test_tabs
 
@@ -47,4 +48,22 @@ test "each week's feed is shown by where it came from, in the future that's chos
 
 test "every week of a long season is listed" {
   expect rows(open_tab("/"), "#feed-book", 8).size == 30
+}
+
+test "the calves and yearlings that are kept get the last week's gain, and a sale doesn't" {
+  herd = sample_ranch.herd
+  expect (herd.calves.weight_in(30), herd.yearlings.weight_in(30)) == (578, 965)
+  kept = rows(open_ranch([], ranch: sample_ranch), "#season-book", 4)
+  expect kept[4] == "Calves and yearlings on hand | $491,263 | $491,263 | $387,840"
+  expect kept[10].starts_with("Where you end up | $524,276 |")
+
+  sale = Move { id: 1, week: 29, decision: :sell(:calves, 186), only_if_dry: false }
+  sold = rows(open_ranch([sale], ranch: sample_ranch), "#season-book", 4)
+  expect sold[10].starts_with("Where you end up | $521,957 |")
+}
+
+test "the sample ends where its owner worked out that it should" {
+  tab = open_tab("/")
+  expect rows(tab, "#season-book", 4)[10] == "Where you end up | $506,981 | $470,819 | $334,450"
+  expect tab.is_visible("Last safe week: Aug 2")
 }
