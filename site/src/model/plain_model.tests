@@ -8,6 +8,7 @@ import ./herd { Class, by_class }
 import ./plan { Decision, Move }
 import ./ranch { Hundredths, Market, Pasture, Ranch, Stock, Tenths, Trend, Weaning, Weather }
 import ./season { season_in }
+import ./tally { Line }
 import ./waiting { Subject, last_safe_week, try_every_week }
 
 test "every week of a random ranch agrees with the plain model" (seed: u64, future: Future) {
@@ -33,6 +34,7 @@ fn expect_agreement(ranch: Ranch, future: Future, moves: [Move]) {
       grass: closing.forage.stands.map(stand => Int(stand.pounds)),
       hay: closing.forage.hay,
       cents: closing.cents,
+      kept_dollars: Line.market_stock.dollars(ranch, future, weeks[..at + 1]),
       missing: meal.short,
       is_safe: meal.reserve + meal.short == 0,
     }
@@ -67,6 +69,7 @@ data PlainWeek {
   grass: List<Int>,
   hay: Int,
   cents: Int,
+  kept_dollars: Int,  // What the calves and yearlings are worth, if the season ends with this week.
   missing: Int,
   is_safe: Bool,
 }
@@ -115,16 +118,19 @@ fn plain_season(ranch: Ranch, future: Future, moves: [Move]) -> List<PlainWeek> 
 
     sells_calves_alone = asked[calves] > 0 and head[calves] > with_cows
     asked[calves] += with_cows
-    var need = 0
+    var need = 0, kept_cents = 0
     for class, stock in stocks {
       gained = 7 * week * stock.daily_gain.units / 10
-      at_todays_prices = stock.weight * stock.price + gained * stock.gain_price
-      bid = at_todays_prices * level(market.cattle, rain, week) / 1000
+      price_level = level(market.cattle, rain, week)
       sold = min(asked[class], head[class])
       head[class] -= sold
-      cents += sold * (bid - bid * market.selling_cost.units / 1000)
+      cents += sold * takings(market, stock, gained, price_level)
       cents -= head[class] * market.upkeep.units
       need += head[class] * (7 * (stock.weight + gained) * stock.intake.units / 1000)
+      if class == calves or class == Int(Class.yearlings) {
+        gained_by_the_end = 7 * (week + 1) * stock.daily_gain.units / 10
+        kept_cents += head[class] * takings(market, stock, gained_by_the_end, price_level)
+      }
     }
 
     if sells_calves_alone { (counted, cows_gone, calves_gone) = (head, 0, 0) }
@@ -149,10 +155,16 @@ fn plain_season(ranch: Ranch, future: Future, moves: [Move]) -> List<PlainWeek> 
     eat(edit need, edit hay)
     is_safe = need == 0
     for edit pounds in grass { eat(edit need, edit pounds) }
-    weeks.push(PlainWeek { head, grass, hay, cents, missing: need, is_safe })
+    kept_dollars = (kept_cents + 50) / 100
+    weeks.push(PlainWeek { head, grass, hay, cents, kept_dollars, missing: need, is_safe })
   }
 
   weeks
+}
+
+fn takings(market: Market, stock: Stock, gained: Int, price_level: Int) -> Int {
+  bid = (stock.weight * stock.price + gained * stock.gain_price) * price_level / 1000
+  bid - bid * market.selling_cost.units / 1000
 }
 
 fn eat(edit need: Int, edit pounds: Int, down_to: Int = 0) {
