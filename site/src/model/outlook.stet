@@ -66,7 +66,8 @@ fn conditions_in(ranch: Ranch, rain_week: Int?, week: Int) -> Conditions {
   }
 }
 
-fn net_price(ranch: Ranch, stock: Stock, level: Int, week: Int) -> Int {
+// The cents that one animal brings at this price level, at its weight as this week begins.
+pub fn net_price(ranch: Ranch, stock: Stock, level: Int, week: Int) -> Int {
   gained = stock.weight_in(week) - stock.weight
   gross = (stock.weight * stock.price + gained * stock.gain_price) * level / full_level
   gross - gross * ranch.market.selling_cost.units / 1000

@@ -3,10 +3,10 @@
 // and all that's left or owed is priced.
 import ./feed { pounds_per_ton, spare_in }
 import ./future { Future }
-import ./herd { ByClass, Class, Herd }
-import ./outlook { Conditions }
+import ./herd { Class, Herd }
+import ./outlook { Conditions, net_price }
 import ./plan { Move }
-import ./ranch { Ranch }
+import ./ranch { Ranch, Stock }
 import ./season { each_animal_is_sold_once_or_kept, each_sale_is_paid_once, follows_on, run }
 import ./week { Week }
 
@@ -42,7 +42,7 @@ pub fn Line.dollars(self, ranch: Ranch, future: Future, weeks: [Week]) -> Int {
     :sales => weeks.sum(week => week.sale_cents)
     :hay_bought => -weeks.sum(week => week.hay_cents)
     :upkeep => -weeks.sum(week => week.upkeep_cents)
-    :market_stock => market_stock_cents(last)
+    :market_stock => market_stock_cents(ranch, last, weeks.size)
     :hay_left => feed_cents(last.closing.forage.hay, market.hay_value)
     :grass_left => feed_cents(last.closing.forage.spare_grass(), market.grass_value)
     :buy_back => -buy_back_cents(ranch, future, last)
@@ -51,11 +51,15 @@ pub fn Line.dollars(self, ranch: Ranch, future: Future, weeks: [Week]) -> Int {
   })
 }
 
-fn market_stock_cents(last: Week) -> Int {
-  claim result == worth_of_young(last.closing.herd, last.conditions.cents_per_head)
+// They're fed through the last week, so they're weighed after it.
+fn market_stock_cents(ranch: Ranch, last: Week, weeks_fed: Size) -> Int {
+  claim result == worth_of_young(ranch, last, weeks_fed)
 
   classes = Class.all.filter(class => not class.is_breeding)
-  classes.sum(class => last.closing.herd.of(class) * last.conditions.cents_per_head.of(class))
+  classes.sum(class => {
+    price = net_price(ranch, ranch.herd.of(class), last.conditions.cattle_level, weeks_fed)
+    last.closing.herd.of(class) * price
+  })
 }
 
 fn buy_back_cents(ranch: Ranch, future: Future, last: Week) -> Int {
@@ -96,13 +100,12 @@ spec fn cents_on(line: Line, ranch: Ranch, future: Future, weeks: [Week]) -> Int
 
   market = ranch.market
   end = weeks[weeks.size - 1].closing
-  prices = weeks[weeks.size - 1].conditions.cents_per_head
   match line {
     :opening_cash => weeks[0].opening.cents
     :sales => weeks.sum(week => week.sale_cents)
     :hay_bought => -weeks.sum(week => week.hay_cents)
     :upkeep => -weeks.sum(week => week.upkeep_cents)
-    :market_stock => worth_of_young(end.herd, prices)
+    :market_stock => worth_of_young(ranch, weeks[weeks.size - 1], weeks.size)
     :hay_left => by_the_ton(end.forage.hay, market.hay_value)
     :grass_left => by_the_ton(spare_in(end.forage.stands), market.grass_value)
     :buy_back => -cost_to_restock(ranch, end.herd) * market.buy_back.of(future)
@@ -111,8 +114,15 @@ spec fn cents_on(line: Line, ranch: Ranch, future: Future, weeks: [Week]) -> Int
   }
 }
 
-spec fn worth_of_young(herd: Herd, prices: ByClass<Int>) -> Int {
-  herd.yearlings * prices.yearlings + herd.calves * prices.calves
+spec fn worth_of_young(ranch: Ranch, last: Week, weeks_fed: Int) -> Int {
+  last.closing.herd.yearlings * worth_of_one(ranch.herd.yearlings, ranch, last, weeks_fed)
+    + last.closing.herd.calves * worth_of_one(ranch.herd.calves, ranch, last, weeks_fed)
+}
+
+spec fn worth_of_one(stock: Stock, ranch: Ranch, last: Week, weeks_fed: Int) -> Int {
+  gain = stock.daily_gain.units * 7 * weeks_fed / 10
+  bid = (stock.weight * stock.price + gain * stock.gain_price) * last.conditions.cattle_level / 1000
+  bid - bid * ranch.market.selling_cost.units / 1000
 }
 
 spec fn cost_to_restock(ranch: Ranch, left: Herd) -> Int {
