@@ -39,3 +39,14 @@ pub fn enter(tab: BrowserTab, field: Str, text: Str) {
 pub fn saved_in(tab: BrowserTab) -> Saved {
   json.try_decode<Saved>(tab.stored(:local, storage_key) else "") else panic("nothing is saved")
 }
+
+pub fn choose(tab: BrowserTab, item: Str) {
+  tab.click("Ranch file")
+  tab.click(item)
+}
+
+pub fn open_file(tab: BrowserTab, bytes: [u8]) {
+  choose(tab, "Open a file")
+  tab.add_file("ranch.json", "application/json", bytes)
+  tab.drop_files(css(".drop-zone"), ["ranch.json"])
+}

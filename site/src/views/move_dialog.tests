@@ -1,6 +1,8 @@
+import json
 import test_tabs { BrowserTab, css, open_tab, role }
-import ../helpers { cow_sales, lane, open_ranch, readout, saved_in }
+import ../helpers { choose, cow_sales, lane, open_file, open_ranch, readout, saved_in }
 import ../model/small_ranch { small_ranch }
+import ../store { Saved }
 
 with test_tabs
 
@@ -181,4 +183,28 @@ fn act_on_plan(tab: BrowserTab, step: Meanwhile) {
   if step is :resize { tab.type("Head to sell", "9") }
   if step is :flip { tab.click("Call it off if the rain has come by then") }
   tab.click(if step is :remove { "Remove" } else { "Save" })
+}
+
+// This file's only move has the id of the sample's sale of older cows.
+fn file_with_hay(tons: Amount) -> Text {
+  json.encode(Saved {
+    ranch: small_ranch(),
+    moves: [Move { id: 4, week: 1, decision: :buy_hay(tons) }],
+  })
+}
+
+const refusal = "Another ranch has replaced the one that this form was for, so nothing has changed."
+
+test "a form that was left open leaves alone the sample that replaced its ranch" {
+  set_time_limit(120s)
+  tab = open_tab("/")
+  open_file(tab, file_with_hay(10))
+  tab.click("Change: Buy 10 tons of hay")
+  other = open_tab("/")
+  choose(other, "Go back to the sample ranch")
+  other.click("Replace it")
+
+  tab.type("Tons", "15")
+  tab.click(each("Remove", "Save"))
+  expect saved_in(tab) == store.first_visit and tab.is_visible(refusal)
 }

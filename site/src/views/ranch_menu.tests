@@ -1,19 +1,8 @@
-import test_tabs { BrowserTab, css, open_tab, role }
-import ../helpers { cow_sales, enter, open_ranch, saved_in }
+import test_tabs { css, open_tab, role }
+import ../helpers { choose, cow_sales, enter, open_file, open_ranch, saved_in }
 import ../model/small_ranch { small_ranch }
 
 with test_tabs
-
-fn choose(tab: BrowserTab, item: Str) {
-  tab.click("Ranch file")
-  tab.click(item)
-}
-
-fn open_file(tab: BrowserTab, bytes: [u8]) {
-  choose(tab, "Open a file")
-  tab.add_file("ranch.json", "application/json", bytes)
-  tab.drop_files(css(".drop-zone"), ["ranch.json"])
-}
 
 test "a ranch that's saved to a file opens in another browser" {
   tab = open_ranch(cow_sales)
