@@ -208,3 +208,41 @@ test "a form that was left open leaves alone the sample that replaced its ranch"
   tab.click(each("Remove", "Save"))
   expect saved_in(tab) == store.first_visit and tab.is_visible(refusal)
 }
+
+type Replacement = by_a_file | by_undo | by_undo_in_this_tab
+
+test "no form changes a ranch that replaced its own, however alike the two are" {
+  set_time_limit(120s)
+  replacement = Replacement.all[each(0..Replacement.all.size)]
+  button = each("Remove", "Save", "Add to plan", "Replace it")
+  tab = open_ranch([Move { id: 4, week: 1, decision: :buy_hay(9) }])
+  other = if replacement is :by_undo_in_this_tab { tab } else { open_tab("/") }
+  open_file(other, file_with_hay(10))
+  other.click("Replace it")
+
+  if button == "Replace it" {
+    choose(tab, "Go back to the sample ranch")
+  } else {
+    tab.click(
+      if button == "Add to plan" { "Add a move: Buy hay" } else { "Change: Buy 10 tons of hay" }
+    )
+    tab.type("Tons", "15")
+    tab.focus(button)
+  }
+
+  if replacement is :by_a_file {
+    open_file(other, file_with_hay(9))
+    other.click("Replace it")
+  } else {
+    other.press("ctrl+z")
+  }
+
+  tab.click(button)
+  expect json.encode(saved_in(tab)) == file_with_hay(9)
+  expect tab.is_visible(refusal) and tab.count(css("dialog")) == 0
+
+  // A form that's opened on the new ranch works.
+  tab.click("Change: Buy 9 tons of hay")
+  tab.click("Remove")
+  expect saved_in(tab).moves.is_empty()
+}
