@@ -19,6 +19,12 @@ claim before store.replace_everything(_) {
   store.holds_just_the_sample returned true or dialog.confirm returned true
 }
 
+// A form can outlast the ranch that it was opened on, so each one checks before it acts.
+claim before store.add_move(_) { store.check_still_open returned true }
+claim before store.edit_move(_, _) { store.check_still_open returned true }
+claim before store.remove_move(_) { store.check_still_open returned true }
+claim before store.replace_everything(_) { store.check_still_open returned true }
+
 type Shortcut = undo | redo
 
 const commands = [

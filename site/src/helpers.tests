@@ -37,7 +37,8 @@ pub fn enter(tab: BrowserTab, field: Str, text: Str) {
 }
 
 pub fn saved_in(tab: BrowserTab) -> Saved {
-  json.try_decode<Saved>(tab.stored(:local, storage_key) else "") else panic("nothing is saved")
+  saved = json.try_decode<Saved>(tab.stored(:local, storage_key) else "")
+  saved?.contents() else panic("nothing is saved")
 }
 
 pub fn choose(tab: BrowserTab, item: Str) {

@@ -2,6 +2,7 @@
 import json { Json }
 import storage
 import extra/undo { History }
+import widgets/toasts
 import ./model/herd { Class }
 import ./model/ids { unused_id }
 import ./model/plan { Move }
@@ -11,11 +12,16 @@ import ./model/waiting { Subject, rescheduled }
 
 pub const storage_key = "waiting-for-rain"
 
-pub data Saved { ranch: Ranch, moves: List<Move> }
+// `opening` is drawn each time that a file or the sample is opened, and kept through every change.
+// It tells one ranch from the next, since they can have the same name and the same ids.
+pub data Saved { ranch: Ranch, moves: List<Move>, opening: Int? = none }
   where are_distinct(moves.map(move => move.id))
     and are_distinct(ranch.pastures.map(pasture => pasture.id))
 
 pub Saved is Json
+
+// Just the ranch and its plan, as a file holds them.
+pub fn Saved.contents(self) -> Saved { Saved { ..self, opening: none } }
 
 fn are_distinct(ids: [Int]) -> Bool { Set.of(ids).size == ids.size }
 
@@ -30,17 +36,31 @@ live slot = storage.slot(storage_key, first_visit, on.outside_change: forget_his
 
 pub live ranch = @slot.value.ranch
 pub live moves = @slot.value.moves
+pub live opening = @slot.value.opening
 pub live can_undo = @history.can_undo()
 pub live can_redo = @history.can_redo()
 pub live is_unreadable = @slot.is_unreadable
 
-pub fn is_current(saved: Saved) -> Bool { saved == @slot.value }
+pub fn is_current(saved: Saved) -> Bool { saved.ranch == @ranch and saved.moves == @moves }
 
-pub fn as_json() -> Text { json.encode(@slot.value) }
+// A form asks this before it changes anything. If the answer is no, she's told why.
+pub fn check_still_open(form_opening: Int?) -> Bool {
+  if form_opening == @opening { return true }
+  toasts.show(
+    "Another ranch has replaced the one that this form was for, so nothing has changed.",
+    kind: :warning,
+    duration: 10s,
+  )
+  false
+}
+
+pub fn as_json() -> Text { json.encode(@slot.value.contents()) }
 
 pub fn holds_just_the_sample() -> Bool { is_current(first_visit) }
 
-pub fn replace_everything(next: Saved) { save(next) }
+pub fn replace_everything(next: Saved) { save(Saved { ..next, opening: random_id() }) }
+
+fn random_id() -> Int { Random.below(1_000_000_000_000) }
 
 fn save(next: Saved) {
   if is_current(next) { return }
@@ -52,19 +72,19 @@ fn save(next: Saved) {
 pub fn change_ranch(make_change: fn(edit Ranch)) {
   var changed = copy @ranch
   make_change(edit changed)
-  save(Saved { ranch: changed, moves: @moves })
+  save(Saved { ..@slot.value, ranch: changed })
 }
 
 pub fn change_stock(class: Class, make_change: fn(edit Stock)) {
   change_ranch(it => make_change(edit it.herd.of(class)))
 }
 
-fn save_moves(plan: List<Move>) { save(Saved { ranch: @ranch, moves: plan }) }
+fn save_moves(plan: List<Move>) { save(Saved { ..@slot.value, moves: plan }) }
 
 // The move gets a new id. It's drawn at random, since a form in another tab or the top chart may
 // still hold the id of a move that has gone.
 pub fn add_move(move: Move) {
-  id = unused_id(@moves.map(other => other.id), Random.below(1_000_000_000_000))
+  id = unused_id(@moves.map(other => other.id), random_id())
   save_moves(@moves + [Move { ..move, id }])
 }
 
@@ -83,7 +103,7 @@ pub fn reschedule(subject: Subject, week: Weeks) { save_moves(rescheduled(@moves
 // Each week that a move is dragged through is saved, so a drag that's cut short leaves nothing
 // pending. Undo takes the whole drag back at once.
 pub fn slide(id: Int, week: Weeks) {
-  next = Saved { ranch: @ranch, moves: rescheduled(@moves, :one_move(id), week) }
+  next = Saved { ..@slot.value, moves: rescheduled(@moves, :one_move(id), week) }
   if is_current(next) { return }
   if @sliding == id { @slot.set(next) } else { save(next) }
   @sliding = id

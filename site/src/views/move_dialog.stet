@@ -13,6 +13,7 @@ pub view MoveDialog(move: Move, is_new: Bool, on.close) {
   var tons: Amount? = move.tons_to_buy()
   var week: Weeks = move.week
   var only_if_dry = move.only_if_dry
+  var opening = store.opening
 
   fn submit() {
     decision: Decision = match move.decision {
@@ -22,12 +23,15 @@ pub view MoveDialog(move: Move, is_new: Bool, on.close) {
     }
 
     changed = Move { id: move.id, week: @week, decision, only_if_dry: @only_if_dry }
-    if is_new { store.add_move(changed) } else { store.edit_move(move, changed) }
+    if store.check_still_open(@opening) {
+      if is_new { store.add_move(changed) } else { store.edit_move(move, changed) }
+    }
+
     on.close()
   }
 
   fn remove() {
-    store.remove_move(move.id)
+    if store.check_still_open(@opening) { store.remove_move(move.id) }
     on.close()
   }
 

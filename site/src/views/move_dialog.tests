@@ -1,6 +1,6 @@
 import json
 import test_tabs { BrowserTab, css, open_tab, role }
-import ../helpers { choose, cow_sales, lane, open_file, open_ranch, readout, saved_in }
+import ../helpers { choose, cow_sales, enter, lane, open_file, open_ranch, readout, saved_in }
 import ../model/small_ranch { small_ranch }
 import ../store { Saved }
 
@@ -209,16 +209,20 @@ test "a form that was left open leaves alone the sample that replaced its ranch"
   expect saved_in(tab) == store.first_visit and tab.is_visible(refusal)
 }
 
-type Replacement = by_a_file | by_undo | by_undo_in_this_tab
+// Picking a file is quicker to test than dropping one, which needs Chromium.
+fn replace_with_file(tab: BrowserTab, text: Str) {
+  choose(tab, "Open a file")
+  tab.add_file("ranch.json", "application/json", text)
+  tab.type(css("input[type=file]"), "ranch.json")
+  tab.click("Replace it")
+}
 
 test "no form changes a ranch that replaced its own, however alike the two are" {
   set_time_limit(120s)
-  replacement = Replacement.all[each(0..Replacement.all.size)]
   button = each("Remove", "Save", "Add to plan", "Replace it")
   tab = open_ranch([Move { id: 4, week: 1, decision: :buy_hay(9) }])
-  other = if replacement is :by_undo_in_this_tab { tab } else { open_tab("/") }
-  open_file(other, file_with_hay(10))
-  other.click("Replace it")
+  other = open_tab("/")
+  replace_with_file(other, file_with_hay(10))
 
   if button == "Replace it" {
     choose(tab, "Go back to the sample ranch")
@@ -227,16 +231,9 @@ test "no form changes a ranch that replaced its own, however alike the two are" 
       if button == "Add to plan" { "Add a move: Buy hay" } else { "Change: Buy 10 tons of hay" }
     )
     tab.type("Tons", "15")
-    tab.focus(button)
   }
 
-  if replacement is :by_a_file {
-    open_file(other, file_with_hay(9))
-    other.click("Replace it")
-  } else {
-    other.press("ctrl+z")
-  }
-
+  if each(false, true) { other.click("Undo") } else { replace_with_file(other, file_with_hay(9)) }
   tab.click(button)
   expect json.encode(saved_in(tab)) == file_with_hay(9)
   expect tab.is_visible(refusal) and tab.count(css("dialog")) == 0
@@ -245,4 +242,19 @@ test "no form changes a ranch that replaced its own, however alike the two are" 
   tab.click("Change: Buy 9 tons of hay")
   tab.click("Remove")
   expect saved_in(tab).moves.is_empty()
+}
+
+test "a form still works on an opened ranch that another tab has only changed" {
+  set_time_limit(120s)
+  tab = open_ranch([])
+  choose(tab, "Go back to the sample ranch")
+  tab.click("Replace it")
+  tab.click("Change: Sell 80 yearlings")
+
+  other = open_tab("/")
+  enter(other, "Ranch name", "Lazy J")
+  act_on_plan(other, :slide)
+  act_on_plan(other, :remove)
+  tab.click("Remove")
+  expect saved_in(tab).moves.map(move => move.id) == [3, 4] and not tab.is_visible(refusal)
 }

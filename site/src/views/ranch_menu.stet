@@ -26,7 +26,9 @@ pub view RanchMenu() {
 
 fn switch_to(saved: Saved) {
   if store.is_current(saved) { return toasts.show("{saved.ranch.name} is already open.") }
+  opening = store.opening
   if not store.holds_just_the_sample() and not await may_replace_with(saved) { return }
+  if not store.check_still_open(opening) { return }
   store.replace_everything(saved)
   toasts.show("Opened {saved.ranch.name}. Undo brings back what you had.")
 }

@@ -67,3 +67,13 @@ test "the sample is her own once she has changed its ranch or its plan" {
   choose(tab, "Go back to the sample ranch")
   expect tab.is_visible("Replace your ranch with Dry Fork Ranch?") and saved_in(tab) == hers
 }
+
+test "the sample that she went back to is still just the sample, here and in a file" {
+  tab = open_ranch([])
+  choose(tab, "Go back to the sample ranch")
+  tab.click("Replace it")
+  choose(tab, "Go back to the sample ranch")
+  expect tab.is_visible("Dry Fork Ranch is already open.")
+  choose(tab, "Save to a file")
+  expect tab.downloads()[0].text() == json.encode(store.first_visit)
+}
