@@ -1,4 +1,4 @@
-import test_tabs { css, open_tab }
+import test_tabs { BrowserTab, css, open_tab }
 import ../helpers { lane, open_ranch, readout }
 import ../model/plan { Decision, Move }
 import ../model/sample { sample_ranch }
@@ -115,4 +115,24 @@ test "the calves' share is counted afresh once some are sold on their own" {
   // That leaves 100 calves on 199 cows, so only the last cow takes one.
   expect head_through([:sell(:cows, 1), :sell(:calves, 86), :sell(:cows, 1), :sell(:older_cows, 1)])
     == ["473", "387", "386", "384"]
+}
+
+// Takes move 1's dot from the first of these weeks through the rest, and lets go.
+fn drag_through(tab: BrowserTab, weeks: [Int], season: Int = 8) {
+  plot = css("[data-move='1'] .plot")
+  column = tab.bounding_box(plot).width / F64(season)
+  for at, week in weeks {
+    tab.point_at(plot, (F64(week) + 0.5) * column, 13.0)
+    if at == 0 { tab.pointer_down() }
+    expect tab.value(css("[data-move='1'] input")) == "{week}"
+  }
+
+  tab.pointer_up()
+}
+
+test "dragging a move away and back leaves nothing to undo" {
+  set_time_limit(120s)
+  tab = open_tab("/")
+  drag_through(tab, [3, 6, 3], season: 30)
+  expect tab.is_disabled("Undo")
 }
