@@ -136,3 +136,31 @@ test "dragging a move away and back leaves nothing to undo" {
   drag_through(tab, [3, 6, 3], season: 30)
   expect tab.is_disabled("Undo")
 }
+
+test "Undo and Redo go through just the weeks where drags came to rest" {
+  set_time_limit(120s)
+  tab = open_ranch([yearling_sale])
+  drag_through(tab, [1, 7])
+  tab.click("Undo")
+
+  // Each drag goes nowhere, comes back, goes on, or passes its start and goes on.
+  var rests: List<Int> = [1], undone: List<Int> = [7]
+  for _ in 0..2 {
+    start = rests[rests.size - 1]
+    weeks = [start, start + 1, start, start + 2][..each(1..=4)]
+    drag_through(tab, weeks)
+    if weeks[weeks.size - 1] != start {
+      rests.push(weeks[weeks.size - 1])
+      undone.clear()
+    }
+  }
+
+  for (button, weeks) in [("Undo", rests.reversed()), ("Redo", rests + undone)] {
+    for week in weeks[1..] {
+      tab.click(button)
+      expect tab.value(slider) == "{week}"
+    }
+
+    expect tab.is_disabled(button)
+  }
+}
