@@ -29,16 +29,19 @@ pub const first_visit = Saved { ranch: sample_ranch, moves: sample_moves }
 
 var history = History<Saved>.new()
 
-// The move that's being dragged, if the latest step in the history is that drag's.
-var sliding: Int? = none
+// The move that's being dragged, and what was saved as the drag began.
+data Drag { id: Int, before: Saved }
+
+var drag: Drag? = none
 
 live slot = storage.slot(storage_key, first_visit, on.outside_change: forget_history())
+live has_dragged = @drag is some(drag) and not is_current(drag.before)
 
 pub live ranch = @slot.value.ranch
 pub live moves = @slot.value.moves
 pub live opening = @slot.value.opening
-pub live can_undo = @history.can_undo()
-pub live can_redo = @history.can_redo()
+pub live can_undo = @history.can_undo() or @has_dragged
+pub live can_redo = @history.can_redo() and not @has_dragged
 pub live is_unreadable = @slot.is_unreadable
 
 pub fn is_current(saved: Saved) -> Bool { saved.ranch == @ranch and saved.moves == @moves }
@@ -64,7 +67,7 @@ fn random_id() -> Int { Random.below(1_000_000_000_000) }
 
 fn save(next: Saved) {
   if is_current(next) { return }
-  @sliding = none
+  end_slide()
   @history.record(@slot.value)
   @slot.set(next)
 }
@@ -100,24 +103,29 @@ pub fn remove_move(id: Int) { save_moves(@moves.filter(move => move.id != id)) }
 
 pub fn reschedule(subject: Subject, week: Weeks) { save_moves(rescheduled(@moves, subject, week)) }
 
-// Each week that a move is dragged through is saved, so a drag that's cut short leaves nothing
-// pending. Undo takes the whole drag back at once.
+// Each week that a move is dragged through is saved, so a drag that's cut short loses nothing. The
+// whole drag becomes one step when it ends, unless it has changed nothing.
 pub fn slide(id: Int, week: Weeks) {
-  next = Saved { ..@slot.value, moves: rescheduled(@moves, :one_move(id), week) }
-  if is_current(next) { return }
-  if @sliding == id { @slot.set(next) } else { save(next) }
-  @sliding = id
+  if @drag?.id != id {
+    end_slide()
+    @drag = Drag { id, before: @slot.value }
+  }
+
+  @slot.set(Saved { ..@slot.value, moves: rescheduled(@moves, :one_move(id), week) })
 }
 
-pub fn end_slide() { @sliding = none }
+pub fn end_slide() {
+  if @drag.take() is some(ended) and not is_current(ended.before) { @history.record(ended.before) }
+}
 
 pub fn undo() {
+  end_slide()
   var saved = copy @slot.value
-  @sliding = none
   if @history.undo(edit saved) { @slot.set(saved) }
 }
 
 pub fn redo() {
+  end_slide()
   var saved = copy @slot.value
   if @history.redo(edit saved) { @slot.set(saved) }
 }
@@ -125,5 +133,5 @@ pub fn redo() {
 // Once another tab has saved, an Undo here would erase its work.
 fn forget_history() {
   @history.clear()
-  @sliding = none
+  @drag = none
 }

@@ -82,6 +82,7 @@ view Lane(move: Move, on.open) {
         value={@shown_week}
         on.input={slide(value)}
         on.change={store.end_slide()}
+        on.pointerup={store.end_slide()}
       />
     </Plot>
     <Readout

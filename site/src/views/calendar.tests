@@ -164,3 +164,14 @@ test "Undo and Redo go through just the weeks where drags came to rest" {
     expect tab.is_disabled(button)
   }
 }
+
+test "bringing a move that was too late to the last week is a step, though its dot began there" {
+  set_time_limit(120s)
+  tab = open_ranch([Move { ..yearling_sale, week: 9 }])
+  drag_through(tab, [7, 6, 7])
+  drag_through(tab, [7, 5])
+  for date in ["Jun 21", "Jul 5"] {
+    tab.click("Undo")
+    expect tab.texts(css(".lane .tag")) == [date]
+  }
+}
