@@ -104,3 +104,10 @@ test "leaving the page does just what leaving the field does" {
   later.click(role(:tab, topic))
   expect later.value(field) == kept
 }
+
+test "rain after 52 weeks gives its year" {
+  tab = open_tab("/")
+  tab.click(role(:tab, "Rain"))
+  enter(tab, "Rain soon comes after", "52")
+  expect tab.texts(css(".key small")) == ["Apr 17, 2028", "Jul 12", "all season"]
+}
