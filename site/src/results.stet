@@ -33,4 +33,9 @@ pub fn series(figure: fn(Week) -> Int) -> ByFuture<List<Int>> {
   by_future(future => @seasons.of(future).map(week => figure(week)))
 }
 
-pub fn date_of(week: Int) -> Text { words.date(store.ranch.date_of(week)) }
+// Without its year, a date that's past the season could be taken for one that's before it.
+pub fn date_of(week: Int) -> Text {
+  day = store.ranch.date_of(week)
+  needs_year = week >= store.ranch.weeks and day.year > store.ranch.start.year
+  if needs_year { "{words.date(day)}, {day.year}" } else { words.date(day) }
+}

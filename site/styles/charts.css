@@ -100,7 +100,7 @@
   line-height: 1.25;
   white-space: nowrap;
 
-  small { display: block; color: var(--faint); font-size: 11px }
+  small { display: block; color: var(--faint); font-size: 11px; white-space: normal }
   &.future-late { border-bottom-style: dashed }
   &.future-soon { border-bottom-style: dotted }
 }
