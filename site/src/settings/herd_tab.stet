@@ -13,6 +13,8 @@ pub view HerdTab() {
     heading("head", "Head"), heading("weight", "Weight"), heading("gain", "Gain"),
     heading("intake", "Eats"),
   ]
+  herd = store.ranch.herd
+  without_cow = herd.calves.head - herd.cows.head - herd.older_cows.head
   weaning = store.ranch.weaning
 
   <Group
@@ -22,6 +24,11 @@ pub view HerdTab() {
     <ClassTable label="Cattle" headings={headings}>
       view entry(class, column) { <StockBox kind={class} column={column}/> }
     </ClassTable>
+    if without_cow > 0 {
+      <p class="caution">
+        "{without_cow.with_noun("calf has", "calves have")} no cow, and will need neither milk nor a ration until weaning."
+      </p>
+    }
   </Group>
   <Group
     title="Weaning"

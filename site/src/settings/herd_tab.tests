@@ -1,4 +1,4 @@
-import test_tabs { css }
+import test_tabs { css, open_tab }
 import ../helpers { cow_sales, enter, lane, open_ranch, readout, saved_in }
 import ../model/ranch { Stock, Weaning }
 import ../model/small_ranch { small_ranch }
@@ -86,4 +86,18 @@ test "a first week that was picked is still there after a reload" {
   tab.type("First week", "2027-06-07")
   tab.reload()
   expect tab.value("First week") == "2027-06-07"
+}
+
+test "there may be more calves than cows, and a note counts those that have none" {
+  tab = open_tab("/")
+  expect tab.count(css(".caution")) == 0
+  for (calves, extra) in [(210, "10 calves have"), (201, "1 calf has")] {
+    enter(tab, "Calves: head", "{calves}")
+    expect saved_in(tab).ranch.herd.calves.head == calves
+    expect tab.texts(css(".group .caution"))
+      == ["{extra} no cow, and will need neither milk nor a ration until weaning."]
+  }
+
+  enter(tab, "Calves: head", "200")
+  expect tab.count(css(".caution")) == 0
 }

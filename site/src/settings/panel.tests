@@ -136,3 +136,18 @@ test "wherever a date is shown, it has a year just if it's past the season and i
   tab.type("In the week of", date)
   expect tab.value("In the week of") == "{week}"
 }
+
+test "rain soon may come after rain late, and is then said to be out of order" {
+  tab = open_tab("/")
+  tab.click(role(:tab, "Rain"))
+  expect tab.count(css(".caution")) == 0
+  for weeks in [52, 13] {
+    enter(tab, "Rain soon comes after", "{weeks}")
+    expect saved_in(tab).ranch.weather.soon_after == weeks
+    expect tab.texts(css(".group .caution"))
+      == ["These are out of order, since rain soon comes after rain late."]
+  }
+
+  enter(tab, "Rain soon comes after", "12")
+  expect tab.count(css(".caution")) == 0
+}

@@ -26,6 +26,9 @@ pub view RainTab() {
       value={weather.late_after}
       on.change={change_ranch(it => it.weather.late_after = value)}
     />
+    if weather.soon_after > weather.late_after {
+      <p class="caution">"These are out of order, since rain soon comes after rain late."</p>
+    }
   </Group>
   <Group title="Growth in a normal year" note="Pounds an acre, in each week of the month.">
     <div class="months">
