@@ -1,10 +1,6 @@
 import test_tabs { css, open_tab, role }
-import ./helpers { cow_sales, open_ranch }
-import ./model/future { by_future }
-import ./model/herd { by_class }
+import ./helpers { cow_sales, largest_ranch, open_ranch }
 import ./model/plan { Move }
-import ./model/ranch { Market, Pasture, Ranch, Stock, Trend }
-import ./model/small_ranch { small_ranch }
 import ./model/waiting { last_safe_week, try_every_week }
 
 with test_tabs
@@ -32,43 +28,6 @@ test "moving the sale changes where she ends up by just what the chart said it w
   tab.type("Week to sell 20 older cows", "2")
   expect tab.texts(last_line) == ["Where you end up", "$57,540", "$40,825", "$30,894"]
   expect tab.texts(css("#stakes b")) == promised
-}
-
-// Every number that multiplies another is as large as its field allows.
-fn largest_ranch(pastures: Size) -> Ranch {
-  var largest = small_ranch()
-  steep = Trend { dry_level: 500, dry_weeks: 0, wet_level: 500, wet_weeks: 0 }
-  largest.weeks = 44
-  largest.herd = by_class(_ => Stock {
-    head: 100_000,
-    weight: 10_000,
-    daily_gain: 100,
-    intake: 100,
-    price: 10_000,
-    gain_price: 10_000,
-    buy_back: 1_000_000,
-  })
-
-  largest.pastures = List.filled_by(pastures, id => Pasture {
-    id,
-    name: "Vast",
-    acres: 1_000_000,
-    standing_per_acre: 10_000,
-    vigor: 500,
-  })
-
-  (largest.weather.normal_growth, largest.weather.growth) = ([10_000; 12], steep)
-  largest.market = Market {
-    ..largest.market,
-    cattle: steep,
-    hay: steep,
-    hay_price: 10_000,
-    grass_value: 10_000,
-    shortage_cost: 10_000,
-    buy_back: by_future(_ => 500),
-  }
-
-  largest
 }
 
 test "the largest numbers that can be entered are still charted" {

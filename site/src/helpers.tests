@@ -1,8 +1,10 @@
 // Opens the page on the small ranch, whose figures can be worked out by hand.
 import json
 import test_tabs { BrowserTab, css, open_tab }
+import ./model/future { by_future }
+import ./model/herd { by_class }
 import ./model/plan { Move }
-import ./model/ranch { Ranch }
+import ./model/ranch { Market, Pasture, Ranch, Stock, Trend }
 import ./model/small_ranch { small_ranch }
 import ./store { Saved, storage_key }
 
@@ -50,4 +52,41 @@ pub fn open_file(tab: BrowserTab, bytes: [u8]) {
   choose(tab, "Open a file")
   tab.add_file("ranch.json", "application/json", bytes)
   tab.drop_files(css(".drop-zone"), ["ranch.json"])
+}
+
+// Every number that multiplies another is as large as its field allows.
+pub fn largest_ranch(pastures: Size) -> Ranch {
+  var largest = small_ranch()
+  steep = Trend { dry_level: 500, dry_weeks: 0, wet_level: 500, wet_weeks: 0 }
+  largest.weeks = 44
+  largest.herd = by_class(_ => Stock {
+    head: 100_000,
+    weight: 10_000,
+    daily_gain: 100,
+    intake: 100,
+    price: 10_000,
+    gain_price: 10_000,
+    buy_back: 1_000_000,
+  })
+
+  largest.pastures = List.filled_by(pastures, id => Pasture {
+    id,
+    name: "Vast",
+    acres: 1_000_000,
+    standing_per_acre: 10_000,
+    vigor: 500,
+  })
+
+  (largest.weather.normal_growth, largest.weather.growth) = ([10_000; 12], steep)
+  largest.market = Market {
+    ..largest.market,
+    cattle: steep,
+    hay: steep,
+    hay_price: 10_000,
+    grass_value: 10_000,
+    shortage_cost: 10_000,
+    buy_back: by_future(_ => 500),
+  }
+
+  largest
 }

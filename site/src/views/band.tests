@@ -1,4 +1,7 @@
-import test_tabs { BoundingBox, css, open_tab }
+import test_tabs { BoundingBox, BrowserTab, css, open_tab, role }
+import ../helpers { largest_ranch, open_ranch }
+import ../model/plan { Move }
+import ../model/sample { sample_moves, sample_ranch }
 
 with test_tabs
 
@@ -13,4 +16,63 @@ test "the top label of the sample's Hay is clear of the bottom one of its Grass"
   tab.resize(1366, 800)
   hay = tab.bounding_box(css("#hay .gridline span", text: "100 t"))
   expect are_apart(hay, tab.bounding_box(css("#grass .zero span")))
+}
+
+fn is_inside(inner: BoundingBox, outer: BoundingBox) -> Bool {
+  outer.x <= inner.x
+    and inner.x + inner.width <= outer.x + outer.width
+    and outer.y <= inner.y
+    and inner.y + inner.height <= outer.y + outer.height
+}
+
+// Names each label that leaves its chart, or comes within a pixel of another.
+fn misplaced_labels(tab: BrowserTab, charts: [Str]) -> List<Text> {
+  var seen = List<(Text, BoundingBox)>(), faults = List<Text>()
+  for chart in charts {
+    frame = tab.bounding_box(css(chart))
+    labels =
+      css("{chart} :is(.band-title, .gridline span, .month, .key, .deadline span, .tag span)")
+    texts = tab.texts(labels)
+    for at, box in tab.bounding_boxes(labels) {
+      name = "{chart} {texts[at]}"
+      if not is_inside(box, frame) { faults.push("{name} is outside") }
+      for (other, other_box) in seen {
+        if not are_apart(box, other_box) { faults.push("{name} touches {other}") }
+      }
+
+      seen.push((name, box))
+    }
+  }
+
+  faults
+}
+
+type Crowding = as_it_is | in_debt | longest_season | short_pasture | largest_numbers
+
+test "every chart's labels are inside it and clear of one another, on a phone and a laptop" {
+  set_time_limit(120s)
+  var ranch = sample_ranch, moves = sample_moves
+  match Crowding.all[each(0..Crowding.all.size)] {
+    :as_it_is => {}
+    :in_debt => ranch.cash = -100_000
+    :longest_season => {
+      // February begins as late as a month can, and still be named.
+      (ranch.weeks, ranch.start.day, ranch.hay_tons) = (44, 13, 260)
+      (ranch.weather.soon_after, ranch.weather.late_after) = (49, 50)
+      moves = moves.map(move => Move { ..move, only_if_dry: false })
+    }
+    :short_pasture => ranch.pastures[3].standing_per_acre = 190
+    :largest_numbers => ranch = largest_ranch(2)
+  }
+
+  tab = open_ranch(moves, ranch: ranch)
+  for width in [360, 1280] {
+    tab.resize(width, 800)
+    charts = ["#axis", "#waiting", "[data-move='4']", "#grass", "#hay", "#head", "#cash"]
+    expect misplaced_labels(tab, charts) == []
+    for topic in ["Rain", "Prices", "Feed"] {
+      tab.click(role(:tab, topic))
+      expect misplaced_labels(tab, [".curve"]) == []
+    }
+  }
 }
