@@ -31,7 +31,7 @@
   .readout dd { font-size: 12px; font-weight: 400 }
 }
 
-/* A label beside a week's column. Near the right edge, it's flipped to the other side. */
+/* A label beside a week's column. Past the middle, it's flipped to the other side. */
 .tag {
   position: absolute;
   inset-block: 0;

@@ -12,6 +12,7 @@
   display: grid;
   grid-template-columns: 160px minmax(0, 1fr) 216px;
   --plot-height: 54px;
+  --gutter: 50px;
 }
 
 #grass { --plot-height: 94px }
@@ -23,7 +24,7 @@
   font: 600 13px/1.25 var(--font-sans);
   letter-spacing: 0;
 
-  small { display: block; color: var(--faint); font-size: 11px; font-weight: 400 }
+  small { display: block; color: var(--faint); font-size: 11px; font-weight: 400; white-space: pre-line }
 }
 
 .plot {
@@ -37,17 +38,31 @@
 
 .cursor { position: absolute; inset-block: 0; background: color-mix(in srgb, var(--ink) 10%, transparent) }
 .rain { position: absolute; inset-block: 0; border-left: 1px solid; opacity: 0.35 }
-.plot-note { position: absolute; inset: 0 6px; align-content: center; color: var(--faint); font-size: 11px }
+.plot-note { position: absolute; inset: 0 6px; align-content: center; color: var(--faint); font-size: 11px; line-height: 1.1 }
 
+/* A line's depth goes from 0 at the top of its plot to 1 at the bottom, and its label from just
+   under it to just over it. So the labels stay inside the chart, and evenly spaced. One that's too
+   long for the gutter runs on into the plot. */
 .gridline {
   position: absolute;
+  top: calc(100% * var(--depth));
   inset-inline: 0;
   margin-top: -1px;
   border-top: 1px dotted var(--rule);
 
-  span { position: absolute; right: calc(100% + 5px); top: -6px; color: var(--faint); font-size: 10px; line-height: 1; white-space: nowrap }
+  span {
+    position: absolute;
+    top: calc(1px - (1em + 2px) * var(--depth));
+    left: calc(-1 * var(--gutter));
+    min-width: calc(var(--gutter) - 5px);
+    color: var(--faint);
+    font-size: 10px;
+    line-height: 1;
+    text-align: right;
+    white-space: nowrap;
+  }
+
   &.zero { border-top-style: solid }
-  &.zero span { top: -11px }
 }
 
 /* The dashes let one future show through another where they run together. */
@@ -100,7 +115,7 @@
   line-height: 1.25;
   white-space: nowrap;
 
-  small { display: block; color: var(--faint); font-size: 11px; white-space: normal }
+  small { display: block; color: var(--faint); font-size: 10px; white-space: normal }
   &.future-late { border-bottom-style: dashed }
   &.future-soon { border-bottom-style: dotted }
 }
@@ -147,10 +162,20 @@
   }
 }
 
-/* On a phone, a band's title and figures go above its plot. */
+/* Beside a plot, a title leaves the gutter to the labels. */
+@media (width >= 720px) {
+  .band:has(.gridline) .band-title { margin-right: calc(var(--gutter) + 2px) }
+}
+
+@media (width < 900px) {
+  .month { padding-left: 2px; font-size: 10px }
+}
+
+/* On a phone, a band's title and figures go above its plot. The last month's name needs the margin
+   on the right. */
 @media (width < 720px) {
   .charts { padding-inline: 10px }
-  .band { grid-template-columns: minmax(0, 1fr) 200px; padding-top: 6px; row-gap: 3px }
-  .band > .plot { grid-area: 2 / 1 / 3 / 3; margin-left: 34px }
-  .key { margin-left: 6px }
+  .band { grid-template-columns: minmax(0, 1fr) 200px; padding-top: 6px; row-gap: 3px; --gutter: 40px }
+  .band > .plot { grid-area: 2 / 1 / 3 / 3; margin-inline: var(--gutter) 10px }
+  .key { margin-left: 5px }
 }

@@ -73,8 +73,9 @@
 
 .curve {
   --plot-height: 76px;
+  --gutter: 42px;
   margin-top: 3px;
-  padding: 8px 8px 8px 42px;
+  padding: 8px 8px 8px var(--gutter);
   border: 1px solid var(--rule);
   border-radius: var(--radius);
   background: var(--sheet);

@@ -34,9 +34,7 @@
   position: relative;
   border-block: 1px solid var(--rule);
 
-  .band-title { max-width: 108px }
   .zero { border-color: var(--faint) }
-  .zero span { top: -6px }
 }
 
 #one-more-week {
@@ -81,7 +79,7 @@
 
 @media (width < 720px) {
   .question { flex-direction: column; align-items: start; gap: 4px; min-height: 94px; padding-top: 8px }
-  #waiting .band-title { max-width: none }
   #waiting .readout { align-items: start }
+  .deadline span { padding-inline: 4px; font-size: 10px }
   .safety { top: 26px }
 }

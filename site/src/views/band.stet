@@ -55,7 +55,7 @@ pub view Gridlines(scale: Scale, write: fn(Int) -> Text) {
     <div
       class="gridline"
       class.zero={tick == 0}
-      style.top="{F64(scale.y(tick)) * 100.0 / F64(height)}%"
+      style.--depth={F64(scale.y(tick)) / F64(height)}
       aria-hidden="true"
     >
       <span>{write(tick)}</span>

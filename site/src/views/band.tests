@@ -2,6 +2,7 @@ import test_tabs { BoundingBox, BrowserTab, css, open_tab, role }
 import ../helpers { largest_ranch, open_ranch }
 import ../model/plan { Move }
 import ../model/sample { sample_moves, sample_ranch }
+import ../model/small_ranch { small_ranch }
 
 with test_tabs
 
@@ -68,11 +69,32 @@ test "every chart's labels are inside it and clear of one another, on a phone an
   tab = open_ranch(moves, ranch: ranch)
   for width in [360, 1280] {
     tab.resize(width, 800)
-    charts = ["#axis", "#waiting", "[data-move='4']", "#grass", "#hay", "#head", "#cash"]
+    charts = ["#waiting", "[data-move='4']", "#grass", "#hay", "#head", "#cash"]
     expect misplaced_labels(tab, charts) == []
+
+    // The axis is checked by itself, since the others scroll under it.
+    expect misplaced_labels(tab, ["#axis"]) == []
     for topic in ["Rain", "Prices", "Feed"] {
       tab.click(role(:tab, topic))
       expect misplaced_labels(tab, [".curve"]) == []
     }
   }
+}
+
+test "the labels of a move and of the last safe week fit a phone, on either side of the middle" {
+  set_time_limit(120s)
+
+  // With no grass, the hay lasts a week for each 7 tons, and more has to be bought by then.
+  week = each(18, 20, 21, 22, 32)
+  var ranch = small_ranch()
+  (ranch.weeks, ranch.weaning.usual_after, ranch.hay_tons) = (44, 52, 7 * week)
+  ranch.pastures.clear()
+  tab = open_ranch(
+    [Move { id: 1, week, decision: :buy_hay(500), only_if_dry: false }],
+    ranch: ranch,
+  )
+  tab.resize(360, 800)
+  expect tab.value("Cursor") == "{week}"
+  expect misplaced_labels(tab, ["#waiting", ".lane"]) == []
+  expect is_inside(tab.bounding_box(css(".deadline span")), tab.bounding_box(css("#waiting .plot")))
 }

@@ -66,7 +66,7 @@ view Lane(move: Move, on.open) {
       <DecisionIcon decision={move.decision}/><span>{@name}</span>
     </button>
     <Plot>
-      <Column week={@shown_week} class="tag" class.flipped={@shown_week * 4 > @last_week * 3}>
+      <Column week={@shown_week} class="tag" class.flipped={@shown_week * 2 > @last_week}>
         <span>
           {results.date_of(move.week)}
           if not move.only_if_dry { ", rain or not" }

@@ -13,7 +13,7 @@ import ./band { Bars, Gridlines, Lines, Picture, Plot, Readout, Title }
 pub view SeasonCharts() {
   live reserve = store.ranch.pastures.sum(pasture => pasture.acres * store.ranch.reserve_per_acre)
   live short = pounds_short(store.ranch)
-  live short_note = if @short > 0 { ", {words.tons(@short)} short at the start" } else { "" }
+  live short_note = if @short > 0 { ",\n{words.tons(@short)} short at the start" } else { "" }
 
   <LineChart
     id="grass"

@@ -173,7 +173,7 @@ test "just the short pastures are named or counted, under every kind of headline
     expect tab.has_text(css("#reason"), "protects your grass reserve") == (hay == 100)
     notes = tab.texts(css("#short-pastures"))
     expect notes.size == min(count, 1) and notes.all(note => note.starts_with(opening))
-    expect tab.has_text(css("#grass small"), ", {count * (count + 1) / 2} t short") == (count > 0)
+    expect tab.has_text(css("#grass small"), ",\n{count * (count + 1) / 2} t short") == (count > 0)
     tab.close()
   }
 }

@@ -73,7 +73,7 @@ view Gains(gained: ByFuture<List<Int>>) {
         <Bars scale={@scale} series={gained}/>
       </Picture>
       if results.last_safe is some(week) {
-        <Column week={week} class="deadline" class.early={week * 5 < store.ranch.weeks * 2}>
+        <Column week={week} class="deadline" class.early={(week + 1) * 2 < store.ranch.weeks}>
           <span>"Last safe week: {results.date_of(week)}"</span>
         </Column>
       }
