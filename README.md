@@ -47,13 +47,17 @@ These hold for every ranch and plan that the model finishes running. They're abo
 - **Sold animals are paid for exactly once.** Each class ends the season with its starting count less its sales. A week's takings are the head that left at that week's prices, and the closing cash has each week's takings once. No price is below zero, but what the prices are is only tested.
 - **Moving a decision never changes the weeks before it.** Every figure is the same in each week that's before both its old date and its new one.
 - **Each week does just what the calendar says.** The season opens with the herd, grass, hay and cash that you entered. A week buys the hay that its moves ask for, at that week's price, and sells the head that they ask for, or all that are left. Calves are weaned by a move or in the usual week, and no sooner. A move that waits on the rain is called off from the week that you gave for that rain, and until then a future's growth and prices are the dry one's.
-- **Cows that are sold before weaning take their share of the nursing calves,** rounded down. Such a sale never adds to the calves that have no cow.
+- **Cows that are sold before weaning take their share of the nursing calves,** by the running count above. So while no calves are weaned or sold on their own, the same cows take the same number of calves, however their sales are split up. Before weaning, no sale adds to the calves that have no cow.
 - **The marked week is the last safe one.** Moving the decision to it protects the reserve in all three futures, and moving it to any later week of the season doesn't. If no week is marked, none does. In a protected season the herd has no unfed day, and no pasture ends a week under its reserve, or under what it started with if that was less.
+- **The pastures that count as short** are just those that have acres and start under their reserve. In a protected season, no other ends a week under its own. The tons that they're short, and the notes that tell you, are only tested.
 - **Each column of the top chart is the plan with the decision in that week.** It counts as safe just when that plan protects the reserve in all three futures. Its gain in a future is that plan's result, less the result of acting in the first week. Which moves count as the decision is only tested.
-- **A season's result is the sum that's described above,** with each line rounded to the dollar. Before rounding, its four cash lines come to the closing cash, and each cow and bull that was sold is bought back once, at that future's price.
+- **A season's result is the sum that's described above,** with each line rounded to the dollar, and the calves and yearlings valued at their weight when the season ends. Before rounding, its four cash lines come to the closing cash, and each cow and bull that was sold is bought back once, at that future's price.
 - **The warning about your plan** starts with the future that's furthest short. For each future that it names, it gives the first week in which the spare grass and hay aren't enough, and the unfed days. No future runs short sooner than it says or goes unfed for longer, and if there's no warning, none runs short.
 
-One rule is proved of the page itself. **A file or the sample replaces your ranch only after you've said yes to a question,** unless all that's there is the untouched sample. Telling your ranch from the sample is only tested.
+Two rules are proved of the page itself.
+
+- **A file or the sample replaces your ranch only after you've said yes to a question,** unless all that's there is the untouched sample. Telling your ranch from the sample is only tested.
+- **A move's form, and the question before your ranch is replaced, act only after checking that their own ranch is still open.** Telling one ranch from the next is only tested.
 
 ## What's only tested
 
@@ -61,6 +65,7 @@ One rule is proved of the page itself. **A file or the sample replaces your ranc
 - Which decision is weighed, which moves it covers, and what each lane of the calendar says became of its move.
 - That the model finishes with no overflow. It's tried on generated ranches, and on 100 pastures with the largest numbers that the fields take.
 - That saving a move's form keeps what another tab did meanwhile, apart from what you changed in the form.
+- That each chart's labels stay inside it and clear of one another, in windows 360 and 1,280 pixels wide.
 - That the page hands the model your ranch and plan, and all that it draws, saves and undoes, including the figures for "One more week". The page tests mostly use a small ranch whose figures were worked out by hand, in site/src/model/small_ranch.tests.
 
 ## What's checked as it runs
