@@ -11,9 +11,9 @@ It's written in Stet, whose pages are experimental. This one has been tried only
 
 ## Using it
 
-1. **Enter your ranch** over the sample: the herd, the pastures, the hay, and your guesses at rain, growth and prices. Every number that the model uses is a field there. The sample's are invented, and aren't advice.
+1. **Enter your ranch** over the sample: the herd, the pastures, the hay, and your guesses at rain, growth, prices and the winter. Every number that the model uses is a field there. The sample's are invented, and aren't advice.
 2. **Place moves on the calendar.** Drag a dot to another week, or use the arrow keys. Press a move's name to change or remove it.
-3. **Read the top chart.** It reruns the whole plan with one move, or all your sales, in each week of the season. Bars above the line are what waiting until then gains, and those below are what it loses. Weeks that don't protect the reserve in all three futures are shaded, and the last one that does is marked.
+3. **Read the top chart.** It reruns the whole plan with one move, or all your sales, in each week of the season. Bars above the line are what waiting until then gains, and those below are what it loses. Weeks that aren't safe are shaded, and the last safe one is marked.
 4. **Point at any chart** to read that week in all of them. The tables at the bottom have the figures behind them.
 
 Your ranch is kept in the browser, and can be saved to a file. The browser keeps just one, so the page asks before a file or the sample takes its place. Changes can be undone, until you reload or change it in another tab. A browser that crashes can lose about the last minute of them.
@@ -27,16 +27,21 @@ The brief left these open.
 - **A week** begins with its moves, and weaning comes before selling. Then the grass grows, and then the herd eats. The charts show the end of each week.
 - **The herd eats** the grass above the reserve, a pasture at a time, then the hay, then the reserve. What's still missing is shown as unfed days, rounded up.
 - **The reserve is protected** if none of it is grazed and no animal goes unfed before the season ends.
+- **A plan is safe** if the reserve is protected and the herd is fed until turnout, in all three futures. A week is unsafe only because of the winter if the reserve is protected in all three, and the herd then goes unfed in one or more. The page says so when you point at it, and under the headline if it follows the last safe week, or if no week is safe.
 - **Each pasture has its own reserve,** since grass in one doesn't cover the soil in another. One that starts under it is rested, and may still be under it when a safe season ends. The others don't make up the difference. The page names such pastures under the headline, or the first three and a count of the rest, and gives the tons that they're short there and on the Grass chart.
-- **The warning about your plan** names the future with the most reserve grazed and feed missing, or the driest if they tie. That isn't always the one with no rain, since rain can call off a move that was needed. It goes on to name any other future that runs short sooner, or leaves the herd unfed for longer.
+- **The warning about your plan** counts every week until turnout. It names the future with the most reserve grazed and feed missing, or the driest if they tie. That isn't always the one with no rain, since rain can call off a move that was needed. It goes on to name any other future that runs short sooner, or leaves the herd unfed for longer.
 - **A move is called off** if the rain has come by its week, unless you say otherwise. That's where most of the gain from waiting comes from.
 - **A sale** takes no more than are left. Cows that are sold before weaning take their share of the calves, so the top chart jumps at the week of weaning.
 - **The calves' share is a running count.** Those that have left with cows so far are the nursing calves at the start, times the cows sold so far, over the cows at the start, rounded down. Both classes of cow count. After a week in which a move sells calves on their own, the count starts afresh from the herd that's left.
-- **A season's result** is its cash, plus the calves, yearlings, hay and spare grass that are left. Taken from that are the cost of buying back every cow and bull that was sold, and a price for each ton of reserve that was grazed or feed that was missing. Waiting is measured against acting in the first week.
+- **The winter** runs from the season's end until turnout, and no move is made in it. The cows, older cows and bulls that are left each eat what they did in the season's last week, with nothing for milk, and cost their upkeep. Calves and yearlings aren't wintered. The charts and the calendar end with the season, and no winter field changes the season's feed, head or cash.
+- **In winter the herd eats** your percentage of all the spare grass that's left, rounded down to a pound, and then hay. Nothing grows or weathers, and the reserve is never grazed. What's still missing gives unfed days.
+- **Winter hay** is bought as the season ends, at that future's price in the last week. It's the fewest whole tons that feed the herd until turnout, or the most that you can get if that's less. Hay that your moves buy doesn't count against that limit. The sentence under the headline gives the future that buys the most tons, or the driest if they tie.
+- **With 0 weeks, winter isn't counted.** Its two lines read $0, and its table isn't shown. A ranch that was saved before the page had a winter opens with 0 weeks, 80% and 350 tons.
+- **A season's result** is its cash, plus the calves and yearlings that are left, and the hay and spare grass that are left at turnout, whether or not that grass could be grazed. Taken from that are the winter's hay and upkeep, the cost of buying back at turnout every cow and bull that was sold, and a price for each ton of reserve that was grazed, or of feed that was missing in the season or the winter. Waiting is measured against acting in the first week.
 - **The calves and yearlings that you keep** are valued at their weight when the last week ends, at that week's price level, less the cost of selling. A sale pays for their weight as its week begins.
 - **Odd guesses are accepted, with a note beside their fields.** Rain soon may come after rain late. There may be more calves than cows, and those that have no cow need neither milk nor a ration until weaning.
 - **There's no limit on pastures.** A file with about 1,700 of a million acres each, with every field at its largest, opens and then stops the model.
-- **Left out** are the winter after the season, calving, deaths, wasted hay, interest and tax. Cash may go below zero, and unfed cattle keep their weight, since the price of missing feed stands in for that.
+- **Left out** are calving, deaths, wasted hay, interest and tax. Cash may go below zero, and unfed cattle keep their weight, since the price of missing feed stands in for that.
 
 ## What's proved
 
