@@ -10,7 +10,7 @@ test "nothing runs off the side of a phone or a laptop" {
   tab = open_tab("/")
   for width in [360, 1280] {
     tab.resize(width, 800)
-    for topic in ["Herd", "Grass", "Rain", "Prices", "Feed"] {
+    for topic in ["Herd", "Grass", "Rain", "Prices", "Feed", "Winter"] {
       tab.click(role(:tab, topic))
       expect not tab.overflows_horizontally(css("html"))
     }

@@ -90,3 +90,30 @@ pub fn largest_ranch(pastures: Size) -> Ranch {
 
   largest
 }
+
+// The sample, as the page saved it before it had a winter.
+pub const sample_before_winter = [
+  `{"ranch":{"name":"Dry Fork Ranch","start":"2027-04-19","weeks":30,"cash":60000,"hay_tons":40,`,
+  `"herd":{"cows":{"head":130,"weight":1250,"daily_gain":0.0,"intake":2.3,"price":210,`,
+  `"gain_price":150,"buy_back":3100},"older_cows":{"head":70,"weight":1300,"daily_gain":0.0,`,
+  `"intake":2.3,"price":155,"gain_price":150,"buy_back":2100},"bulls":{"head":8,"weight":1900,`,
+  `"daily_gain":0.0,"intake":2.0,"price":180,"gain_price":150,"buy_back":6000},`,
+  `"yearlings":{"head":80,"weight":650,"daily_gain":1.5,"intake":2.7,"price":320,"gain_price":150,`,
+  `"buy_back":0},"calves":{"head":186,"weight":200,"daily_gain":1.8,"intake":1.6,"price":540,`,
+  `"gain_price":190,"buy_back":0}},"weaning":{"usual_after":25,"milk_pounds":8.0,`,
+  `"ration_cost":0.90},"pastures":[{"id":1,"name":"Creek Bottom","acres":400,`,
+  `"standing_per_acre":520,"vigor":140},{"id":2,"name":"Home Section","acres":640,`,
+  `"standing_per_acre":360,"vigor":100},{"id":3,"name":"North Bench","acres":1100,`,
+  `"standing_per_acre":370,"vigor":95},{"id":4,"name":"The Breaks","acres":860,`,
+  `"standing_per_acre":380,"vigor":75}],"reserve_per_acre":200,"weather":{"soon_after":5,`,
+  `"late_after":12,"normal_growth":[0,0,5,30,60,65,35,18,16,6,0,0],"growth":{"dry_level":20,`,
+  `"dry_weeks":3,"wet_level":100,"wet_weeks":2},"weathering":0.5},`,
+  `"market":{"cattle":{"dry_level":75,"dry_weeks":20,"wet_level":95,"wet_weeks":8},`,
+  `"hay":{"dry_level":165,"dry_weeks":22,"wet_level":100,"wet_weeks":10},"hay_price":190,`,
+  `"hay_value":150,"grass_value":40,"reserve_cost":350,"shortage_cost":700,"selling_cost":4.0,`,
+  `"upkeep":2.50,"buy_back":{"soon":115,"late":105,"dry":100}}},"moves":[{"id":1,"week":3,`,
+  `"decision":{"sell":["yearlings",80]},"only_if_dry":true},{"id":2,"week":7,`,
+  `"decision":{"buy_hay":60},"only_if_dry":true},{"id":3,"week":9,"decision":"wean",`,
+  `"only_if_dry":true},{"id":4,"week":20,"decision":{"sell":["older_cows",70]},`,
+  `"only_if_dry":true}]}`,
+].join("")

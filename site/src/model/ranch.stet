@@ -20,6 +20,9 @@ pub type Balance = Int where -100_000_000 <= it <= 100_000_000
 // The model has no calving, so a season stops short of next spring's.
 pub type SeasonLength = Int where 8 <= it <= 44
 
+pub type WinterLength = Int where 0 <= it <= 30
+pub type Share = Int where 0 <= it <= 100
+
 pub type StartDate = time.Date where 1900 <= it.year <= 2999
 
 pub data Ranch {
@@ -34,6 +37,9 @@ pub data Ranch {
   reserve_per_acre: Rate,
   weather: Weather,
   market: Market,
+
+  // A ranch that was saved before the page had a winter opens with this, and so keeps its figures.
+  winter: Wintering = Wintering { weeks: 0, grazable: 80, most_hay_tons: 350 },
 }
 
 pub Ranch is Json
@@ -84,6 +90,12 @@ pub data Market {
   selling_cost: Fine,  // A percentage of the sale.
   upkeep: Fee,         // Dollars a head each week.
   buy_back: ByFuture<Percent>,
+}
+
+pub data Wintering {
+  weeks: WinterLength,    // From the season's end until turnout.
+  grazable: Share,        // The percentage of the spare grass that the herd can get at.
+  most_hay_tons: Amount,  // What can be bought as the season ends, whatever the moves have bought.
 }
 
 // Weeks are counted from 0, and each is known by its first day.

@@ -3,7 +3,7 @@ import time
 import ./future { ByFuture }
 import ./herd { ByClass }
 import ./plan { Move }
-import ./ranch { Market, Pasture, Ranch, Stock, Trend, Weaning, Weather }
+import ./ranch { Market, Pasture, Ranch, Stock, Trend, Weaning, Weather, Wintering }
 
 pub const sample_moves: List<Move> = [
   Move { id: 1, week: 3, decision: :sell(:yearlings, 80) },
@@ -46,6 +46,7 @@ pub const sample_ranch = Ranch {
     upkeep: 2.5,
     buy_back: ByFuture { soon: 115, late: 105, dry: 100 },
   },
+  winter: Wintering { weeks: 22, grazable: 80, most_hay_tons: 350 },
 }
 
 const sample_herd = ByClass {

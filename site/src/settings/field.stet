@@ -12,6 +12,8 @@ pub table Limits | least: Int   | most: Int   | step: Literal {
   weeks          | 0            | 52          | "1"
   balance        | -100_000_000 | 100_000_000 | "1"
   season_length  | 8            | 44          | "1"
+  winter_length  | 0            | 30          | "1"
+  share          | 0            | 100         | "1"
 }
 
 pub view NumberBox(label: Str, limits: Limits, ...input) {

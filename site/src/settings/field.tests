@@ -1,6 +1,7 @@
 import ../model/herd { Head }
 import ../model/ranch {
-  Amount, Balance, Fee, Fine, Hundredths, Percent, Rate, SeasonLength, Tenths, Weeks,
+  Amount, Balance, Fee, Fine, Hundredths, Percent, Rate, SeasonLength, Share, Tenths, Weeks,
+  WinterLength,
 }
 
 fn fits_the_type(limits: Limits, number: Int) -> Bool {
@@ -14,6 +15,8 @@ fn fits_the_type(limits: Limits, number: Int) -> Bool {
     :weeks => Weeks.of(number) is not none
     :balance => Balance.of(number) is not none
     :season_length => SeasonLength.of(number) is not none
+    :winter_length => WinterLength.of(number) is not none
+    :share => Share.of(number) is not none
   }
 }
 

@@ -6,6 +6,7 @@ import ./grass_tab { GrassTab }
 import ./herd_tab { HerdTab }
 import ./prices_tab { PricesTab }
 import ./rain_tab { RainTab }
+import ./winter_tab { WinterTab }
 
 table Topic | label: Str {
   herd      | "Herd"
@@ -13,6 +14,7 @@ table Topic | label: Str {
   rain      | "Rain"
   prices    | "Prices"
   feed      | "Feed"
+  winter    | "Winter"
 }
 
 pub view Assumptions() {
@@ -49,6 +51,7 @@ pub view Assumptions() {
         :rain => <RainTab/>
         :prices => <PricesTab/>
         :feed => <FeedTab/>
+        :winter => <WinterTab/>
       }
     </tabs.Panel>
   </aside>

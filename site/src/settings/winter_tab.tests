@@ -1,0 +1,49 @@
+import test_tabs { BrowserTab, css, open_tab, role }
+import ../helpers { enter, open_file, sample_before_winter, saved_in }
+import ../model/ranch { Ranch, Wintering }
+import ../model/sample { sample_ranch }
+
+with test_tabs
+
+const labels: List<Text> = [
+  "Weeks of winter",
+  "Spare grass that can be grazed in winter",
+  "The most hay that you can get for the winter",
+]
+
+fn winter_fields(tab: BrowserTab) -> List<Text> {
+  tab.click(role(:tab, "Winter"))
+  labels.map(label => tab.value(label)) + tab.texts(css("#turnout"))
+}
+
+test "each field under Winter changes its own assumption, and turnout follows" {
+  tab = open_tab("/")
+  expect winter_fields(tab) == ["22", "80", "350", "Turnout is Apr 17, 2028."]
+  for at, text in ["3", "55", "1000"] { enter(tab, labels[at], text) }
+  tab.reload()
+  expect winter_fields(tab) == ["3", "55", "1000", "Turnout is Dec 6."]
+  expect saved_in(tab).ranch
+    == Ranch { ..sample_ranch, winter: Wintering { weeks: 3, grazable: 55, most_hay_tons: 1000 } }
+}
+
+test "a shorter season brings turnout forward" {
+  tab = open_tab("/")
+  enter(tab, "Season length", "20")
+  expect winter_fields(tab)[3] == "Turnout is Feb 7, 2028."
+}
+
+test "a ranch that was saved before there was a winter opens with none, from the browser or a file" {
+  set_time_limit(120s)
+  tab = open_tab("/")
+  if each(false, true) {
+    open_file(tab, sample_before_winter)
+  } else {
+    tab.store(:local, store.storage_key, sample_before_winter)
+    tab.reload()
+  }
+
+  expect winter_fields(tab) == ["0", "80", "350", "Turnout is Nov 15."]
+  expect tab.texts(css("#season-book tbody tr:last-child td"))
+    == ["Where you end up", "$506,981", "$470,819", "$334,450"]
+  expect tab.texts(css("#stakes b")) == ["gains $49,277", "gains $29,119", "loses $41,457"]
+}
