@@ -66,6 +66,19 @@ pub fn Forage.feed(edit self, need: Pounds) -> Meal {
   Meal { need, grass, hay, reserve, short: need - grass - hay - reserve }
 }
 
+// The same for when the reserve is out of reach, so that there's just this grass and this hay.
+pub fn feed_from(edit grass: Pounds, edit hay: Pounds, need: Pounds) -> Meal {
+  claim result.need == need and result.reserve == 0
+  claim result.grass == min(need, old grass) and grass == old grass - result.grass
+  claim result.hay == min(need - result.grass, old hay) and hay == old hay - result.hay
+
+  grazed = min(need, grass)
+  fed = min(need - grazed, hay)
+  grass -= grazed
+  hay -= fed
+  Meal { need, grass: grazed, hay: fed, reserve: 0, short: need - grazed - fed }
+}
+
 pub spec fn keeps_reserves(before: [Stand], after: [Stand]) -> Bool {
   after.size == before.size and every i in 0..before.size {
     after[i].reserve == before[i].reserve

@@ -6,10 +6,13 @@ import time
 import ./future { Future, by_future }
 import ./herd { Class, by_class }
 import ./plan { Decision, Move }
-import ./ranch { Hundredths, Market, Pasture, Ranch, Stock, Tenths, Trend, Weaning, Weather }
+import ./ranch {
+  Hundredths, Market, Pasture, Ranch, Stock, Tenths, Trend, Weaning, Weather, Wintering,
+}
 import ./season { season_in }
 import ./tally { Line }
 import ./waiting { Subject, last_safe_week, try_every_week }
+import ./winter { winter_after }
 
 test "every week of a random ranch agrees with the plain model" (seed: u64, future: Future) {
   (ranch, moves) = random_ranch_and_plan(seed)
@@ -27,7 +30,8 @@ test "a ranch with odd or extreme numbers agrees too, and can be tallied" (
 
 fn expect_agreement(ranch: Ranch, future: Future, moves: [Move]) {
   weeks = season_in(ranch, future, moves)
-  for at, expected in plain_season(ranch, future, moves) {
+  plain_weeks = plain_season(ranch, future, moves)
+  for at, expected in plain_weeks {
     (closing, meal) = (weeks[at].closing, weeks[at].meal)
     actual = PlainWeek {
       head: Class.all.map(class => Int(closing.herd.of(class))),
@@ -40,6 +44,16 @@ fn expect_agreement(ranch: Ranch, future: Future, moves: [Move]) {
     }
 
     expect actual == expected
+  }
+
+  winter = winter_after(ranch, weeks)
+  expect plain_winter(ranch, future, plain_weeks) == PlainWinter {
+    meals: winter.meals.map(meal => (Int(meal.grass), Int(meal.hay), Int(meal.short))),
+    tons: winter.tons_bought,
+    hay_cents: winter.hay_cents,
+    upkeep_cents: winter.upkeep_cents,
+    hay: winter.hay_left,
+    spare: winter.spare_left,
   }
 }
 
@@ -80,11 +94,7 @@ fn plain_season(ranch: Ranch, future: Future, moves: [Move]) -> List<PlainWeek> 
   herd = ranch.herd
   stocks = [herd.cows, herd.older_cows, herd.bulls, herd.yearlings, herd.calves]
   reserves = ranch.pastures.map(pasture => pasture.acres * ranch.reserve_per_acre)
-  rain: Int = match future {
-    :soon => weather.soon_after
-    :late => weather.late_after
-    :dry => ranch.weeks
-  }
+  rain = rain_week(ranch, future)
 
   var head = stocks.map(stock => Int(stock.head))
   var grass = ranch.pastures.map(pasture => pasture.acres * pasture.standing_per_acre)
@@ -160,6 +170,55 @@ fn plain_season(ranch: Ranch, future: Future, moves: [Move]) -> List<PlainWeek> 
   }
 
   weeks
+}
+
+data PlainWinter {
+  meals: List<(Int, Int, Int)>,  // Each week's grass, hay and missing feed.
+  tons: Int,
+  hay_cents: Int,
+  upkeep_cents: Int,
+  hay: Int,
+  spare: Int,
+}
+
+// This sends for hay as each week needs it, where the real model works out the tons beforehand.
+fn plain_winter(ranch: Ranch, future: Future, season: [PlainWeek]) -> PlainWinter {
+  (market, last) = (ranch.market, ranch.weeks - 1)
+  var spare = 0
+  for at, pasture in ranch.pastures {
+    spare += max(season[last].grass[at] - pasture.acres * ranch.reserve_per_acre, 0)
+  }
+
+  out_of_reach = spare - spare * ranch.winter.grazable / 100
+  var meals = List<(Int, Int, Int)>(), hay = season[last].hay, tons = 0, upkeep_cents = 0
+  for _ in 0..ranch.winter.weeks {
+    var need = 0
+    for class, stock in [ranch.herd.cows, ranch.herd.older_cows, ranch.herd.bulls] {
+      weight = stock.weight + 7 * last * stock.daily_gain.units / 10
+      need += season[last].head[class] * (7 * weight * stock.intake.units / 1000)
+      upkeep_cents += season[last].head[class] * market.upkeep.units
+    }
+
+    at_first = need
+    eat(edit need, edit spare, down_to: out_of_reach)
+    after_grass = need
+    sent_for = min((max(need - hay, 0) + 1999) / 2000, ranch.winter.most_hay_tons - tons)
+    tons += sent_for
+    hay += sent_for * 2000
+    eat(edit need, edit hay)
+    meals.push((at_first - after_grass, after_grass - need, need))
+  }
+
+  hay_cents = tons * (market.hay_price * level(market.hay, rain_week(ranch, future), last) / 10)
+  PlainWinter { meals, tons, hay_cents, upkeep_cents, hay, spare }
+}
+
+fn rain_week(ranch: Ranch, future: Future) -> Int {
+  match future {
+    :soon => ranch.weather.soon_after
+    :late => ranch.weather.late_after
+    :dry => ranch.weeks
+  }
 }
 
 fn takings(market: Market, stock: Stock, gained: Int, price_level: Int) -> Int {
@@ -256,5 +315,11 @@ fn random_ranch_and_plan(seed: u64) -> (Ranch, List<Move>) {
     Move { id, week: dice.below(made.weeks + 2), decision, only_if_dry: dice.below(2) == 0 }
   })
 
-  (made, moves)
+  winter = Wintering {
+    weeks: dice.below(31),
+    grazable: dice.below(101),
+    most_hay_tons: dice.below(150),
+  }
+
+  (Ranch { ..made, winter }, moves)
 }

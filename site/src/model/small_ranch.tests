@@ -2,7 +2,7 @@
 import time
 import ./future { ByFuture }
 import ./herd { ByClass }
-import ./ranch { Market, Pasture, Ranch, Stock, Trend, Weaning, Weather }
+import ./ranch { Amount, Market, Pasture, Ranch, Stock, Trend, Weaning, Weather, Wintering }
 
 // The herd eats 14,000 lb a week, which is 7 tons:
 //
@@ -63,4 +63,11 @@ pub fn small_ranch() -> Ranch {
       buy_back: ByFuture { soon: 120, late: 110, dry: 100 },
     },
   }
+}
+
+// The 40 cows and the bull eat 8,680 lb in each of four weeks, which is 34,720. With no moves, rain
+// soon leaves them 68,000 lb of spare grass and 4,000 of hay. Rain late leaves 12,000 lb of grass,
+// and no rain leaves nothing.
+pub fn small_ranch_with_winter(most_hay_tons: Amount) -> Ranch {
+  Ranch { ..small_ranch(), winter: Wintering { weeks: 4, grazable: 25, most_hay_tons } }
 }
