@@ -1,6 +1,7 @@
 import test_tabs { css, open_tab, role }
 import ./helpers { cow_sales, largest_ranch, open_ranch }
 import ./model/plan { Move }
+import ./model/ranch { Wintering }
 import ./model/waiting { last_safe_week, try_every_week }
 
 with test_tabs
@@ -31,18 +32,23 @@ test "moving the sale changes where she ends up by just what the chart said it w
 }
 
 test "the largest numbers that can be entered are still charted" {
+  set_time_limit(120s)
   moves: List<Move> = [
     Move { id: 1, week: 1, decision: :sell(:cows, 100_000) },
     Move { id: 2, week: 1, decision: :buy_hay(1_000_000) },
   ]
 
-  tab = open_ranch(moves, ranch: largest_ranch(each(0, 12)))
-  expect tab.count(css("#waiting path")) == 3 and tab.count(css("#season-book tbody tr")) == 11
+  var ranch = largest_ranch(each(0, 12))
+  ranch.winter = Wintering { weeks: each(0, 30), grazable: 100, most_hay_tons: 1_000_000 }
+  tab = open_ranch(moves, ranch: ranch)
+  expect tab.count(css("#waiting path")) == 3 and tab.count(css("#season-book tbody tr")) == 13
 }
 
 test "the grass on a hundred of the largest pastures can be priced" {
   set_time_limit(120s)
-  expect last_safe_week(try_every_week(largest_ranch(100), [], :all_sales)) == 43
+  var ranch = largest_ranch(100)
+  ranch.winter = Wintering { weeks: each(0, 30), grazable: 100, most_hay_tons: 1_000_000 }
+  expect last_safe_week(try_every_week(ranch, [], :all_sales)) == 43
 }
 
 test "clicking and typing at random never breaks the page" {

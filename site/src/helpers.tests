@@ -5,6 +5,7 @@ import ./model/future { by_future }
 import ./model/herd { by_class }
 import ./model/plan { Move }
 import ./model/ranch { Market, Pasture, Ranch, Stock, Trend }
+import ./model/sample { sample_moves, sample_ranch }
 import ./model/small_ranch { small_ranch }
 import ./store { Saved, storage_key }
 
@@ -13,6 +14,13 @@ pub fn open_ranch(moves: List<Move>, ranch: Ranch = small_ranch()) -> BrowserTab
   tab.store(:local, storage_key, json.encode(Saved { ranch, moves }))
   tab.reload()
   tab
+}
+
+// Opens the sample's plan, on its ranch with one change.
+pub fn open_sample_with(make_change: fn(edit Ranch)) -> BrowserTab {
+  var ranch = sample_ranch
+  make_change(edit ranch)
+  open_ranch(sample_moves, ranch: ranch)
 }
 
 // What a band reads under the cursor, for rain soon, rain late and no rain.

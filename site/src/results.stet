@@ -3,6 +3,7 @@ import ./model/future { ByFuture, by_future }
 import ./model/season { season_in }
 import ./model/waiting { Subject, last_safe_week, subject_in, try_every_week }
 import ./model/week { Week }
+import ./model/winter { winter_after }
 import ./store
 import ./words
 
@@ -10,6 +11,7 @@ var pointed_week: Int? = none
 var chosen_subject: Subject? = none
 
 pub live seasons = by_future(future => season_in(store.ranch, future, store.moves))
+pub live winters = by_future(future => winter_after(store.ranch, @seasons.of(future)))
 
 // With an empty plan there's no subject, and so there are no trials.
 pub live subject = subject_in(store.moves, @chosen_subject)

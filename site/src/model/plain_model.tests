@@ -30,6 +30,7 @@ test "a ranch with odd or extreme numbers agrees too, and can be tallied" (
 
 fn expect_agreement(ranch: Ranch, future: Future, moves: [Move]) {
   weeks = season_in(ranch, future, moves)
+  winter = winter_after(ranch, weeks)
   plain_weeks = plain_season(ranch, future, moves)
   for at, expected in plain_weeks {
     (closing, meal) = (weeks[at].closing, weeks[at].meal)
@@ -38,7 +39,7 @@ fn expect_agreement(ranch: Ranch, future: Future, moves: [Move]) {
       grass: closing.forage.stands.map(stand => Int(stand.pounds)),
       hay: closing.forage.hay,
       cents: closing.cents,
-      kept_dollars: Line.market_stock.dollars(ranch, future, weeks[..at + 1]),
+      kept_dollars: Line.market_stock.dollars(ranch, future, weeks[..at + 1], winter),
       missing: meal.short,
       is_safe: meal.reserve + meal.short == 0,
     }
@@ -46,7 +47,6 @@ fn expect_agreement(ranch: Ranch, future: Future, moves: [Move]) {
     expect actual == expected
   }
 
-  winter = winter_after(ranch, weeks)
   expect plain_winter(ranch, future, plain_weeks) == PlainWinter {
     meals: winter.meals.map(meal => (Int(meal.grass), Int(meal.hay), Int(meal.short))),
     tons: winter.tons_bought,

@@ -1,7 +1,7 @@
-// Puts one figure on a season, so that two plans can be compared. Cash alone would flatter a plan
-// that sells the cows or eats the reserve, so the breeding herd is bought back to its first size,
-// and all that's left or owed is priced.
-import ./feed { pounds_per_ton, spare_in }
+// Puts one figure on a season and its winter, so that two plans can be compared. Cash alone would
+// flatter a plan that sells the cows or eats the reserve, so the breeding herd is bought back to
+// its first size, and all that's left or owed is priced.
+import ./feed { pounds_per_ton }
 import ./future { Future }
 import ./herd { Class, Herd }
 import ./outlook { Conditions, net_price }
@@ -9,12 +9,15 @@ import ./plan { Move }
 import ./ranch { Ranch, Stock }
 import ./season { each_animal_is_sold_once_or_kept, each_sale_is_paid_once, follows_on, run }
 import ./week { Week }
+import ./winter { Winter }
 
 pub table Line  | label: Str {
   opening_cash  | "Cash at the start"
   sales         | "Cattle sold"
   hay_bought    | "Hay bought"
   upkeep        | "Upkeep and calf ration"
+  winter_hay    | "Winter hay"
+  winter_upkeep | "Winter upkeep"
   market_stock  | "Calves and yearlings on hand"
   hay_left      | "Hay on hand"
   grass_left    | "Grass above the reserve"
@@ -24,16 +27,16 @@ pub table Line  | label: Str {
 }
 
 // The season's result in whole dollars, which is the sum of its lines as they're shown.
-pub fn result_of(ranch: Ranch, future: Future, weeks: [Week]) -> Int {
+pub fn result_of(ranch: Ranch, future: Future, weeks: [Week], winter: Winter) -> Int {
   require weeks.size > 0
-  claim result == season_result(ranch, future, weeks)
+  claim result == season_result(ranch, future, weeks, winter)
 
-  Line.all.sum(line => line.dollars(ranch, future, weeks))
+  Line.all.sum(line => line.dollars(ranch, future, weeks, winter))
 }
 
-pub fn Line.dollars(self, ranch: Ranch, future: Future, weeks: [Week]) -> Int {
+pub fn Line.dollars(self, ranch: Ranch, future: Future, weeks: [Week], winter: Winter) -> Int {
   require weeks.size > 0
-  claim result == nearest_dollar(cents_on(self, ranch, future, weeks))
+  claim result == nearest_dollar(cents_on(self, ranch, future, weeks, winter))
 
   last = weeks[weeks.size - 1]
   market = ranch.market
@@ -42,12 +45,17 @@ pub fn Line.dollars(self, ranch: Ranch, future: Future, weeks: [Week]) -> Int {
     :sales => weeks.sum(week => week.sale_cents)
     :hay_bought => -weeks.sum(week => week.hay_cents)
     :upkeep => -weeks.sum(week => week.upkeep_cents)
+    :winter_hay => -winter.hay_cents
+    :winter_upkeep => -winter.upkeep_cents
     :market_stock => market_stock_cents(ranch, last, weeks.size)
-    :hay_left => feed_cents(last.closing.forage.hay, market.hay_value)
-    :grass_left => feed_cents(last.closing.forage.spare_grass(), market.grass_value)
+    :hay_left => feed_cents(winter.hay_left, market.hay_value)
+    :grass_left => feed_cents(winter.spare_left, market.grass_value)
     :buy_back => -buy_back_cents(ranch, future, last)
     :reserve_eaten => -feed_cents(weeks.sum(week => week.meal.reserve), market.reserve_cost)
-    :shortage => -feed_cents(weeks.sum(week => week.meal.short), market.shortage_cost)
+    :shortage => -feed_cents(
+      weeks.sum(week => week.meal.short) + winter.meals.sum(meal => meal.short),
+      market.shortage_cost,
+    )
   })
 }
 
@@ -89,13 +97,13 @@ pub fn to_dollars(cents: Int) -> Int {
 // The rest of this file says what the tally has to come to. It names each class and shares no
 // helper with the code above, so that one slip can't change both.
 
-pub spec fn season_result(ranch: Ranch, future: Future, weeks: [Week]) -> Int {
+pub spec fn season_result(ranch: Ranch, future: Future, weeks: [Week], winter: Winter) -> Int {
   require weeks.size > 0
 
-  Line.all.sum(line => nearest_dollar(cents_on(line, ranch, future, weeks)))
+  Line.all.sum(line => nearest_dollar(cents_on(line, ranch, future, weeks, winter)))
 }
 
-spec fn cents_on(line: Line, ranch: Ranch, future: Future, weeks: [Week]) -> Int {
+spec fn cents_on(line: Line, ranch: Ranch, future: Future, weeks: [Week], winter: Winter) -> Int {
   require weeks.size > 0
 
   market = ranch.market
@@ -105,12 +113,17 @@ spec fn cents_on(line: Line, ranch: Ranch, future: Future, weeks: [Week]) -> Int
     :sales => weeks.sum(week => week.sale_cents)
     :hay_bought => -weeks.sum(week => week.hay_cents)
     :upkeep => -weeks.sum(week => week.upkeep_cents)
+    :winter_hay => -winter.hay_cents
+    :winter_upkeep => -winter.upkeep_cents
     :market_stock => worth_of_young(ranch, weeks[weeks.size - 1], weeks.size)
-    :hay_left => by_the_ton(end.forage.hay, market.hay_value)
-    :grass_left => by_the_ton(spare_in(end.forage.stands), market.grass_value)
+    :hay_left => by_the_ton(winter.hay_left, market.hay_value)
+    :grass_left => by_the_ton(winter.spare_left, market.grass_value)
     :buy_back => -cost_to_restock(ranch, end.herd) * market.buy_back.of(future)
     :reserve_eaten => -by_the_ton(weeks.sum(week => week.meal.reserve), market.reserve_cost)
-    :shortage => -by_the_ton(weeks.sum(week => week.meal.short), market.shortage_cost)
+    :shortage => -by_the_ton(
+      weeks.sum(week => week.meal.short) + winter.meals.sum(meal => meal.short),
+      market.shortage_cost,
+    )
   }
 }
 
@@ -139,11 +152,16 @@ spec fn nearest_dollar(cents: Int) -> Int {
 
 // The tally and the cash chart tell the same story, so no sale or cost is left out or counted
 // twice.
-pub proof fn the_cash_lines_come_to_the_closing_cash(ranch: Ranch, future: Future, weeks: [Week]) {
+pub proof fn the_cash_lines_come_to_the_closing_cash(
+  ranch: Ranch,
+  future: Future,
+  weeks: [Week],
+  winter: Winter,
+) {
   require weeks.size > 0 and follows_on(weeks)
   claim weeks[weeks.size - 1].closing.cents
     == [Line.opening_cash, :sales, :hay_bought, :upkeep].sum(
-      line => cents_on(line, ranch, future, weeks)
+      line => cents_on(line, ranch, future, weeks, winter)
     )
 
   each_sale_is_paid_once(weeks)
@@ -155,6 +173,7 @@ pub proof fn each_cow_and_bull_that_is_sold_is_bought_back(
   future: Future,
   forecast: [Conditions],
   moves: [Move],
+  winter: Winter,
 ) {
   require forecast.size > 0 and run(ranch, forecast, moves) returns _
 
@@ -162,7 +181,8 @@ pub proof fn each_cow_and_bull_that_is_sold_is_bought_back(
   spec dollars = weeks.sum(week => week.sold.of(:cows)) * ranch.herd.cows.buy_back
     + weeks.sum(week => week.sold.of(:older_cows)) * ranch.herd.older_cows.buy_back
     + weeks.sum(week => week.sold.of(:bulls)) * ranch.herd.bulls.buy_back
-  claim cents_on(:buy_back, ranch, future, weeks) == -(dollars * ranch.market.buy_back.of(future))
+  claim cents_on(:buy_back, ranch, future, weeks, winter)
+    == -(dollars * ranch.market.buy_back.of(future))
 
   each_animal_is_sold_once_or_kept(weeks, :cows)
   each_animal_is_sold_once_or_kept(weeks, :older_cows)

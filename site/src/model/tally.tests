@@ -1,16 +1,17 @@
 import ./outlook { forecast }
 import ./plan { Move }
 import ./season { run }
-import ./small_ranch { small_ranch }
+import ./small_ranch { small_ranch, small_ranch_with_winter }
+import ./winter { winter_after }
 
 fn lines_for(future: Future, moves: [Move], ranch: Ranch = small_ranch()) -> List<Int> {
   weeks = run(ranch, forecast(ranch, future), moves)
-  Line.all.map(line => line.dollars(ranch, future, weeks))
+  Line.all.map(line => line.dollars(ranch, future, weeks, winter_after(ranch, weeks)))
 }
 
 test "doing nothing in a drought pays for ten tons of reserve and fourteen of missing feed" {
   // The calves and yearlings are worth 65% of $47,000 by the last week.
-  expect lines_for(:dry, []) == [10_000, 0, 0, 0, 30_550, 0, 0, 0, -3000, -14_000]
+  expect lines_for(:dry, []) == [10_000, 0, 0, 0, 0, 0, 30_550, 0, 0, 0, -3000, -14_000]
 }
 
 test "cows that are sold are bought back at their future's price, and their calves aren't" {
@@ -20,7 +21,7 @@ test "cows that are sold are bought back at their future's price, and their calv
   ]
 
   // There are 30 spare tons, 60 grow, and 8 weeks at 3.92 are eaten.
-  expect lines_for(:soon, moves) == [10_000, 36_000, -660, 0, 31_000, 500, 586, -36_000, 0, 0]
+  expect lines_for(:soon, moves) == [10_000, 36_000, -660, 0, 0, 0, 31_000, 500, 586, -36_000, 0, 0]
   expect lines_for(:late, moves)[Int(Line.buy_back)] == -33_000
   expect lines_for(:dry, moves)[Int(Line.buy_back)] == -30_000
 }
@@ -56,4 +57,12 @@ test "reserve that's grazed and feed that's missing are counted from the first w
   for edit pasture in ranch.pastures { pasture.standing_per_acre = reserve }
   lines = lines_for(:dry, [], ranch: ranch)
   expect (lines[Int(Line.reserve_eaten)], lines[Int(Line.shortage)]) == (grazed, missing)
+}
+
+test "the winter's hay, upkeep and missing feed are charged on top of the season's" {
+  // Ten tons cost $340 each, and leave 7.36 missing. There are 91 head for 8 weeks, and 41 for 4.
+  var ranch = small_ranch_with_winter(10)
+  ranch.market.upkeep = 1
+  expect lines_for(:dry, [], ranch: ranch)
+    == [10_000, 0, 0, -728, -3400, -164, 30_550, 0, 0, 0, -3000, -21_360]
 }

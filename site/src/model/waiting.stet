@@ -6,6 +6,7 @@ import ./ranch { Ranch, Weeks }
 import ./reserve { first_breach, protects_reserve }
 import ./season { differ_only_from, moving_a_decision_keeps_the_past, run, season_in }
 import ./tally { result_of, season_result }
+import ./winter { winter_after }
 
 // The decision that's being weighed.
 pub type Subject = one_move(id: Int) | all_sales
@@ -83,13 +84,23 @@ fn ending_of(ranch: Ranch, future: Future, conditions: [Conditions], moves: [Mov
   claim is_ending_of(result, ranch, future, moves)
 
   weeks = run(ranch, conditions, moves)
-  Ending { dollars: result_of(ranch, future, weeks), is_protected: first_breach(weeks) is none }
+  winter = winter_after(ranch, weeks)
+  Ending {
+    dollars: result_of(ranch, future, weeks, winter),
+    is_protected: first_breach(weeks) is none,
+  }
 }
 
 spec fn is_ending_of(ending: Ending, ranch: Ranch, future: Future, moves: [Move]) -> Bool {
   season_in(ranch, future, moves) returns _
-    and ending.dollars == season_result(ranch, future, season_in(ranch, future, moves))
+    and winter_after(ranch, season_in(ranch, future, moves)) returns _
+    and ending.dollars == plan_result(ranch, future, moves)
     and ending.is_protected == protects_reserve(season_in(ranch, future, moves))
+}
+
+spec fn plan_result(ranch: Ranch, future: Future, moves: [Move]) -> Int {
+  weeks = season_in(ranch, future, moves)
+  season_result(ranch, future, weeks, winter_after(ranch, weeks))
 }
 
 // Returns a trial for each week of the season.
@@ -162,10 +173,7 @@ pub proof fn each_column_is_what_waiting_does(
   spec trials = try_every_week(ranch, moves, subject)
   claim is_safe(trials[week]) == can_wait_until(week, ranch, moves, subject)
 
-  spec at_once = season_in(ranch, future, rescheduled(moves, subject, 0))
-  spec after_waiting = season_in(ranch, future, rescheduled(moves, subject, week))
-  claim if gains(trials, future) returns gained {
-    gained[week]
-      == season_result(ranch, future, after_waiting) - season_result(ranch, future, at_once)
-  }
+  spec at_once = plan_result(ranch, future, rescheduled(moves, subject, 0))
+  spec after_waiting = plan_result(ranch, future, rescheduled(moves, subject, week))
+  claim if gains(trials, future) returns gained { gained[week] == after_waiting - at_once }
 }

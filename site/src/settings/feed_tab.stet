@@ -1,4 +1,4 @@
-// The price of hay, and what feed that's left or missing counts for when the season ends.
+// The price of hay, and what feed that's left or missing counts for at turnout.
 import ../results
 import ../store { change_ranch }
 import ../words
@@ -28,7 +28,7 @@ pub view FeedTab() {
       write={price}
     />
   </Group>
-  <Group title="Feed that's left" note="This is counted in your favor when the season ends.">
+  <Group title="Feed that's left" note="This is counted in your favor at turnout.">
     <Field
       label="Hay on hand is worth"
       unit="$/ton"

@@ -7,9 +7,15 @@ import ../store { change_ranch }
 import ./field { Field, Group, NumberBox }
 
 pub view GrassTab() {
+  winter_hay = if store.ranch.winter.weeks > 0 {
+    "Include any hay that you're keeping for the winter."
+  } else {
+    "Leave out any hay that you need for after the season."
+  }
+
   <Group
     title="Reserve and hay"
-    note="The herd eats the grass above the reserve, then the hay, then the reserve, and then goes unfed. Leave out any hay that you need for after the season."
+    note="The herd eats the grass above the reserve, then the hay, then the reserve, and then goes unfed. {winter_hay}"
   >
     <Field
       label="Reserve to leave standing"

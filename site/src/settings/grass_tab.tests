@@ -1,5 +1,5 @@
-import test_tabs { role }
-import ../helpers { enter, open_ranch, readout, saved_in }
+import test_tabs { css, role }
+import ../helpers { enter, open_ranch, open_sample_with, readout, saved_in }
 
 with test_tabs
 
@@ -48,4 +48,11 @@ test "a pasture can be added after an earlier one was removed" {
   tab.click("Remove East")
   tab.click("Add a pasture")
   expect saved_in(tab).ranch.pastures.map(pasture => pasture.name) == ["West", "Pasture 3"]
+}
+
+test "she's told to leave out her winter hay only while the winter isn't counted" {
+  (weeks, advice) = each((0, "Leave out any hay"), (1, "Include any hay"))
+  tab = open_sample_with(it => it.winter.weeks = weeks)
+  tab.click(role(:tab, "Grass"))
+  expect tab.has_text(css("#assumptions"), advice)
 }

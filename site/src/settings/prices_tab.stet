@@ -51,7 +51,7 @@ pub view PricesTab() {
   </Group>
   <Group
     title="Buying back"
-    note="Each cow or bull that you sell is replaced when the season ends, at this share of its buy-back price."
+    note="Each cow or bull that you sell is replaced at turnout, at this share of its buy-back price."
   >
     for future in Future.all {
       <Field

@@ -8,7 +8,7 @@ pub view WinterTab() {
 
   <Group
     title="Until turnout"
-    note="The cows and bulls that are left are fed from the season's end until turnout. They eat spare grass and then hay, and never the reserve."
+    note="The cows and bulls that are left are fed from the season's end until turnout. They eat spare grass and then hay, and never the reserve. Hay that you already have for them belongs in the stack, under Grass."
   >
     <Field
       label="Weeks of winter"

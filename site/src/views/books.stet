@@ -33,11 +33,13 @@ fn tally_row(label: Str, dollars_in: fn(Future) -> Int) -> TallyRow {
 
 view SeasonBook() {
   live lines = Line.all.map(line => {
-    tally_row(line.label, future => line.dollars(store.ranch, future, results.seasons.of(future)))
+    tally_row(line.label, future => {
+      line.dollars(store.ranch, future, results.seasons.of(future), results.winters.of(future))
+    })
   })
 
   live total = tally_row("Where you end up", future => {
-    result_of(store.ranch, future, results.seasons.of(future))
+    result_of(store.ranch, future, results.seasons.of(future), results.winters.of(future))
   })
 
   live columns = [column("label", "As planned", numeric: false)]
@@ -47,7 +49,7 @@ view SeasonBook() {
   <section id="season-book">
     <h2>"How the season adds up"</h2>
     <p>
-      "Gains and losses from waiting are changes in the last line. The breeding herd is always bought back to its first size, so every plan ends with as many cows."
+      "Gains and losses from waiting are changes in the last line. The hay and grass are what's left at turnout. The breeding herd is then bought back to its first size, so every plan ends with as many cows."
     </p>
     <data_table.Table table={@table} label="How the season adds up" cards={false}/>
   </section>

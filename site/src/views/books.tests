@@ -1,7 +1,7 @@
 import test_tabs { BrowserTab, css, open_tab }
-import ../helpers { open_ranch }
+import ../helpers { lane, open_ranch, open_sample_with }
 import ../model/plan { Move }
-import ../model/sample { sample_ranch }
+import ../model/sample { sample_moves, sample_ranch }
 
 with test_tabs
 
@@ -22,6 +22,8 @@ test "the season's lines add up to where she ends, in each future" {
     "Cattle sold | $0 | $30,600 | $30,600",
     "Hay bought | −$660 | −$660 | −$660",
     "Upkeep and calf ration | $0 | $0 | $0",
+    "Winter hay | $0 | $0 | $0",
+    "Winter upkeep | $0 | $0 | $0",
     "Calves and yearlings on hand | $47,000 | $31,000 | $20,150",
     "Hay on hand | $500 | $500 | $0",
     "Grass above the reserve | $340 | $194 | $0",
@@ -51,19 +53,78 @@ test "every week of a long season is listed" {
 }
 
 test "the calves and yearlings that are kept get the last week's gain, and a sale doesn't" {
-  herd = sample_ranch.herd
+  var ranch = sample_ranch
+  ranch.winter.weeks = 0
+  herd = ranch.herd
   expect (herd.calves.weight_in(30), herd.yearlings.weight_in(30)) == (578, 965)
-  kept = rows(open_ranch([], ranch: sample_ranch), "#season-book", 4)
-  expect kept[4] == "Calves and yearlings on hand | $491,263 | $491,263 | $387,840"
-  expect kept[10].starts_with("Where you end up | $524,276 |")
+  kept = rows(open_ranch([], ranch: ranch), "#season-book", 4)
+  expect kept[6] == "Calves and yearlings on hand | $491,263 | $491,263 | $387,840"
+  expect kept[12].starts_with("Where you end up | $524,276 |")
 
   sale = Move { id: 1, week: 29, decision: :sell(:calves, 186), only_if_dry: false }
-  sold = rows(open_ranch([sale], ranch: sample_ranch), "#season-book", 4)
-  expect sold[10].starts_with("Where you end up | $521,957 |")
+  sold = rows(open_ranch([sale], ranch: ranch), "#season-book", 4)
+  expect sold[12].starts_with("Where you end up | $521,957 |")
 }
 
-test "the sample ends where its owner worked out that it should" {
-  tab = open_tab("/")
-  expect rows(tab, "#season-book", 4)[10] == "Where you end up | $506,981 | $470,819 | $334,450"
+fn ends_up(tab: BrowserTab) -> List<Text> {
+  tab.texts(css("#season-book tbody tr:last-child td"))[1..]
+}
+
+test "with no winter, the sample ends where its owner worked out that it should" {
+  tab = open_sample_with(it => it.winter.weeks = 0)
+  expect rows(tab, "#season-book", 4)[12] == "Where you end up | $506,981 | $470,819 | $334,450"
+  expect tab.texts(css("#stakes b")) == ["gains $49,277", "gains $29,119", "loses $41,457"]
   expect tab.is_visible("Last safe week: Aug 2")
+}
+
+test "the sample's winter is paid for, and turns late rain's gain from waiting into a loss" {
+  tab = open_tab("/")
+  expect rows(tab, "#season-book", 4)[4..9] == [
+    "Winter hay | −$26,410 | −$63,080 | −$97,499",
+    "Winter upkeep | −$11,440 | −$11,440 | −$7,590",
+    "Calves and yearlings on hand | $305,033 | $305,033 | $240,816",
+    "Hay on hand | $140 | $94 | $24",
+    "Grass above the reserve | $2,937 | $404 | $0",
+  ]
+  expect ends_up(tab) == ["$451,523", "$379,777", "$229,385"]
+  expect tab.is_visible("Last safe week: Aug 2")
+  expect tab.texts(css("#stakes b")) == ["gains $13,843", "loses $34,821", "loses $69,550"]
+}
+
+test "with just the 332 tons that it needs, no figure of the sample's changes" {
+  before = open_tab("/").texts(css("main"))
+  expect open_sample_with(it => it.winter.most_hay_tons = 332).texts(css("main")) == before
+}
+
+test "with a ton less, rain late misses some feed in the last week of winter" {
+  tab = open_sample_with(it => it.winter.most_hay_tons = 331)
+  expect ends_up(tab) == ["$451,523", "$379,613", "$229,385"]
+}
+
+test "with 300 tons, the feed that's missing in winter doesn't come from the reserve" {
+  tab = open_sample_with(it => it.winter.most_hay_tons = 300)
+  expect ends_up(tab) == ["$451,523", "$363,803", "$225,223"]
+  expect rows(tab, "#season-book", 4)[10] == "Reserve grazed | $0 | $0 | −$11,438"
+}
+
+test "spare grass that can't be grazed in winter is still there at turnout" {
+  tab = open_sample_with(it => it.winter.grazable = 0)
+  expect rows(tab, "#season-book", 4)[8] == "Grass above the reserve | $14,685 | $2,020 | $0"
+  expect ends_up(tab)[0] == "$365,803"
+}
+
+test "a sale that a shorter season leaves in the winter isn't made" {
+  tab = open_sample_with(it => it.weeks = 20)
+  expect lane(tab, 4) == ["too late", "too late", "too late"]
+  expect ends_up(tab) == ["$456,535", "$376,372", "$269,677"]
+}
+
+test "cows and bulls that are sold in the last week aren't wintered" {
+  sales: List<Move> = [
+    Move { id: 5, week: 29, decision: :sell(:cows, 130), only_if_dry: false },
+    Move { id: 6, week: 29, decision: :sell(:bulls, 8), only_if_dry: false },
+  ]
+
+  tab = open_ranch(sample_moves + sales, ranch: sample_ranch)
+  expect ends_up(tab) == ["$315,126", "$311,648", "$154,139"]
 }
