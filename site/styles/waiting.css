@@ -73,13 +73,16 @@
   right: 0;
   color: var(--faint);
   font-size: 11px;
+  line-height: 1.25;
+  text-align: right;
+  white-space: pre-line;
 
   &.broken { color: var(--dry) }
 }
 
 @media (width < 720px) {
   .question { flex-direction: column; align-items: start; gap: 4px; min-height: 94px; padding-top: 8px }
-  #waiting .readout { align-items: start }
+  #waiting .readout { align-items: start; min-height: 50px }
   .deadline span { padding-inline: 4px; font-size: 10px }
   .safety { top: 26px }
 }

@@ -11,7 +11,7 @@ import ./ranch {
 }
 import ./season { season_in }
 import ./tally { Line }
-import ./waiting { Subject, last_safe_week, try_every_week }
+import ./waiting { Subject, fails_only_in_winter, last_safe_week, try_every_week }
 import ./winter { winter_after }
 
 test "every week of a random ranch agrees with the plain model" (seed: u64, future: Future) {
@@ -58,24 +58,31 @@ fn expect_agreement(ranch: Ranch, future: Future, moves: [Move]) {
 }
 
 test "the last safe week of a random ranch is the one that the plain model finds" {
-  var deadlines_in_mid_season = 0
+  var deadlines_in_mid_season = 0, weeks_lost_to_winter = 0
   for seed in 0..100 {
     (ranch, moves) = random_ranch_and_plan(u64(seed))
+    trials = try_every_week(ranch, moves, Subject.all_sales)
     var expected: Int? = none
     for week in 0..ranch.weeks {
       plan =
         moves.map(move => if move.decision is :sell(_, _) { Move { ..move, week } } else { move })
-      if Future.all.all(future => plain_season(ranch, future, plan).all(it => it.is_safe)) {
-        expected = week
-      }
+      seasons = by_future(future => plain_season(ranch, future, plan))
+      is_protected = Future.all.all(future => seasons.of(future).all(it => it.is_safe))
+      is_fed = Future.all.all(future => {
+        plain_winter(ranch, future, seasons.of(future)).meals.all(((_, _, missing)) => missing == 0)
+      })
+
+      expect fails_only_in_winter(trials[week]) == (is_protected and not is_fed)
+      if is_protected and is_fed { expected = week }
+      if is_protected and not is_fed { weeks_lost_to_winter += 1 }
     }
 
-    expect last_safe_week(try_every_week(ranch, moves, Subject.all_sales)) == expected
+    expect last_safe_week(trials) == expected
     if expected is some(week) and 0 < week < ranch.weeks - 1 { deadlines_in_mid_season += 1 }
   }
 
   // Ranches that are always safe, or never, would show little.
-  expect deadlines_in_mid_season >= 5
+  expect deadlines_in_mid_season >= 5 and weeks_lost_to_winter >= 5
 }
 
 data PlainWeek {

@@ -6,7 +6,7 @@ import ./ranch { Ranch, Weeks }
 import ./reserve { first_breach, protects_reserve }
 import ./season { differ_only_from, moving_a_decision_keeps_the_past, run, season_in }
 import ./tally { result_of, season_result }
-import ./winter { winter_after }
+import ./winter { is_fed_until_turnout, winter_after }
 
 // The decision that's being weighed.
 pub type Subject = one_move(id: Int) | all_sales
@@ -69,14 +69,26 @@ pub proof fn rescheduling_keeps_the_past(
 }
 
 // How a plan ends in one future.
-pub data Ending { dollars: Int, is_protected: Bool }
+pub data Ending { dollars: Int, is_protected: Bool, is_fed_in_winter: Bool }
+
+pub fn Ending.holds(self) -> Bool { @is_protected and @is_fed_in_winter }
 
 pub type Trial = ByFuture<Ending>
 
 pub fn is_safe(trial: Trial) -> Bool {
-  claim result == every future: Future { trial.of(future).is_protected }
+  claim result == every future: Future {
+    trial.of(future).is_protected and trial.of(future).is_fed_in_winter
+  }
 
-  trial.soon.is_protected and trial.late.is_protected and trial.dry.is_protected
+  trial.soon.holds() and trial.late.holds() and trial.dry.holds()
+}
+
+// This trial would be safe if there were no winter, and isn't.
+pub fn fails_only_in_winter(trial: Trial) -> Bool {
+  spec is_protected = every future: Future { trial.of(future).is_protected }
+  claim result == (is_protected and any future: Future { not trial.of(future).is_fed_in_winter })
+
+  Future.all.all(future => trial.of(future).is_protected) and not is_safe(trial)
 }
 
 fn ending_of(ranch: Ranch, future: Future, conditions: [Conditions], moves: [Move]) -> Ending {
@@ -88,6 +100,7 @@ fn ending_of(ranch: Ranch, future: Future, conditions: [Conditions], moves: [Mov
   Ending {
     dollars: result_of(ranch, future, weeks, winter),
     is_protected: first_breach(weeks) is none,
+    is_fed_in_winter: winter.unfed_days() == 0,
   }
 }
 
@@ -96,6 +109,8 @@ spec fn is_ending_of(ending: Ending, ranch: Ranch, future: Future, moves: [Move]
     and winter_after(ranch, season_in(ranch, future, moves)) returns _
     and ending.dollars == plan_result(ranch, future, moves)
     and ending.is_protected == protects_reserve(season_in(ranch, future, moves))
+    and ending.is_fed_in_winter
+      == is_fed_until_turnout(winter_after(ranch, season_in(ranch, future, moves)))
 }
 
 spec fn plan_result(ranch: Ranch, future: Future, moves: [Move]) -> Int {
@@ -138,15 +153,17 @@ pub fn gains(trials: [Trial], future: Future) -> List<Int> {
   trials.map(trial => trial.of(future).dollars - trials[0].of(future).dollars)
 }
 
-// Once the decision is moved to this week, the page shows three seasons that protect the reserve.
+// Once the decision is moved to this week, the page shows three seasons that protect the reserve,
+// and three winters in which the herd is fed.
 spec fn can_wait_until(week: Weeks, ranch: Ranch, moves: [Move], subject: Subject) -> Bool {
   every future: Future {
-    protects_reserve(season_in(ranch, future, rescheduled(moves, subject, week)))
+    weeks = season_in(ranch, future, rescheduled(moves, subject, week))
+    protects_reserve(weeks) and is_fed_until_turnout(winter_after(ranch, weeks))
   }
 }
 
-// The page's main answer. Moving the decision to the marked week protects the reserve, and moving
-// it to any later week doesn't. If none is marked, no week does.
+// The page's main answer. Moving the decision to the marked week protects the reserve and feeds the
+// herd until turnout, and moving it to any later week doesn't. If none is marked, no week does.
 pub proof fn the_marked_week_is_the_last_safe_one(ranch: Ranch, moves: [Move], subject: Subject) {
   require try_every_week(ranch, moves, subject) returns _
 

@@ -16,6 +16,16 @@ pub type Winter {
   pub readonly spare_left: Int,  // This includes the spare grass that couldn't be grazed.
 }
 
+pub spec fn is_fed_until_turnout(winter: Winter) -> Bool {
+  every meal in winter.meals { meal.short == 0 }
+}
+
+pub fn Winter.unfed_days(self) -> Int {
+  claim (result == 0) == is_fed_until_turnout(self)
+
+  @meals.sum(meal => meal.unfed_days())
+}
+
 pub fn winter_after(ranch: Ranch, season: [Week]) -> Winter {
   require season.size > 0
 

@@ -2,7 +2,7 @@
 import icons { Icon }
 import ../model/future { Future }
 import ../model/reserve { deficit, pounds_short, short_pastures, warnings_for }
-import ../model/waiting { Subject, is_safe }
+import ../model/waiting { Subject, fails_only_in_winter, is_safe }
 import ../results
 import ../store
 import ../words
@@ -25,6 +25,8 @@ pub view Verdict() {
   </section>
 }
 
+const remedies = "Sell more, buy hay, bring other moves forward, or make them even if it rains."
+
 view Deadline(deed: Str) {
   if results.last_safe is some(week) {
     if week == store.ranch.weeks - 1 {
@@ -35,14 +37,22 @@ view Deadline(deed: Str) {
       <h2>"You can wait until " <em>{results.date_of(week)}</em> " to {deed}."</h2>
     }
     <p id="reason">
-      "{results.date_of(week)} is the last week that protects your grass reserve whether rain comes soon, late or never."
+      "{results.date_of(week)} is the last week that protects your grass reserve"
+      if store.ranch.winter.weeks > 0 { " and feeds the herd until turnout," }
+      " whether rain comes soon, late or never."
       if not results.trials[..week].all(is_safe) { " The shaded weeks before it don't." }
+      if results.trials.get(week + 1) is some(next) and fails_only_in_winter(next) {
+        " The week of {results.date_of(week + 1)} is unsafe only because of the winter."
+      }
+    </p>
+  } else if results.trials.any(fails_only_in_winter) {
+    <h2><em>"No week"</em> " to {deed} gets you safely to turnout."</h2>
+    <p id="reason">
+      "Any week that protects your reserve is unsafe only because of the winter. {remedies}"
     </p>
   } else {
     <h2><em>"No week"</em> " to {deed} protects your reserve."</h2>
-    <p id="reason">
-      "At least one future runs short. Sell more, buy hay, bring other moves forward, or make them even if it rains."
-    </p>
+    <p id="reason">"At least one future runs short. {remedies}"</p>
   }
 }
 

@@ -1,8 +1,8 @@
 import test_tabs { css, open_tab, role }
-import ../helpers { cow_sales, enter, open_ranch, ranch_with_useless_rain }
+import ../helpers { cow_sales, enter, open_ranch, open_sample_with, ranch_with_useless_rain }
 import ../model/plan { Move }
 import ../model/ranch { Pasture }
-import ../model/small_ranch { small_ranch }
+import ../model/small_ranch { small_ranch, small_ranch_with_winter }
 
 with test_tabs
 
@@ -176,4 +176,34 @@ test "just the short pastures are named or counted, under every kind of headline
     expect tab.has_text(css("#grass small"), ",\n{count * (count + 1) / 2} t short") == (count > 0)
     tab.close()
   }
+}
+
+test "the last safe week counts the winter, which is named only if it alone is why" {
+  (grazable, tons, date, why) = each(
+    (80, 350, "Aug 2", ""),
+    (80, 331, "Jul 5", " The week of Jul 12 is unsafe only because of the winter."),
+    (0, 350, "May 17", " The week of May 24 is unsafe only because of the winter."),
+  )
+  tab = open_sample_with(it => (it.winter.grazable, it.winter.most_hay_tons) = (grazable, tons))
+  expect tab.texts(css(".verdict h2, #reason")) == [
+    "You can wait until {date} to sell 70 older cows.",
+    "{date} is the last week that protects your grass reserve and feeds the herd until turnout, whether rain comes soon, late or never.{why}",
+  ]
+}
+
+test "with no safe week, the headline blames the reserve only if no week protects it" {
+  (move, headline, reason) = each(
+    (
+      cow_sales[0],
+      "No week to sell 20 older cows gets you safely to turnout.",
+      "Any week that protects your reserve is unsafe only because of the winter.",
+    ),
+    (
+      Move { id: 1, week: 0, decision: :wean },
+      "No week to wean early protects your reserve.",
+      "At least one future runs short.",
+    ),
+  )
+  tab = open_ranch([move], ranch: small_ranch_with_winter(0))
+  expect tab.texts(css(".verdict h2, #reason")) == [headline, "{reason} {remedies}"]
 }

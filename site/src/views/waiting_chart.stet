@@ -2,7 +2,7 @@
 import widgets/menus
 import ../drawing { scale_for }
 import ../model/future { ByFuture, Future, by_future }
-import ../model/waiting { Subject, gains, is_safe }
+import ../model/waiting { Subject, fails_only_in_winter, gains, is_safe }
 import ../results
 import ../store
 import ../words
@@ -81,12 +81,13 @@ view Gains(gained: ByFuture<List<Int>>) {
     <Readout texts={by_future(future => words.gain(gained.of(future)[results.cursor]))}/>
     <p class="safety" class.broken={not is_safe(results.trials[results.cursor])}>
       {safety(results.cursor)}
+      if fails_only_in_winter(results.trials[results.cursor]) { ",\nonly because of the winter" }
     </p>
   </div>
 }
 
 fn safety(week: Int) -> Text {
-  match Future.all.filter(future => not results.trials[week].of(future).is_protected) {
+  match Future.all.filter(future => not results.trials[week].of(future).holds()) {
     [] => "The reserve holds in all three"
     [future] => "Not safe {future.condition}"
     [_, _] => "Not safe in two of the three"

@@ -1,5 +1,5 @@
 import test_tabs { css, role }
-import ../helpers { cow_sales, open_ranch, ranch_with_useless_rain, readout }
+import ../helpers { cow_sales, open_ranch, open_sample_with, ranch_with_useless_rain, readout }
 import ../model/plan { Move }
 import ../model/small_ranch { small_ranch }
 
@@ -98,4 +98,20 @@ test "waiting to sell animals that she doesn't have changes nothing" {
   tab = open_ranch([cow_sales[0]], ranch: ranch)
   tab.type("Cursor", "3")
   expect tab.texts(css("#stakes b")) == ["changes nothing", "changes nothing", "changes nothing"]
+}
+
+test "a week that only the winter makes unsafe is shaded, and says why when it's pointed at" {
+  tab = open_sample_with(it => it.winter.most_hay_tons = 331)
+  expect tab.is_visible("Last safe week: Jul 5") and tab.count(css(".unsafe")) == 18
+
+  // Rain on Jul 12 calls the sale off. From Aug 9, the dry season grazes the reserve as well.
+  for (week, safety) in [
+    (11, "The reserve holds in all three"),
+    (12, "Not safe if rain comes late, only because of the winter"),
+    (15, "Not safe if rain comes late, only because of the winter"),
+    (16, "Not safe in two of the three"),
+  ] {
+    tab.type("Cursor", "{week}")
+    expect tab.texts(css(".safety")) == [safety]
+  }
 }
