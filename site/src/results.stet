@@ -3,7 +3,7 @@ import ./model/future { ByFuture, by_future }
 import ./model/season { season_in }
 import ./model/waiting { Subject, last_safe_week, subject_in, try_every_week }
 import ./model/week { Week }
-import ./model/winter { winter_after }
+import ./model/winter { meals_until_turnout, winter_after }
 import ./store
 import ./words
 
@@ -12,6 +12,7 @@ var chosen_subject: Subject? = none
 
 pub live seasons = by_future(future => season_in(store.ranch, future, store.moves))
 pub live winters = by_future(future => winter_after(store.ranch, @seasons.of(future)))
+pub live meals = by_future(future => meals_until_turnout(@seasons.of(future), @winters.of(future)))
 
 // With an empty plan there's no subject, and so there are no trials.
 pub live subject = subject_in(store.moves, @chosen_subject)

@@ -1,5 +1,6 @@
-// Whether a season protects the grass reserve, and if it doesn't, from when and by how much.
-import ./feed { keeps_reserves }
+// Whether a season protects the grass reserve, and if feed runs short before turnout, from when and
+// by how much.
+import ./feed { Meal, keeps_reserves }
 import ./future { ByFuture, Future }
 import ./plan { Move }
 import ./ranch { Pasture, Ranch }
@@ -7,85 +8,89 @@ import ./season { follows_on, season_in }
 import ./week { Week }
 
 // Hunger counts too, or a ranch that kept no reserve would always look safe.
-pub spec fn is_breach(week: Week) -> Bool { week.meal.reserve > 0 or week.meal.short > 0 }
+pub spec fn is_breach(meal: Meal) -> Bool { meal.reserve > 0 or meal.short > 0 }
 
 pub spec fn protects_reserve(weeks: [Week]) -> Bool {
-  every week in weeks { not is_breach(week) }
+  every week in weeks { not is_breach(week.meal) }
+}
+
+pub spec fn are_covered(meals: [Meal]) -> Bool {
+  every meal in meals { not is_breach(meal) }
 }
 
 // The first week in which the spare grass and the hay aren't enough.
-pub fn first_breach(weeks: [Week]) -> Size? {
-  claim (result is none) == protects_reserve(weeks)
+pub fn first_breach(meals: [Meal]) -> Size? {
+  claim (result is none) == are_covered(meals)
   claim if result is some(first) {
-    first < weeks.size and is_breach(weeks[first]) and protects_reserve(weeks[..first])
+    first < meals.size and is_breach(meals[first]) and are_covered(meals[..first])
   }
 
-  weeks.find_where(week => week.meal.grass + week.meal.hay < week.meal.need)
+  meals.find_where(meal => meal.grass + meal.hay < meal.need)
 }
 
-pub spec fn uncovered_need(weeks: [Week]) -> Int {
-  weeks.sum(week => week.meal.need - week.meal.grass - week.meal.hay)
+pub spec fn uncovered_need(meals: [Meal]) -> Int {
+  meals.sum(meal => meal.need - meal.grass - meal.hay)
 }
 
 // The pounds that the spare grass and the hay didn't cover.
-pub fn deficit(weeks: [Week]) -> Int {
-  claim result == uncovered_need(weeks)
-  claim result >= 0 and (result == 0) == protects_reserve(weeks)
+pub fn deficit(meals: [Meal]) -> Int {
+  claim result == uncovered_need(meals)
+  claim result >= 0 and (result == 0) == are_covered(meals)
 
-  weeks.sum(week => week.meal.reserve + week.meal.short)
+  meals.sum(meal => meal.reserve + meal.short)
 }
 
 // The future that's furthest short. Where they tie, it's the driest.
-pub fn worst_future(seasons: ByFuture<List<Week>>) -> Future {
+pub fn worst_future(meals: ByFuture<List<Meal>>) -> Future {
   claim every other: Future {
-    uncovered_need(seasons.of(other)) <= uncovered_need(seasons.of(result))
+    uncovered_need(meals.of(other)) <= uncovered_need(meals.of(result))
   }
 
   claim every drier: Future {
     if Int(drier) > Int(result) {
-      uncovered_need(seasons.of(drier)) < uncovered_need(seasons.of(result))
+      uncovered_need(meals.of(drier)) < uncovered_need(meals.of(result))
     }
   }
 
-  claim if protects_reserve(seasons.of(result)) {
-    every other: Future { protects_reserve(seasons.of(other)) }
+  claim if are_covered(meals.of(result)) {
+    every other: Future { are_covered(meals.of(other)) }
   }
 
-  Future.all.reversed().min_by(future => -deficit(seasons.of(future))) else :dry
+  Future.all.reversed().min_by(future => -deficit(meals.of(future))) else :dry
 }
 
 // A future that runs short, the week in which it first does, and its unfed days in all.
 pub data Warning { future: Future, week: Size, unfed_days: Int }
 
-spec fn unfed_days_in(weeks: [Week]) -> Int { weeks.sum(week => week.meal.unfed_days()) }
+spec fn unfed_days_in(meals: [Meal]) -> Int { meals.sum(meal => meal.unfed_days()) }
 
-spec fn is_true_of(warning: Warning, weeks: [Week]) -> Bool {
-  warning.week < weeks.size
-    and is_breach(weeks[warning.week])
-    and protects_reserve(weeks[..warning.week])
-    and warning.unfed_days == unfed_days_in(weeks)
+spec fn is_true_of(warning: Warning, meals: [Meal]) -> Bool {
+  warning.week < meals.size
+    and is_breach(meals[warning.week])
+    and are_covered(meals[..warning.week])
+    and warning.unfed_days == unfed_days_in(meals)
 }
 
 // What the rancher is told about her plan as it stands. The future that's furthest short comes
 // first, and then any that runs short sooner or leaves the herd unfed for longer.
-pub fn warnings_for(seasons: ByFuture<List<Week>>) -> List<Warning> {
-  claim every warning in result { is_true_of(warning, seasons.of(warning.future)) }
-  claim if result.size > 0 { result[0].future == worst_future(seasons) }
+pub fn warnings_for(meals: ByFuture<List<Meal>>) -> List<Warning> {
+  claim every warning in result { is_true_of(warning, meals.of(warning.future)) }
+  claim if result.size > 0 { result[0].future == worst_future(meals) }
 
   // No future runs short sooner than she's told, or leaves the herd unfed for longer.
   claim every future: Future {
-    every at, week in seasons.of(future) {
-      if is_breach(week) {
+    every at, meal in meals.of(future) {
+      if is_breach(meal) {
         any warning in result {
-          warning.week <= at and warning.unfed_days >= unfed_days_in(seasons.of(future))
+          warning.week <= at and warning.unfed_days >= unfed_days_in(meals.of(future))
         }
       }
     }
   }
 
   var warnings = List<Warning>()
-  for future in [worst_future(seasons), :dry, :late, :soon] {
-    next = warning_for(future, seasons.of(future)) else continue
+  for future in [worst_future(meals), :dry, :late, :soon] {
+    next = warning_for(future, meals.of(future)) else continue
     if not warnings.any(given => given.week <= next.week and given.unfed_days >= next.unfed_days) {
       warnings.push(next)
     }
@@ -94,12 +99,12 @@ pub fn warnings_for(seasons: ByFuture<List<Week>>) -> List<Warning> {
   warnings
 }
 
-fn warning_for(future: Future, weeks: [Week]) -> Warning? {
-  claim (result is none) == protects_reserve(weeks)
-  claim if result is some(warning) { warning.future == future and is_true_of(warning, weeks) }
+fn warning_for(future: Future, meals: [Meal]) -> Warning? {
+  claim (result is none) == are_covered(meals)
+  claim if result is some(warning) { warning.future == future and is_true_of(warning, meals) }
 
-  unfed_days = weeks.sum(week => week.meal.unfed_days())
-  Warning { future, week: try first_breach(weeks), unfed_days }
+  unfed_days = meals.sum(meal => meal.unfed_days())
+  Warning { future, week: try first_breach(meals), unfed_days }
 }
 
 // What a rancher means by "protected": no pasture ends a week under its reserve, or under what it

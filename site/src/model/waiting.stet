@@ -99,7 +99,7 @@ fn ending_of(ranch: Ranch, future: Future, conditions: [Conditions], moves: [Mov
   winter = winter_after(ranch, weeks)
   Ending {
     dollars: result_of(ranch, future, weeks, winter),
-    is_protected: first_breach(weeks) is none,
+    is_protected: first_breach(weeks.map(week => week.meal)) is none,
     is_fed_in_winter: winter.unfed_days() == 0,
   }
 }

@@ -98,3 +98,12 @@ spec fn weekly_need(ranch: Ranch, herd: Herd, last_week: Size) -> Int {
     + herd.older_cows * ranch.herd.older_cows.appetite_in(last_week)
     + herd.bulls * ranch.herd.bulls.appetite_in(last_week)
 }
+
+// One meal for each week, from the season's first.
+pub fn meals_until_turnout(season: [Week], winter: Winter) -> List<Meal> {
+  claim result.size == season.size + winter.meals.size
+  claim every at, week in season { result[at] == week.meal }
+  claim every at, meal in winter.meals { result[season.size + at] == meal }
+
+  season.map(week => week.meal) + winter.meals
+}

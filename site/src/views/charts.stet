@@ -83,7 +83,13 @@ view UnfedDays() {
     <Title name="Unfed days"/>
     <Plot>
       if Future.all.all(future => @days.of(future).sum() == 0) {
-        <p class="plot-note">"None. The herd is fed every day in all three futures."</p>
+        <p class="plot-note">
+          if Future.all.any(future => results.winters.of(future).unfed_days() > 0) {
+            "None in the season, but the herd can go unfed in winter."
+          } else {
+            "None. The herd is fed every day in all three futures."
+          }
+        </p>
       }
       <Picture label="Unfed days in each week, in each future">
         <Bars scale={Scale { low: 0, high: 8, step: 7 }} series={@days}/>

@@ -1,5 +1,5 @@
 import test_tabs { css }
-import ../helpers { cow_sales, open_ranch, ranch_with_useless_rain, readout }
+import ../helpers { cow_sales, open_ranch, open_sample_with, ranch_with_useless_rain, readout }
 import ../model/plan { Move }
 import ../model/small_ranch { small_ranch }
 
@@ -99,4 +99,17 @@ test "a herd that goes unfed only after rain isn't said to be always fed" {
   tab = open_ranch(sales, ranch: ranch_with_useless_rain())
   tab.type("Cursor", "7")
   expect readout(tab, "#unfed") == ["7", "0", "0"] and tab.count(css("#unfed .plot-note")) == 0
+}
+
+test "a herd that goes unfed only in winter isn't said to be always fed" {
+  (tons, note) = each(
+    (332, "None. The herd is fed every day in all three futures."),
+    (331, "None in the season, but the herd can go unfed in winter."),
+  )
+  tab = open_sample_with(it => it.winter.most_hay_tons = tons)
+  expect tab.texts(css("#unfed .plot-note")) == [note]
+
+  // The chart still ends with the season.
+  expect tab.attribute(css("#unfed path.future-late"), "d") == ""
+  expect tab.attribute("Cursor", "max") == "29"
 }

@@ -74,13 +74,20 @@ view ShortPastures() {
 }
 
 view PlanStanding() {
-  warnings = warnings_for(results.seasons)
+  warnings = warnings_for(results.meals)
 
   <p id="standing" class.broken={not warnings.is_empty()} role="status">
     if not warnings.is_empty() {
       <Icon name={icons.triangle_alert}/>
       for i, warning in warnings key i {
-        if i == 0 { "As planned, your spare grass and hay" } else { " They" }
+        feed = feed_in(warning.week)
+        if i == 0 {
+          "As planned, your {feed}"
+        } else if feed == feed_in(warnings[i - 1].week) {
+          " They"
+        } else {
+          " Your {feed}"
+        }
         " run out in the week of {results.date_of(warning.week)} {warning.future.condition}"
         if warning.unfed_days > 0 {
           ", and the herd goes unfed for {warning.unfed_days.with_noun("day", "days")}"
@@ -89,15 +96,22 @@ view PlanStanding() {
       }
     } else {
       <Icon name={icons.circle_check}/>
-      "As planned, the herd is fed and the reserve is never grazed, in all three futures."
+      "As planned, the herd is fed"
+      if store.ranch.winter.weeks > 0 { " until turnout" }
+      " and the reserve is never grazed, in all three futures."
     }
   </p>
+}
+
+// In winter the herd can run short while there's spare grass that it can't get at.
+fn feed_in(week: Int) -> Text {
+  if week < store.ranch.weeks { "spare grass and hay" } else { "winter grazing and hay" }
 }
 
 view MoveButton(subject: Subject) {
   week = results.last_safe else return
 
-  is_needed = Future.all.any(future => deficit(results.seasons.of(future)) > 0)
+  is_needed = Future.all.any(future => deficit(results.meals.of(future)) > 0)
 
   if store.moves.any(move => subject.covers(move) and move.week != week) {
     <button class="small" class.primary={is_needed} on.click={store.reschedule(subject, week)}>

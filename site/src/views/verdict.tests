@@ -207,3 +207,33 @@ test "with no safe week, the headline blames the reserve only if no week protect
   tab = open_ranch([move], ranch: small_ranch_with_winter(0))
   expect tab.texts(css(".verdict h2, #reason")) == [headline, "{reason} {remedies}"]
 }
+
+test "the warning counts the winter's weeks along with the season's" {
+  (grazable, tons, warning) = each(
+    (
+      80,
+      300,
+      "As planned, your spare grass and hay run out in the week of Nov 1 if the rain fails, and the herd goes unfed for 6 days. Your winter grazing and hay run out in the week of Apr 3, 2028 if rain comes late, and the herd goes unfed for 11 days.",
+    ),
+    (
+      0,
+      350,
+      "As planned, your winter grazing and hay run out in the week of Mar 20, 2028 if rain comes soon, and the herd goes unfed for 27 days. Your spare grass and hay run out in the week of Nov 1 if the rain fails.",
+    ),
+  )
+  tab = open_sample_with(it => (it.winter.grazable, it.winter.most_hay_tons) = (grazable, tons))
+  expect tab.texts(css("#standing.broken")) == [warning]
+}
+
+test "a plan that fails only in winter is mended by moving the sale to the last safe week" {
+  tab = open_sample_with(it => it.winter.most_hay_tons = 331)
+  tab.type("Week to sell 70 older cows", "15")
+  expect tab.texts(css("#standing.broken")) == [
+    "As planned, your winter grazing and hay run out in the week of Apr 10, 2028 if rain comes late, and the herd goes unfed for 1 day.",
+  ]
+
+  tab.click(css(".standing button.primary", text: "Move it to Jul 5"))
+  expect tab.texts(css("#standing:not(.broken)")) == [
+    "As planned, the herd is fed until turnout and the reserve is never grazed, in all three futures.",
+  ]
+}
