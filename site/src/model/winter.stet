@@ -1,6 +1,7 @@
 // Carries the cows and bulls from the season's end until turnout. Nothing grows and no move is
 // made, so all that happens follows from the season's last week.
 import ./feed { Meal, Pounds, feed_from, pounds_per_ton, spare_in }
+import ./future { ByFuture, Future }
 import ./herd { Herd, by_class, head_in, total }
 import ./plan { Count }
 import ./ranch { Ranch }
@@ -106,4 +107,19 @@ pub fn meals_until_turnout(season: [Week], winter: Winter) -> List<Meal> {
   claim every at, meal in winter.meals { result[season.size + at] == meal }
 
   season.map(week => week.meal) + winter.meals
+}
+
+// The future that buys the most tons. Where they tie, it's the driest.
+pub fn biggest_buyer(winters: ByFuture<Winter>) -> Future {
+  claim every other: Future {
+    winters.of(other).tons_bought <= winters.of(result).tons_bought
+  }
+
+  claim every drier: Future {
+    if Int(drier) > Int(result) {
+      winters.of(drier).tons_bought < winters.of(result).tons_bought
+    }
+  }
+
+  Future.all.reversed().min_by(future => -winters.of(future).tons_bought) else :dry
 }

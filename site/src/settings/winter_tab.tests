@@ -43,6 +43,7 @@ test "a ranch that was saved before there was a winter opens with none, from the
   }
 
   expect winter_fields(tab) == ["0", "80", "350", "Turnout is Nov 15."]
+  expect tab.has_text(css("#winter-hay"), "Winter isn't counted.")
   expect tab.texts(css("#season-book tbody tr:last-child td"))
     == ["Where you end up", "$506,981", "$470,819", "$334,450"]
   expect tab.texts(css("#stakes b")) == ["gains $49,277", "gains $29,119", "loses $41,457"]

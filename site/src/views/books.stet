@@ -1,34 +1,38 @@
-// The figures behind the charts: how each future's season adds up, and where each week's feed came
-// from.
+// The figures behind the charts: how each future's season adds up, what its winter takes, and where
+// each week's feed came from.
 import fields
 import extra/data_table { Column, Query }
+import ../model/feed { Meal, pounds_per_ton }
 import ../model/future { Future }
 import ../model/herd { head_in }
 import ../model/tally { Line, result_of }
 import ../model/week { Week }
+import ../model/winter { Winter }
 import ../results
 import ../store
 import ../words
 import ./future_picker { FuturePicker }
 
 pub view Books() {
-  <div class="books"><SeasonBook/><FeedBook/></div>
+  <div class="books"><SeasonBook/><FeedBook/><WinterBook/></div>
 }
 
 fn column(field: Str, label: Str, numeric: Bool = true) -> Column {
   data_table.column(field, label, sortable: false, numeric: numeric)
 }
 
-data TallyRow { label: Text, soon: Text, late: Text, dry: Text }
-TallyRow is fields.Fields
+data FuturesRow { label: Text, soon: Text, late: Text, dry: Text }
+FuturesRow is fields.Fields
 
-fn tally_row(label: Str, dollars_in: fn(Future) -> Int) -> TallyRow {
-  TallyRow {
-    label,
-    soon: words.dollars(dollars_in(:soon)),
-    late: words.dollars(dollars_in(:late)),
-    dry: words.dollars(dollars_in(:dry)),
-  }
+const futures_columns = [column("label", "As planned", numeric: false)]
+  + Future.all.map(future => column(future.name, future.label))
+
+fn futures_row(label: Str, text_in: fn(Future) -> Text) -> FuturesRow {
+  FuturesRow { label, soon: text_in(:soon), late: text_in(:late), dry: text_in(:dry) }
+}
+
+fn tally_row(label: Str, dollars_in: fn(Future) -> Int) -> FuturesRow {
+  futures_row(label, future => words.dollars(dollars_in(future)))
 }
 
 view SeasonBook() {
@@ -42,9 +46,7 @@ view SeasonBook() {
     result_of(store.ranch, future, results.seasons.of(future), results.winters.of(future))
   })
 
-  live columns = [column("label", "As planned", numeric: false)]
-    + Future.all.map(future => column(future.name, future.label))
-  live table = data_table.table(@lines + [@total], row => row.label, @columns)
+  live table = data_table.table(@lines + [@total], row => row.label, futures_columns)
 
   <section id="season-book">
     <h2>"How the season adds up"</h2>
@@ -52,6 +54,34 @@ view SeasonBook() {
       "Gains and losses from waiting are changes in the last line. The hay and grass are what's left at turnout. The breeding herd is then bought back to its first size, so every plan ends with as many cows."
     </p>
     <data_table.Table table={@table} label="How the season adds up" cards={false}/>
+  </section>
+}
+
+fn winter_row(label: Str, text_for: fn(Winter) -> Text) -> FuturesRow {
+  futures_row(label, future => text_for(results.winters.of(future)))
+}
+
+view WinterBook() {
+  live rows = [
+    winter_row("Head wintered", winter => words.count(winter.head)),
+    winter_row("Feed needed", winter => words.tons(winter.meals.sum(meal => meal.need))),
+    winter_row("Grass grazed", winter => words.tons(winter.meals.sum(meal => meal.grass))),
+    winter_row("Hay bought", winter => words.tons(winter.tons_bought * pounds_per_ton)),
+    winter_row("Feed missing", winter => words.tons(winter.meals.sum(meal => meal.short))),
+    winter_row("Unfed days", winter => words.count(winter.unfed_days())),
+  ]
+
+  live table = data_table.table(@rows, row => row.label, futures_columns)
+  live turnout = store.ranch.weeks + store.ranch.winter.weeks
+
+  if store.ranch.winter.weeks == 0 { return }
+
+  <section id="winter-book">
+    <h2>"The winter"</h2>
+    <p>
+      "It runs from {results.date_of(store.ranch.weeks)} until turnout on {results.date_of(@turnout)}. The herd also has any hay that's left from the season."
+    </p>
+    <data_table.Table table={@table} label="The winter" cards={false}/>
   </section>
 }
 

@@ -74,6 +74,7 @@ test "with no winter, the sample ends where its owner worked out that it should"
   tab = open_sample_with(it => it.winter.weeks = 0)
   expect rows(tab, "#season-book", 4)[12] == "Where you end up | $506,981 | $470,819 | $334,450"
   expect tab.texts(css("#stakes b")) == ["gains $49,277", "gains $29,119", "loses $41,457"]
+  expect tab.count(css("#winter-book")) == 0
   expect tab.is_visible("Last safe week: Aug 2")
 }
 
@@ -85,6 +86,14 @@ test "the sample's winter is paid for, and turns late rain's gain from waiting i
     "Calves and yearlings on hand | $305,033 | $305,033 | $240,816",
     "Hay on hand | $140 | $94 | $24",
     "Grass above the reserve | $2,937 | $404 | $0",
+  ]
+  expect rows(tab, "#winter-book", 4) == [
+    "Head wintered | 208 | 208 | 138",
+    "Feed needed | 472 t | 472 t | 311 t",
+    "Grass grazed | 294 t | 40.4 t | 0 t",
+    "Hay bought | 139 t | 332 t | 311 t",
+    "Feed missing | 0 t | 0 t | 0 t",
+    "Unfed days | 0 | 0 | 0",
   ]
   expect ends_up(tab) == ["$451,523", "$379,777", "$229,385"]
   expect tab.is_visible("Last safe week: Aug 2")
@@ -99,6 +108,8 @@ test "with just the 332 tons that it needs, no figure of the sample's changes" {
 test "with a ton less, rain late misses some feed in the last week of winter" {
   tab = open_sample_with(it => it.winter.most_hay_tons = 331)
   expect ends_up(tab) == ["$451,523", "$379,613", "$229,385"]
+  expect rows(tab, "#winter-book", 4)[4..]
+    == ["Feed missing | 0 t | 0.4 t | 0 t", "Unfed days | 0 | 1 | 0"]
 }
 
 test "with 300 tons, the feed that's missing in winter doesn't come from the reserve" {
@@ -117,6 +128,9 @@ test "a sale that a shorter season leaves in the winter isn't made" {
   tab = open_sample_with(it => it.weeks = 20)
   expect lane(tab, 4) == ["too late", "too late", "too late"]
   expect ends_up(tab) == ["$456,535", "$376,372", "$269,677"]
+  winter = rows(tab, "#winter-book", 4)
+  expect winter[0] == "Head wintered | 208 | 208 | 208"
+  expect winter[3] == "Hay bought | 0 t | 214 t | 344 t"
 }
 
 test "cows and bulls that are sold in the last week aren't wintered" {
@@ -127,4 +141,7 @@ test "cows and bulls that are sold in the last week aren't wintered" {
 
   tab = open_ranch(sample_moves + sales, ranch: sample_ranch)
   expect ends_up(tab) == ["$315,126", "$311,648", "$154,139"]
+  winter = rows(tab, "#winter-book", 4)
+  expect winter[0] == "Head wintered | 70 | 70 | 0"
+  expect winter[3] == "Hay bought | 0 t | 10 t | 0 t" and winter[5] == "Unfed days | 0 | 0 | 0"
 }

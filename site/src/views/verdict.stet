@@ -2,7 +2,9 @@
 import icons { Icon }
 import ../model/future { Future }
 import ../model/reserve { deficit, pounds_short, short_pastures, warnings_for }
+import ../model/tally { to_dollars }
 import ../model/waiting { Subject, fails_only_in_winter, is_safe }
+import ../model/winter { biggest_buyer }
 import ../results
 import ../store
 import ../words
@@ -17,6 +19,7 @@ pub view Verdict() {
         "Add a move to the calendar, and see what each week of putting it off costs."
       </p>
     }
+    <WinterHay/>
     <ShortPastures/>
     <div class="standing">
       <PlanStanding/>
@@ -54,6 +57,23 @@ view Deadline(deed: Str) {
     <h2><em>"No week"</em> " to {deed} protects your reserve."</h2>
     <p id="reason">"At least one future runs short. {remedies}"</p>
   }
+}
+
+view WinterHay() {
+  future = biggest_buyer(results.winters)
+  winter = results.winters.of(future)
+
+  <p id="winter-hay">
+    if store.ranch.winter.weeks == 0 {
+      "Winter isn't counted. To count it, give its weeks under Winter."
+    } else if winter.tons_bought == 0 {
+      "As planned, you buy no winter hay in any of the three futures."
+    } else {
+      "As planned, you buy " <b>{winter.tons_bought.with_noun("ton", "tons")}</b>
+      " of winter hay for " <b>{words.dollars(to_dollars(winter.hay_cents))}</b>
+      " {future.condition}."
+    }
+  </p>
 }
 
 view ShortPastures() {

@@ -237,3 +237,20 @@ test "a plan that fails only in winter is mended by moving the sale to the last 
     "As planned, the herd is fed until turnout and the reserve is never grazed, in all three futures.",
   ]
 }
+
+test "the winter hay that's named is the most tons, or the driest future's where they tie" {
+  (weeks, tons, sentence) = each(
+    (22, 350, "As planned, you buy 332 tons of winter hay for $63,080 if rain comes late."),
+    (22, 300, "As planned, you buy 300 tons of winter hay for $94,050 if the rain fails."),
+    (22, 1, "As planned, you buy 1 ton of winter hay for $314 if the rain fails."),
+    (22, 0, "As planned, you buy no winter hay in any of the three futures."),
+    (0, 350, "Winter isn't counted. To count it, give its weeks under Winter."),
+  )
+  tab = open_sample_with(it => (it.winter.weeks, it.winter.most_hay_tons) = (weeks, tons))
+  expect tab.texts(css(".verdict #winter-hay")) == [sentence]
+}
+
+test "an empty plan has its winter hay too" {
+  expect open_ranch([], ranch: small_ranch_with_winter(100)).texts(css("#winter-hay"))
+    == ["As planned, you buy 18 tons of winter hay for $6,120 if the rain fails."]
+}
