@@ -16,3 +16,10 @@
   td:first-child { white-space: normal }
   tbody tr:last-child td { font-weight: 700 }
 }
+
+#feed-book {
+  flex-basis: 520px;
+
+  .winter-begins { display: block; font-size: 10px; font-weight: 700; line-height: 1.2 }
+  tr:has(.winter-begins) td { padding-block: 4px; border-top: 2px solid var(--ink); vertical-align: bottom }
+}

@@ -2,11 +2,10 @@
 // each week's feed came from.
 import fields
 import extra/data_table { Column, Query }
-import ../model/feed { Meal, pounds_per_ton }
+import ../model/feed { pounds_per_ton }
 import ../model/future { Future }
 import ../model/herd { head_in }
 import ../model/tally { Line, result_of }
-import ../model/week { Week }
 import ../model/winter { Winter }
 import ../results
 import ../store
@@ -14,7 +13,7 @@ import ../words
 import ./future_picker { FuturePicker }
 
 pub view Books() {
-  <div class="books"><SeasonBook/><FeedBook/><WinterBook/></div>
+  <div class="books"><SeasonBook/><WinterBook/><FeedBook/></div>
 }
 
 fn column(field: Str, label: Str, numeric: Bool = true) -> Column {
@@ -98,11 +97,16 @@ data FeedRow {
 
 FeedRow is fields.Fields
 
-fn feed_row(date: Str, week: Week) -> FeedRow {
-  meal = week.meal
+fn feed_row(future: Future, at: Int) -> FeedRow {
+  meal = results.meals.of(future)[at]
+  head = match results.seasons.of(future).get(at) {
+    some(week) => head_in(week.closing.herd)
+    none => results.winters.of(future).head
+  }
+
   FeedRow {
-    week: date,
-    head: words.count(head_in(week.closing.herd)),
+    week: results.date_of(at),
+    head: words.count(head),
     need: words.count(meal.need),
     grass: words.count(meal.grass),
     hay: words.count(meal.hay),
@@ -123,14 +127,15 @@ const feed_columns = [
   column("unfed", "Unfed days"),
 ]
 
-const whole_season = Query { page_size: 52 }
+// This has room for the longest season and the longest winter.
+const every_week = Query { page_size: 44 + 30 }
 
 view FeedBook() {
   var future = Future.dry
 
-  live weeks = results.seasons.of(@future)
-  live rows = List.filled_by(@weeks.size, at => feed_row(results.date_of(at), @weeks[at]))
-  live table = data_table.table(@rows, row => row.week, feed_columns, whole_season)
+  live rows = List.filled_by(results.meals.of(@future).size, at => feed_row(@future, at))
+  live table = data_table.table(@rows, row => row.week, feed_columns, every_week)
+  live winter_begins = results.date_of(store.ranch.weeks)
 
   <section id="feed-book">
     <header>
@@ -145,6 +150,13 @@ view FeedBook() {
       label="Feed, week by week"
       cards={false}
       style.max-height="350px"
-    />
+    >
+      view cell(row, field) {
+        if field == "week" and row.week == @winter_begins {
+          <small class="winter-begins">"Winter begins "</small>
+        }
+        {@table.cell_text(row, field)}
+      }
+    </data_table.Table>
   </section>
 }

@@ -48,8 +48,27 @@ test "each week's feed is shown by where it came from, in the future that's chos
   expect rows(tab, "#feed-book", 8)[7] == "Jun 21 | 91 | 14,000 | 14,000 | 0 | 0 | 0 | 0"
 }
 
-test "every week of a long season is listed" {
-  expect rows(open_tab("/"), "#feed-book", 8).size == 30
+test "every week of a long season is listed, and of its winter" {
+  (season, winter) = each((30, 0), (30, 22), (44, 30))
+  tab = open_sample_with(it => (it.weeks, it.winter.weeks) = (season, winter))
+  expect rows(tab, "#feed-book", 8).size == season + winter
+  expect tab.count(css(".winter-begins")) == min(winter, 1)
+}
+
+test "the feed goes on until turnout, and the winter's first week is marked" {
+  tab = open_tab("/")
+  expect rows(tab, "#feed-book", 8)[30]
+    == "Winter begins Nov 15 | 138 | 28,258 | 0 | 28,258 | 0 | 0 | 0"
+  tab.click("Feed: Rain soon")
+  expect rows(tab, "#feed-book", 8)[31] == "Nov 22 | 208 | 42,888 | 42,888 | 0 | 0 | 0 | 0"
+
+  tab.click("Feed: Rain late")
+  late = rows(tab, "#feed-book", 8)
+  expect late[30..32] + late[51..] == [
+    "Winter begins Nov 15 | 208 | 42,888 | 42,888 | 0 | 0 | 0 | 0",
+    "Nov 22 | 208 | 42,888 | 37,904 | 4,984 | 0 | 0 | 0",
+    "Apr 10, 2028 | 208 | 42,888 | 0 | 42,888 | 0 | 0 | 0",
+  ]
 }
 
 test "the calves and yearlings that are kept get the last week's gain, and a sale doesn't" {
@@ -110,6 +129,8 @@ test "with a ton less, rain late misses some feed in the last week of winter" {
   expect ends_up(tab) == ["$451,523", "$379,613", "$229,385"]
   expect rows(tab, "#winter-book", 4)[4..]
     == ["Feed missing | 0 t | 0.4 t | 0 t", "Unfed days | 0 | 1 | 0"]
+  tab.click("Feed: Rain late")
+  expect rows(tab, "#feed-book", 8)[51] == "Apr 10, 2028 | 208 | 42,888 | 0 | 42,144 | 0 | 744 | 1"
 }
 
 test "with 300 tons, the feed that's missing in winter doesn't come from the reserve" {
