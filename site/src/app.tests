@@ -1,5 +1,5 @@
 import test_tabs { css, open_tab, role }
-import ./helpers { cow_sales, largest_ranch, open_ranch }
+import ./helpers { cow_sales, largest_ranch, open_ranch, open_sample_with }
 import ./model/plan { Move }
 import ./model/ranch { Wintering }
 import ./model/waiting { last_safe_week, try_every_week }
@@ -66,5 +66,23 @@ test "the dates that stay at the top never cover a control that the keyboard has
     axis = tab.bounding_box(css("#axis"))
     expect tab.bounding_box(css(":focus")).y >= axis.y + axis.height
     tab.press("shift+tab")
+  }
+}
+
+test "the winter's tables, and the word on an unsafe week, fit a phone and a laptop" {
+  set_time_limit(120s)
+  tab = open_sample_with(it => it.winter.most_hay_tons = 300)
+  tab.type("Cursor", "13")
+  expect tab.has_text(css(".safety"), "only because of the winter")
+  for width in [360, 700, 1280] {
+    tab.resize(width, 800)
+    for part in ["html", "#winter-book > div", "#feed-book > div"] {
+      expect not tab.overflows_horizontally(css(part))
+    }
+
+    safety = tab.bounding_box(css(".safety"))
+    for other in tab.bounding_boxes(css("#waiting :is(.plot, .band-title, dd)")) {
+      expect not safety.overlaps(other)
+    }
   }
 }

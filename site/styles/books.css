@@ -17,9 +17,17 @@
   tbody tr:last-child td { font-weight: 700 }
 }
 
+#winter-book { flex-basis: 340px }
+
 #feed-book {
   flex-basis: 520px;
 
   .winter-begins { display: block; font-size: 10px; font-weight: 700; line-height: 1.2 }
   tr:has(.winter-begins) td { padding-block: 4px; border-top: 2px solid var(--ink); vertical-align: bottom }
+}
+
+/* On a phone, this leaves room for the last two columns, which are where hunger shows. */
+@media (width < 520px) {
+  .books { padding-inline: 0 }
+  #feed-book :is(th, td) { padding-inline: 3px; font-size: 11px; line-height: 1.2; white-space: normal }
 }
