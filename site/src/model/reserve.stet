@@ -6,6 +6,7 @@ import ./plan { Move }
 import ./ranch { Pasture, Ranch }
 import ./season { follows_on, season_in }
 import ./week { Week }
+import ./winter { Winter, is_fed_until_turnout, meals_until_turnout }
 
 // Hunger counts too, or a ranch that kept no reserve would always look safe.
 pub spec fn is_breach(meal: Meal) -> Bool { meal.reserve > 0 or meal.short > 0 }
@@ -105,6 +106,13 @@ fn warning_for(future: Future, meals: [Meal]) -> Warning? {
 
   unfed_days = meals.sum(meal => meal.unfed_days())
   Warning { future, week: try first_breach(meals), unfed_days }
+}
+
+// The warning goes by these meals, and so can't disagree with the shading about what's safe.
+pub proof fn the_warning_covers_season_and_winter(season: [Week], winter: Winter) {
+  require meals_until_turnout(season, winter) returns _
+  claim are_covered(meals_until_turnout(season, winter))
+    == (protects_reserve(season) and is_fed_until_turnout(winter))
 }
 
 // What a rancher means by "protected": no pasture ends a week under its reserve, or under what it

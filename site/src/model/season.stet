@@ -142,6 +142,23 @@ pub proof fn each_sale_is_paid_once(weeks: [Week]) {
   if weeks.size > 1 { each_sale_is_paid_once(weeks[..weeks.size - 1]) }
 }
 
+// Two ranches that differ only in their winters have the same season.
+pub proof fn no_winter_field_changes_the_season(
+  ranch: Ranch,
+  other: Ranch,
+  future: Future,
+  moves: [Move],
+  at: Size,
+) {
+  require identical(other, Ranch { ..ranch, winter: other.winter }) and at < ranch.weeks
+  require season_in(ranch, future, moves) returns _ and season_in(other, future, moves) returns _
+  claim season_in(other, future, moves)[at] == season_in(ranch, future, moves)[at]
+
+  if at > 0 {
+    no_winter_field_changes_the_season(ranch, other, future, moves, at - 1)
+  }
+}
+
 // The two plans differ only in moves that are at `week` or later in both.
 pub spec fn differ_only_from(week: Int, plan: [Move], other: [Move]) -> Bool {
   plan.size == other.size and every i in 0..plan.size {

@@ -16,6 +16,7 @@ pub type Winter {
   pub readonly hay_left: Pounds,
   pub readonly spare_left: Int,  // This includes the spare grass that couldn't be grazed.
 }
+  claim every meal in @meals { meal.reserve == 0 }
 
 pub spec fn is_fed_until_turnout(winter: Winter) -> Bool {
   every meal in winter.meals { meal.short == 0 }
@@ -35,11 +36,11 @@ pub fn winter_after(ranch: Ranch, season: [Week]) -> Winter {
   spec grazable = spare_in(end.forage.stands) * ranch.winter.grazable / 100
   spec supply = grazable + end.forage.hay + result.tons_bought * 2000
 
-  // Just the cows and bulls that are left are fed and kept, and never from the reserve.
+  // Just the cows and bulls that are left are fed and kept.
   claim result.head == end.herd.cows + end.herd.older_cows + end.herd.bulls
   claim result.upkeep_cents == result.head * ranch.market.upkeep.units * ranch.winter.weeks
   claim result.meals.size == ranch.winter.weeks
-  claim every meal in result.meals { meal.need == weekly and meal.reserve == 0 }
+  claim every meal in result.meals { meal.need == weekly }
 
   // Each week takes the grass that the weeks before it have left, and then the hay.
   claim every at, meal in result.meals {
@@ -81,7 +82,13 @@ pub fn winter_after(ranch: Ranch, season: [Week]) -> Winter {
   var grass: Pounds = in_reach
   var hay: Pounds = last.closing.forage.hay + tons_bought * pounds_per_ton
   var meals = List<Meal>()
-  for _ in 0..ranch.winter.weeks { meals.push(feed_from(edit grass, edit hay, need)) }
+  spec at_first = grass + hay
+  for week in 0..ranch.winter.weeks {
+    invariant grass == max(in_reach - week * need, 0)
+    invariant grass + hay == max(at_first - week * need, 0)
+
+    meals.push(feed_from(edit grass, edit hay, need))
+  }
 
   Winter {
     head: head_in(herd),
@@ -98,6 +105,17 @@ spec fn weekly_need(ranch: Ranch, herd: Herd, last_week: Size) -> Int {
   herd.cows * ranch.herd.cows.appetite_in(last_week)
     + herd.older_cows * ranch.herd.older_cows.appetite_in(last_week)
     + herd.bulls * ranch.herd.bulls.appetite_in(last_week)
+}
+
+// With no weeks of winter, the tally gets the season's own figures, and no plan is made unsafe.
+pub proof fn no_winter_changes_nothing(ranch: Ranch, season: [Week]) {
+  require ranch.winter.weeks == 0 and season.size > 0 and winter_after(ranch, season) returns _
+
+  spec winter = winter_after(ranch, season)
+  spec left = season[season.size - 1].closing.forage
+  claim winter.meals.size == 0 and is_fed_until_turnout(winter)
+  claim winter.hay_cents == 0 and winter.upkeep_cents == 0
+  claim winter.hay_left == left.hay and winter.spare_left == spare_in(left.stands)
 }
 
 // One meal for each week, from the season's first.
