@@ -36,7 +36,7 @@ The brief left these open.
 - **The winter** runs from the season's end until turnout, and no move is made in it. The cows, older cows and bulls that are left each eat what they did in the season's last week, with nothing for milk, and cost their upkeep. Calves and yearlings aren't wintered. The charts and the calendar end with the season, and no winter field changes the season's feed, head or cash.
 - **In winter the herd eats** your percentage of all the spare grass that's left, rounded down to a pound, and then hay. Nothing grows or weathers, and the reserve is never grazed. What's still missing gives unfed days.
 - **Winter hay** is bought as the season ends, at that future's price in the last week. It's the fewest whole tons that feed the herd until turnout, or the most that you can get if that's less. Hay that your moves buy doesn't count against that limit. The sentence under the headline gives the future that buys the most tons, or the driest if they tie.
-- **With 0 weeks, winter isn't counted.** Its two lines read $0, and its table isn't shown. A ranch that was saved before the page had a winter opens with 0 weeks, 80% and 350 tons.
+- **With 0 weeks, winter isn't counted.** Its two lines read $0, and its table isn't shown. A ranch that was saved before the page had a winter opens with 0 weeks, 80% and 350 tons. Once winter is counted, the stack should include any hay that you're keeping for it.
 - **A season's result** is its cash, plus the calves and yearlings that are left, and the hay and spare grass that are left at turnout, whether or not that grass could be grazed. Taken from that are the winter's hay and upkeep, the cost of buying back at turnout every cow and bull that was sold, and a price for each ton of reserve that was grazed, or of feed that was missing in the season or the winter. Waiting is measured against acting in the first week.
 - **The calves and yearlings that you keep** are valued at their weight when the last week ends, at that week's price level, less the cost of selling. A sale pays for their weight as its week begins.
 - **Odd guesses are accepted, with a note beside their fields.** Rain soon may come after rain late. There may be more calves than cows, and those that have no cow need neither milk nor a ration until weaning.
@@ -47,17 +47,20 @@ The brief left these open.
 
 These hold for every ranch and plan that the model finishes running. They're about the figures that the model works out, and stop where the page draws them.
 
-- **Feed balances every week.** What the herd needs equals the grass, hay and reserve that it ate, plus what was missing. The grass in all the pastures together, and the stack, change by just what grew, weathered, was bought and was eaten. Hay is fed only when the spare grass is gone, and the reserve only when the hay is too. Feed is missing only when nothing is left, and there are unfed days exactly when some is missing. How much grows or weathers is only tested.
+- **Feed balances every week of the season.** What the herd needs equals the grass, hay and reserve that it ate, plus what was missing. The grass in all the pastures together, and the stack, change by just what grew, weathered, was bought and was eaten. Hay is fed only when the spare grass is gone, and the reserve only when the hay is too. Feed is missing only when nothing is left, and there are unfed days exactly when some is missing. How much grows or weathers is only tested.
 - **Sold animals stop eating.** A week's need and its upkeep are worked out from just the animals that are left after its sales. One animal's appetite is only tested.
 - **Sold animals are paid for exactly once.** Each class ends the season with its starting count less its sales. A week's takings are the head that left at that week's prices, and the closing cash has each week's takings once. No price is below zero, but what the prices are is only tested.
 - **Moving a decision never changes the weeks before it.** Every figure is the same in each week that's before both its old date and its new one.
 - **Each week does just what the calendar says.** The season opens with the herd, grass, hay and cash that you entered. A week buys the hay that its moves ask for, at that week's price, and sells the head that they ask for, or all that are left. Calves are weaned by a move or in the usual week, and no sooner. A move that waits on the rain is called off from the week that you gave for that rain, and until then a future's growth and prices are the dry one's.
 - **Cows that are sold before weaning take their share of the nursing calves,** by the running count above. So while no calves are weaned or sold on their own, the same cows take the same number of calves, however their sales are split up. Before weaning, no sale adds to the calves that have no cow.
-- **The marked week is the last safe one.** Moving the decision to it protects the reserve in all three futures, and moving it to any later week of the season doesn't. If no week is marked, none does. In a protected season the herd has no unfed day, and no pasture ends a week under its reserve, or under what it started with if that was less.
+- **Feed balances every week of the winter.** The need is that of just the cows and bulls that are left, at their appetites in the season's last week. It's met from your percentage of the spare grass, then from hay, and never from the reserve, and the rest is missing. Each pound of spare grass and hay is either eaten or left at turnout, and none is both.
+- **Winter hay is the fewest whole tons that will do, or the most that you can get,** at the last week's price. The herd goes hungry in winter only once all of that is bought and eaten, and if you buy any, less than a ton is left. Upkeep is paid for each head wintered and each week. The future that's picked for the sentence buys the most tons, and is the driest of those that do.
+- **No winter field changes any week of the season.** With 0 weeks, the winter costs nothing, leaves the season's hay and spare grass as they were, and makes no plan unsafe.
+- **The marked week is the last safe one.** Moving the decision to it protects the reserve and feeds the herd until turnout in all three futures, and moving it to any later week of the season doesn't. If no week is marked, none does. In a protected season the herd has no unfed day, and no pasture ends a week under its reserve, or under what it started with if that was less.
 - **The pastures that count as short** are just those that have acres and start under their reserve. In a protected season, no other ends a week under its own. The tons that they're short, and the notes that tell you, are only tested.
-- **Each column of the top chart is the plan with the decision in that week.** It counts as safe just when that plan protects the reserve in all three futures. Its gain in a future is that plan's result, less the result of acting in the first week. Which moves count as the decision is only tested.
-- **A season's result is the sum that's described above,** with each line rounded to the dollar, and the calves and yearlings valued at their weight when the season ends. Before rounding, its four cash lines come to the closing cash, and each cow and bull that was sold is bought back once, at that future's price.
-- **The warning about your plan** starts with the future that's furthest short. For each future that it names, it gives the first week in which the spare grass and hay aren't enough, and the unfed days. No future runs short sooner than it says or goes unfed for longer, and if there's no warning, none runs short.
+- **Each column of the top chart is the plan with the decision in that week.** It counts as safe just when that plan protects the reserve and feeds the herd until turnout in all three futures. The winter alone is blamed just when the reserve is protected in all three, and a winter has feed missing. Its gain in a future is that plan's result, less the result of acting in the first week. Which moves count as the decision is only tested.
+- **A season's result is the sum that's described above,** with each line rounded to the dollar, and the calves and yearlings valued at their weight when the season ends. Before rounding, the season's four cash lines come to the closing cash, and each cow and bull that was sold is bought back once, at that future's price.
+- **The warning about your plan** counts the weeks until turnout, and starts with the future that's furthest short. For each future that it names, it gives the first week in which the hay and the spare grass that can be grazed aren't enough, and the unfed days. No future runs short sooner than it says or goes unfed for longer, and if there's no warning, none runs short.
 
 Two rules are proved of the page itself.
 
@@ -66,9 +69,10 @@ Two rules are proved of the page itself.
 
 ## What's only tested
 
-- The growth and price curves, weathering, one animal's appetite, and the order in which pastures are grazed. These are compared with a second, plain model on generated ranches, in site/src/model/plain_model.tests.
+- The growth and price curves, weathering, one animal's appetite, and the order in which pastures are grazed. These, and the winter, are compared with a second, plain model on generated ranches, in site/src/model/plain_model.tests.
 - Which decision is weighed, which moves it covers, and what each lane of the calendar says became of its move.
 - That the model finishes with no overflow. It's tried on generated ranches, and on 100 pastures with the largest numbers that the fields take.
+- That a ranch that was saved before the page had a winter opens with the same figures, from the browser or a file.
 - That saving a move's form keeps what another tab did meanwhile, apart from what you changed in the form.
 - That each chart's labels stay inside it and clear of one another, in windows 360 and 1,280 pixels wide.
 - That the page hands the model your ranch and plan, and all that it draws, saves and undoes, including the figures for "One more week". The page tests mostly use a small ranch whose figures were worked out by hand, in site/src/model/small_ranch.tests.
@@ -82,7 +86,7 @@ Two rules are proved of the page itself.
 
 | In site/src | |
 |-|-|
-| model/ | The rules, which have no vars or views. Start at week.stet, season.stet and waiting.stet |
+| model/ | The rules, which have no vars or views. Start at week.stet, season.stet, winter.stet and waiting.stet |
 | store.stet, results.stet | What's saved, and what's worked out from it |
 | views/ | The charts, the calendar and the tables |
 | settings/ | The fields for the assumptions |
