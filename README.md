@@ -33,6 +33,9 @@ The brief left these open.
 - **A move is called off** if the rain has come by its week, unless you say otherwise. That's where most of the gain from waiting comes from.
 - **A sale** takes no more than are left. Cows that are sold before weaning take their share of the calves, so the top chart jumps at the week of weaning.
 - **The calves' share is a running count.** Those that have left with cows so far are the nursing calves at the start, times the cows sold so far, over the cows at the start, rounded down. Both classes of cow count. After a week in which a move sells calves on their own, the count starts afresh from the herd that's left.
+- **"Buy enough hay"** is a purchase with "Buy just enough" ticked. It buys the fewest whole tons that would carry the herd from its week to the season's end, with no reserve grazed and no unfed day. In each future, the model takes the herd that's left after that week's other moves, and runs it forward with its gain and the usual weaning, while the grass grows and weathers. It adds up what the spare grass doesn't cover in each week, takes off the stack and that week's other purchases, and rounds up to a ton. Those tons are then bought just as if you had typed them in. The winter has its own purchase.
+- **It counts on nothing that hasn't happened by its week.** Until a future's rain has come, it expects the grass that grows with no rain. It leaves out the moves of later weeks too, or moving one of those would change the weeks before it. So a later rain, sale or purchase can leave hay over, and if you guess that rain grows less than drought does, the hay can fall short.
+- **If a week has two of them,** the first in the plan that isn't called off does the buying, and the other reads "none needed". Such a move keeps no tons of its own, so if you untick its box later, you type them in.
 - **The winter** runs from the season's end until turnout, and no move is made in it. The cows, older cows and bulls that are left each eat what they did in the season's last week, with nothing for milk, and cost their upkeep. Calves and yearlings aren't wintered. The charts and the calendar end with the season, and no winter field changes the season's feed, head or cash.
 - **In winter the herd eats** your percentage of all the spare grass that's left, rounded down to a pound, and then hay. Nothing grows or weathers, and the reserve is never grazed. What's still missing gives unfed days.
 - **Winter hay** is bought as the season ends, at that future's price in the last week. It's the fewest whole tons that feed the herd until turnout, or the most that you can get if that's less. Hay that your moves buy doesn't count against that limit. The sentence under the headline gives the future that buys the most tons, or the driest if they tie.
