@@ -87,7 +87,7 @@ pub spec fn keeps_reserves(before: [Stand], after: [Stand]) -> Bool {
 }
 
 // Grazes each pasture in turn down to its reserve, and returns what was eaten.
-fn graze_spare(edit stands: List<Stand>, wanted: Pounds) -> Pounds {
+pub fn graze_spare(edit stands: List<Stand>, wanted: Pounds) -> Pounds {
   claim result == min(wanted, old spare_in(stands))
   claim grass_in(stands) == old grass_in(stands) - result
   claim spare_in(stands) == old spare_in(stands) - result

@@ -153,7 +153,7 @@ fn upkeep(ranch: Ranch, herd: Herd, is_weaned: Bool) -> Int {
 }
 
 // Returns the pastures after a week's growth and weathering, and the pounds that they gained.
-fn grow(ranch: Ranch, conditions: Conditions, stands: [Stand]) -> (List<Stand>, Int) {
+pub fn grow(ranch: Ranch, conditions: Conditions, stands: [Stand]) -> (List<Stand>, Int) {
   claim grass_in(result.0) == grass_in(stands) + result.1
   claim keeps_reserves(stands, result.0)
 
