@@ -53,6 +53,7 @@ pub fn deed(decision: Decision) -> Text {
     :wean => "wean early"
     :sell(class, head) => "sell {head.with_noun(class.one, class.many)}"
     :buy_hay(amount) => "buy {amount.with_noun("ton", "tons")} of hay"
+    :buy_enough_hay => "buy enough hay"
   }
 }
 

@@ -35,7 +35,7 @@ test "a weaning counts the calves that were nursing as its week began" {
 type NearTheRain = Int where 1 <= it <= 2
 type Lot = Int where 0 <= it <= 25
 type Calves = Int where 0 <= it <= 45
-type Step = sell(Class, Lot) | buy_hay(Lot) | wean
+type Step = sell(Class, Lot) | buy_hay(Lot) | buy_enough_hay | wean
 
 test "the calendar's lanes add up to the cattle that were sold or weaned and the hay that was bought" (
   steps: List<(Step, NearTheRain, Bool)>,
@@ -47,6 +47,7 @@ test "the calendar's lanes add up to the cattle that were sold or weaned and the
     decision: Decision = match step {
       :sell(class, head) => :sell(class, head)
       :buy_hay(tons) => :buy_hay(tons)
+      :buy_enough_hay => :buy_enough_hay
       :wean => :wean
     }
 
@@ -75,6 +76,7 @@ test "the calendar's lanes add up to the cattle that were sold or weaned and the
           has_weaning = true
         }
         (_, :bought(cost)) => cents += cost
+        (_, :bought_enough(tons)) => cents += tons * week.conditions.hay_cents_per_ton
         else => {}
       }
     }

@@ -7,7 +7,7 @@ import ./future { Future, by_future }
 import ./herd { Class, by_class }
 import ./plan { Decision, Move }
 import ./ranch {
-  Hundredths, Market, Pasture, Ranch, Stock, Tenths, Trend, Weaning, Weather, Wintering,
+  Hundredths, Market, Pasture, Ranch, Stock, Tenths, Trend, Weaning, Weather, Weeks, Wintering,
 }
 import ./season { season_in }
 import ./tally { Line }
@@ -17,6 +17,25 @@ import ./winter { winter_after }
 test "every week of a random ranch agrees with the plain model" (seed: u64, future: Future) {
   (ranch, moves) = random_ranch_and_plan(seed)
   expect_agreement(ranch, future, moves)
+}
+
+test "a random ranch that buys enough hay agrees too" (
+  seed: u64,
+  future: Future,
+  purchases: [(Weeks, Bool); 3],
+) {
+  (ranch, others) = random_ranch_and_plan(seed)
+  var moves = others
+  for (week, only_if_dry) in purchases {
+    moves.push(Move {
+      id: moves.size,
+      week: week % ranch.weeks,
+      decision: :buy_enough_hay,
+      only_if_dry,
+    })
+
+    expect_agreement(ranch, future, moves)
+  }
 }
 
 test "a ranch with odd or extreme numbers agrees too, and can be tallied" (
@@ -95,7 +114,31 @@ data PlainWeek {
   is_safe: Bool,
 }
 
+// This finds enough hay as she used to, by trying tons until the warning goes.
 fn plain_season(ranch: Ranch, future: Future, moves: [Move]) -> List<PlainWeek> {
+  var enough = List.filled(ranch.weeks, 0)
+  for week in 0..ranch.weeks {
+    is_dry = week < rain_week(ranch, future)
+    made = moves.filter(move => move.week == week and (is_dry or not move.only_if_dry))
+    if not made.any(move => move.decision is :buy_enough_hay) { continue }
+
+    so_far = moves.filter(move => move.week <= week)
+    var too_few = -1, will_do: Int? = none
+    while will_do != too_few + 1 {
+      tons = if will_do is some(most) { (too_few + most) / 2 } else { 2 * (too_few + 1) }
+      enough[week] = tons
+      trial = plain_run(ranch, if is_dry { :dry } else { future }, so_far, enough)
+      if trial[week..].all(it => it.is_safe) { will_do = tons } else { too_few = tons }
+    }
+
+    enough[week] = too_few + 1
+  }
+
+  plain_run(ranch, future, moves, enough)
+}
+
+// `enough` has the tons that "Buy enough hay" buys in each week.
+fn plain_run(ranch: Ranch, future: Future, moves: [Move], enough: [Int]) -> List<PlainWeek> {
   (weather, market) = (ranch.weather, ranch.market)
   (cows, older_cows, calves) = (Int(Class.cows), Int(Class.older_cows), Int(Class.calves))
   herd = ranch.herd
@@ -110,19 +153,20 @@ fn plain_season(ranch: Ranch, future: Future, moves: [Move]) -> List<PlainWeek> 
   var weeks = List<PlainWeek>()
   for week in 0..ranch.weeks {
     // The moves come first.
-    var asked = [0; 5]
+    var asked = [0; 5], bought = enough[week]
     if week == ranch.weaning.usual_after { is_weaned = true }
     for move in moves {
       if move.week != week or (move.only_if_dry and week >= rain) { continue }
       match move.decision {
         :wean => is_weaned = true
         :sell(class, count) => asked[Int(class)] += count
-        :buy_hay(tons) => {
-          hay += tons * 2000
-          cents -= tons * (market.hay_price * level(market.hay, rain, week) / 10)
-        }
+        :buy_hay(tons) => bought += tons
+        :buy_enough_hay => {}
       }
     }
+
+    hay += bought * 2000
+    cents -= bought * (market.hay_price * level(market.hay, rain, week) / 10)
 
     mothers = counted[cows] + counted[older_cows]
     leaving = min(asked[cows], head[cows]) + min(asked[older_cows], head[older_cows])

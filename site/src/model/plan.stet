@@ -3,7 +3,7 @@ import json { Json }
 import ./herd { ByClass, Class, Head, by_class }
 import ./ranch { Amount, Weeks }
 
-pub type Decision = wean | sell(class: Class, head: Head) | buy_hay(tons: Amount)
+pub type Decision = wean | sell(class: Class, head: Head) | buy_hay(tons: Amount) | buy_enough_hay
 
 // A move that's `only_if_dry` is called off if the rain has come by its week.
 pub data Move { key id: Int, week: Weeks, decision: Decision, only_if_dry: Bool = true }
@@ -57,6 +57,19 @@ pub spec fn tons_due(moves: [Move], week: Int, has_rained: Bool) -> Int {
   })
 }
 
+pub spec fn is_enough_hay_due(moves: [Move], week: Int, has_rained: Bool) -> Bool {
+  any move in moves {
+    is_due(move, week, has_rained) and move.decision is :buy_enough_hay
+  }
+}
+
+pub fn buys_enough_hay(moves: [Move], week: Int, has_rained: Bool) -> Bool {
+  claim result == is_enough_hay_due(moves, week, has_rained)
+
+  moves.any(move => move.decision is :buy_enough_hay and move.is_made(week, has_rained))
+}
+
+// These have just the tons that were typed in. The season adds those of "Buy enough hay".
 pub fn orders_for(moves: [Move], week: Int, has_rained: Bool) -> Orders {
   claim result.weans == is_weaning_due(moves, week, has_rained)
   claim every class: Class {

@@ -1,11 +1,12 @@
 // Runs a plan through one future, a week at a time.
+import ./enough_hay { enough_tons }
 import ./future { Future }
 import ./herd { Class }
 import ./outlook { Conditions }
-import ./plan { Move, Orders, head_due, is_weaning_due, orders_for, tons_due }
+import ./plan { Move, Orders, buys_enough_hay, head_due, is_weaning_due, orders_for, tons_due }
 import ./ranch { Ranch }
 import ./sale { calves_at_side, is_counted_from }
-import ./week { Week, live_week, opening_holdings }
+import ./week { Holdings, Week, live_week, opening_holdings }
 
 // The season that the page shows for a plan.
 pub fn season_in(ranch: Ranch, future: Future, moves: [Move]) -> List<Week> {
@@ -18,7 +19,7 @@ pub fn run(ranch: Ranch, forecast: [Conditions], moves: [Move]) -> List<Week> {
   claim result.size == forecast.size
   claim follows_on(result)
   claim if result.size > 0 { result[0].opening == opening_holdings(ranch) }
-  claim every at in 0..result.size { is_lived_by(result[at], ranch, at, forecast[at], moves) }
+  claim every at in 0..result.size { is_lived_by(result[at], ranch, at, forecast, moves) }
 
   var weeks = List<Week>(), holdings = opening_holdings(ranch)
   for at, conditions in forecast {
@@ -29,7 +30,8 @@ pub fn run(ranch: Ranch, forecast: [Conditions], moves: [Move]) -> List<Week> {
       holdings == weeks[at - 1].closing and weeks[0].opening == opening_holdings(ranch)
     }
 
-    week = live_week(ranch, at, conditions, orders_for(moves, at, conditions.has_rained), holdings)
+    orders = orders_in(ranch, forecast, moves, at, holdings)
+    week = live_week(ranch, at, conditions, orders, holdings)
     holdings = week.closing
     weeks.push(week)
   }
@@ -37,16 +39,42 @@ pub fn run(ranch: Ranch, forecast: [Conditions], moves: [Move]) -> List<Week> {
   weeks
 }
 
+// All that a week is to do. "Buy enough hay" comes after its other moves.
+fn orders_in(
+  ranch: Ranch,
+  forecast: [Conditions],
+  moves: [Move],
+  at: Size,
+  opening: Holdings,
+) -> Orders {
+  has_rained = forecast[at].has_rained
+  var orders = orders_for(moves, at, has_rained)
+  if buys_enough_hay(moves, at, has_rained) {
+    // Until it rains she can't tell which future she's in, so she buys for the dry one.
+    expected = if has_rained { copy forecast } else { outlook.forecast(ranch, :dry) }
+    orders.tons_to_buy += enough_tons(ranch, at, expected, orders, opening)
+  }
+
+  orders
+}
+
 // A week depends on the plan only through its own orders.
 spec fn is_lived_by(
   week: Week,
   ranch: Ranch,
-  at: Int,
-  conditions: Conditions,
+  at: Size,
+  forecast: [Conditions],
   moves: [Move],
 ) -> Bool {
-  orders_for(moves, at, conditions.has_rained) returns _
-    and is_lived_with(week, ranch, at, conditions, orders_for(moves, at, conditions.has_rained))
+  at < forecast.size
+    and orders_in(ranch, forecast, moves, at, week.opening) returns _
+    and is_lived_with(
+      week,
+      ranch,
+      at,
+      forecast[at],
+      orders_in(ranch, forecast, moves, at, week.opening),
+    )
 }
 
 spec fn is_lived_with(

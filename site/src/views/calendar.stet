@@ -97,7 +97,7 @@ view DecisionIcon(decision: Decision) {
   match decision {
     :wean => <Icon name={icons.milk_off}/>
     :sell(_, _) => <Icon name={icons.truck}/>
-    :buy_hay(_) => <Icon name={icons.wheat}/>
+    :buy_hay(_) | :buy_enough_hay => <Icon name={icons.wheat}/>
   }
 }
 
@@ -110,5 +110,7 @@ fn describe(outcome: Outcome) -> Text {
     :sold(head, true) => "{head.with_commas()} +calves"
     :sold(head, false) => "{head.with_commas()} sold"
     :bought(cents) => words.short_dollars(-to_dollars(cents))
+    :bought_enough(0) => "none needed"
+    :bought_enough(tons) => tons.with_noun("ton", "tons")
   }
 }

@@ -2,6 +2,7 @@ import test_tabs { BrowserTab, css, open_tab }
 import ../helpers { lane, open_ranch, readout }
 import ../model/plan { Decision, Move }
 import ../model/sample { sample_ranch }
+import ../model/small_ranch { small_ranch }
 
 with test_tabs
 
@@ -20,6 +21,22 @@ test "a lane says what becomes of its move in each future" {
   expect lane(tab, 2) == ["20 +calves", "20 sold", "20 sold"]
   expect lane(tab, 3) == ["called off", "called off", "−$3k"]
   expect lane(tab, 4) == ["too late", "too late", "too late"]
+}
+
+test "enough hay is bought by the first such move of its week that isn't called off" {
+  purchase = Move { id: 1, week: 5, decision: :buy_enough_hay }
+  var ranch = small_ranch()
+  ranch.weather.growth.wet_level = 10
+  tab = open_ranch(
+    [purchase, Move { ..purchase, id: 2, only_if_dry: false }, Move { ..purchase, id: 3, week: 8 }],
+    ranch: ranch,
+  )
+
+  // The last three weeks take 21 tons. Rain grows 3 in them, but after late rain East's 2.25 only
+  // go to make up its reserve.
+  expect lane(tab, 1) == ["called off", "called off", "21 tons"]
+  expect lane(tab, 2) == ["18 tons", "21 tons", "none needed"]
+  expect lane(tab, 3) == ["too late", "too late", "too late"]
 }
 
 test "sales that ask for the same animals share them, and are paid once" {

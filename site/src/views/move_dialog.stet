@@ -20,6 +20,7 @@ pub view MoveDialog(move: Move, is_new: Bool, on.close) {
       :wean => :wean
       :sell(_, _) => :sell(@class, @head else return)
       :buy_hay(_) => :buy_hay(@tons else return)
+      :buy_enough_hay => :buy_enough_hay
     }
 
     changed = Move { id: move.id, week: @week, decision, only_if_dry: @only_if_dry }
@@ -44,6 +45,7 @@ pub view MoveDialog(move: Move, is_new: Bool, on.close) {
         :buy_hay(_) => <label>
           "Tons" <input type="number" min="1" required value={edit @tons}/>
         </label>
+        :buy_enough_hay => {}
       }
       <label>
         "In the week of"
@@ -91,6 +93,6 @@ pub fn title_of(decision: Decision) -> Text {
   match decision {
     :wean => "Wean early"
     :sell(_, _) => "Sell cattle"
-    :buy_hay(_) => "Buy hay"
+    :buy_hay(_) | :buy_enough_hay => "Buy hay"
   }
 }
