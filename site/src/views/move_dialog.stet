@@ -10,7 +10,8 @@ import ../store
 pub view MoveDialog(move: Move, is_new: Bool, on.close) {
   var class = if move.decision is :sell(sold, _) { sold } else { Class.cows }
   var head: Head? = move.head_to_sell(@class)
-  var tons: Amount? = move.tons_to_buy()
+  var tons: Amount? = if move.decision is :buy_hay(typed) { typed } else { none }
+  var just_enough = move.decision is :buy_enough_hay
   var week: Weeks = move.week
   var only_if_dry = move.only_if_dry
   var opening = store.opening
@@ -19,8 +20,8 @@ pub view MoveDialog(move: Move, is_new: Bool, on.close) {
     decision: Decision = match move.decision {
       :wean => :wean
       :sell(_, _) => :sell(@class, @head else return)
-      :buy_hay(_) => :buy_hay(@tons else return)
-      :buy_enough_hay => :buy_enough_hay
+      :buy_hay(_) | :buy_enough_hay if @just_enough => :buy_enough_hay
+      :buy_hay(_) | :buy_enough_hay => :buy_hay(@tons else return)
     }
 
     changed = Move { id: move.id, week: @week, decision, only_if_dry: @only_if_dry }
@@ -42,10 +43,10 @@ pub view MoveDialog(move: Move, is_new: Bool, on.close) {
       match move.decision {
         :wean => <p>"A dry cow eats less, but each weaned calf needs a ration that you pay for."</p>
         :sell(_, _) => <SaleFields kind={edit @class} head={edit @head}/>
-        :buy_hay(_) => <label>
-          "Tons" <input type="number" min="1" required value={edit @tons}/>
-        </label>
-        :buy_enough_hay => {}
+        :buy_hay(_) | :buy_enough_hay => <HayFields
+          just_enough={edit @just_enough}
+          tons={edit @tons}
+        />
       }
       <label>
         "In the week of"
@@ -87,6 +88,17 @@ view SaleFields(edit kind: Class, edit head: Head?) {
       if @kind is :cows | :older_cows { " Before weaning, their calves go with them." }
     </small>
   </label>
+}
+
+view HayFields(edit just_enough: Bool, edit tons: Amount?) {
+  <label><input type="checkbox" checked={edit @just_enough}/>"Buy just enough"</label>
+  if @just_enough {
+    <p>
+      "It buys the fewest tons that carry the herd to the season's end without grazing the reserve. It doesn't count on rain or moves that come after its week."
+    </p>
+  } else {
+    <label>"Tons" <input type="number" min="1" required value={edit @tons}/></label>
+  }
 }
 
 pub fn title_of(decision: Decision) -> Text {

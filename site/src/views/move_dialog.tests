@@ -33,6 +33,62 @@ test "hay and weaning start in the week under the cursor" {
   expect readout(tab, "#hay") == ["2 t", "7 t", "7 t"]
 }
 
+test "the form for hay asks for tons only while its box is unticked" {
+  tab = open_ranch([])
+  tab.click("Add a move: Buy hay")
+  expect not tab.is_checked("Buy just enough")
+  tab.type("Tons", "7")
+  tab.click("Buy just enough")
+  expect not tab.is_visible("Tons")
+  tab.click("Buy just enough")
+  expect tab.is_visible("Tons") and tab.value("Tons") == "7"
+}
+
+test "bad tons don't hold up a purchase of just enough, and the next form starts unticked" {
+  tab = open_ranch([])
+  tab.click("Add a move: Buy hay")
+  tab.type("Tons", each("", "0"))
+  tab.click("Buy just enough")
+  tab.click("Add to plan")
+  expect tab.texts(css(".lane .band-title")) == ["Buy enough hay"]
+  tab.click("Add a move: Buy hay")
+  expect not tab.is_checked("Buy just enough")
+}
+
+test "a purchase can be switched either way, and each switch undone" {
+  tab = open_ranch([Move { id: 1, week: 1, decision: :buy_hay(9) }])
+  tab.click("Change: Buy 9 tons of hay")
+  tab.click("Buy just enough")
+  tab.click("Save")
+  tab.click("Change: Buy enough hay")
+  expect tab.is_checked("Buy just enough")
+
+  // It has no tons of its own, so the form waits for some.
+  tab.click("Buy just enough")
+  tab.click("Save")
+  expect tab.value("Tons") == ""
+  tab.type("Tons", "5")
+  tab.click("Save")
+  for decision in [Decision.buy_hay(5), :buy_enough_hay] {
+    expect saved_in(tab).moves == [Move { id: 1, week: 1, decision }]
+    tab.click("Undo")
+  }
+
+  expect tab.is_visible("Change: Buy 9 tons of hay")
+}
+
+test "saving a form keeps the box that another tab ticked" {
+  tab = open_ranch([Move { id: 1, week: 1, decision: :buy_hay(9) }])
+  tab.click("Change: Buy 9 tons of hay")
+  other = open_tab("/")
+  other.click("Change: Buy 9 tons of hay")
+  other.click("Buy just enough")
+  other.click("Save")
+  tab.type("In the week of", "May 31")
+  tab.click("Save")
+  expect saved_in(tab).moves == [Move { id: 1, week: 4, decision: :buy_enough_hay }]
+}
+
 test "a form with a bad count isn't sent, and leaving it changes nothing" {
   set_time_limit(120s)
   tab = open_ranch(cow_sales)
@@ -71,7 +127,8 @@ test "saving a move that another tab has removed puts it back" {
 
 test "changing a move's week keeps all else about it" {
   set_time_limit(120s)
-  decision = each(Decision.sell(:yearlings, 7), Decision.buy_hay(9), Decision.wean)
+  decision =
+    each(Decision.sell(:yearlings, 7), Decision.buy_hay(9), Decision.buy_enough_hay, Decision.wean)
   move = Move { id: 1, week: 2, decision, only_if_dry: each(false, true) }
   tab = open_ranch([move])
   tab.click(css(".lane button"))
