@@ -97,7 +97,7 @@ view HayFields(edit just_enough: Bool, edit tons: Amount?) {
       "It buys the fewest tons that carry the herd to the season's end without grazing the reserve. It doesn't count on rain or moves that come after its week."
     </p>
   } else {
-    <label>"Tons" <input type="number" min="1" required value={edit @tons}/></label>
+    <label>"Tons" <input type="number" min="1" required autofocus value={edit @tons}/></label>
   }
 }
 

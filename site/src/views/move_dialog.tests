@@ -36,7 +36,7 @@ test "hay and weaning start in the week under the cursor" {
 test "the form for hay asks for tons only while its box is unticked" {
   tab = open_ranch([])
   tab.click("Add a move: Buy hay")
-  expect not tab.is_checked("Buy just enough")
+  expect not tab.is_checked("Buy just enough") and tab.is_focused("Tons")
   tab.type("Tons", "7")
   tab.click("Buy just enough")
   expect not tab.is_visible("Tons")
