@@ -28,7 +28,9 @@
   .week-slider { --thumb-color: var(--straw) }
   &.weighed .band-title { font-weight: 600 }
   &.weighed .week-slider { --thumb-color: var(--ink) }
-  .readout dd { font-size: 12px; font-weight: 400 }
+
+  /* "none needed" is wider than its column, and takes two lines. */
+  .readout dd { padding-left: 3px; font-size: 12px; font-weight: 400; line-height: 1; white-space: normal; overflow-wrap: anywhere }
 }
 
 /* A label beside a week's column. Past the middle, it's flipped to the other side. */

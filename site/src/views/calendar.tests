@@ -1,5 +1,5 @@
 import test_tabs { BrowserTab, css, open_tab }
-import ../helpers { lane, open_ranch, readout }
+import ../helpers { lane, largest_ranch, open_ranch, readout }
 import ../model/plan { Decision, Move }
 import ../model/sample { sample_ranch }
 import ../model/small_ranch { small_ranch }
@@ -190,5 +190,21 @@ test "bringing a move that was too late to the last week is a step, though its d
   for date in ["Jun 21", "Jul 5"] {
     tab.click("Undo")
     expect tab.texts(css(".lane .tag")) == [date]
+  }
+}
+
+test "the tons of enough hay stay in their columns, on a phone and a laptop" {
+  set_time_limit(120s)
+  ranch = each(sample_ranch, largest_ranch(0))
+  tab = open_ranch(
+    [Move { id: 1, week: 12, decision: :buy_enough_hay, only_if_dry: false }],
+    ranch: ranch,
+  )
+  expect lane(tab, 1)[2].ends_with(" tons")
+  for width in [360, 1280] {
+    tab.resize(width, 800)
+    for part in ["html", ".lane dd.future-soon", ".lane dd.future-dry"] {
+      expect not tab.overflows_horizontally(css(part))
+    }
   }
 }
