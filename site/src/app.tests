@@ -1,5 +1,5 @@
 import test_tabs { css, open_tab, role }
-import ./helpers { cow_sales, largest_ranch, open_ranch, open_sample_with }
+import ./helpers { cow_sales, lane, largest_ranch, open_ranch, open_sample_with }
 import ./model/plan { Move }
 import ./model/ranch { Wintering }
 import ./model/waiting { last_safe_week, try_every_week }
@@ -49,6 +49,23 @@ test "the grass on a hundred of the largest pastures can be priced" {
   var ranch = largest_ranch(100)
   ranch.winter = Wintering { weeks: each(0, 30), grazable: 100, most_hay_tons: 1_000_000 }
   expect last_safe_week(try_every_week(ranch, [], :all_sales)) == 43
+}
+
+test "the largest herd can buy more hay than could be typed in, with such a move in every week" {
+  set_time_limit(120s)
+  moves = List.filled_by(44, week => Move {
+    id: week,
+    week,
+    decision: :buy_enough_hay,
+    only_if_dry: false,
+  })
+
+  tab = open_ranch(moves, ranch: largest_ranch(0))
+
+  // 500,000 head eat their average weight of 25,050 lb on each of 308 days. Milk takes 105,000
+  // tons, and the stack has 2.
+  expect lane(tab, 0)[2] == "1,928,954,998 tons" and lane(tab, 43)[2] == "none needed"
+  expect tab.count(css("#waiting path")) == 3 and tab.count(css("#waiting .unsafe")) == 0
 }
 
 test "clicking and typing at random never breaks the page" {

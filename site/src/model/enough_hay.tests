@@ -1,6 +1,10 @@
 import ./future { Future }
+import ./outcome { outcome_of }
 import ./outlook { forecast }
+import ./plain_model { random_ranch_and_plan }
 import ./plan { Decision, Move, orders_for }
+import ./ranch { Weeks }
+import ./season { season_in }
 import ./small_ranch { small_ranch, small_ranch_with_winter }
 import ./week { opening_holdings }
 
@@ -41,4 +45,31 @@ test "the animals' gain counts" {
 test "grass that grows later can't feed the herd sooner" {
   // Rain late grows 30 tons, but the herd has eaten 35 before it comes.
   expect tons_after([], future: :late) == 3
+}
+
+test "typing in the tons that the lanes give changes nothing" (
+  seed: u64,
+  future: Future,
+  purchases: List<(Weeks, Bool)>,
+) {
+  (ranch, others) = random_ranch_and_plan(seed)
+  var moves = others
+  for (week, only_if_dry) in purchases {
+    moves.push(Move { id: moves.size, week, decision: :buy_enough_hay, only_if_dry })
+  }
+
+  weeks = season_in(ranch, future, moves)
+  typed = moves.map(move => match outcome_of(move, moves, weeks) {
+    :bought_enough(tons) => Move { ..move, decision: :buy_hay(tons) }
+    else => move
+  })
+
+  expect season_in(ranch, future, typed) == weeks
+}
+
+test "no later move makes enough hay run out" (seed: u64, drawn: Weeks) {
+  (ranch, others) = random_ranch_and_plan(seed)
+  week = drawn % ranch.weeks
+  weeks = season_in(ranch, :dry, others + [Move { id: -1, week, decision: :buy_enough_hay }])
+  expect weeks[week..].all(it => it.meal.reserve + it.meal.short == 0)
 }

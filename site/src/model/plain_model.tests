@@ -296,7 +296,7 @@ fn toward(from: Int, percent: Int, gone: Int, weeks: Int) -> Int {
 
 // A generated Ranch leans to the ends of its ranges, so it's seldom near the edge of its feed.
 // These are of a real ranch's size.
-fn random_ranch_and_plan(seed: u64) -> (Ranch, List<Move>) {
+pub fn random_ranch_and_plan(seed: u64) -> (Ranch, List<Move>) {
   var dice = random.new(seed)
   trends = List.filled_by(3, _ => Trend {
     dry_level: dice.below(150),
