@@ -6,12 +6,13 @@ import ./plan { Decision, Move, orders_for }
 import ./ranch { Weeks }
 import ./season { season_in }
 import ./small_ranch { small_ranch, small_ranch_with_winter }
-import ./week { opening_holdings }
+import ./week { live_week, opening_holdings }
 
 // The tons that are needed in the first week, after these decisions.
 fn tons_after(decisions: [Decision], ranch: Ranch = small_ranch(), future: Future = :dry) -> Int {
   orders = orders_for(decisions.map(decision => Move { id: 1, week: 0, decision }), 0, false)
-  enough_tons(ranch, 0, forecast(ranch, future), orders, opening_holdings(ranch))
+  expected = forecast(ranch, future)
+  enough_tons(ranch, expected, 0, live_week(ranch, 0, expected[0], orders, opening_holdings(ranch)))
 }
 
 test "the herd needs 56 tons until the season ends, and has 30 of spare grass and 2 of hay" {

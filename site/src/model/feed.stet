@@ -58,6 +58,7 @@ pub fn Forage.feed(edit self, need: Pounds) -> Meal {
 
   // A meal that reports no use of the reserve has taken none from any pasture.
   claim if result.reserve == 0 { keeps_reserves(old @stands, @stands) }
+  claim if result.reserve == 0 { @stands == after_grazing(old @stands, need) }
 
   grass = graze_spare(edit @stands, need)
   hay = min(need - grass, @hay)
@@ -84,6 +85,12 @@ pub spec fn keeps_reserves(before: [Stand], after: [Stand]) -> Bool {
     after[i].reserve == before[i].reserve
       and after[i].pounds >= min(before[i].pounds, before[i].reserve)
   }
+}
+
+pub spec fn after_grazing(stands: List<Stand>, wanted: Pounds) -> List<Stand> {
+  var left = stands
+  _ = graze_spare(edit left, wanted)
+  left
 }
 
 // Grazes each pasture in turn down to its reserve, and returns what was eaten.

@@ -3,8 +3,11 @@ import ./enough_hay { enough_tons }
 import ./future { Future }
 import ./herd { Class }
 import ./outlook { Conditions }
-import ./plan { Move, Orders, buys_enough_hay, head_due, is_weaning_due, orders_for, tons_due }
-import ./ranch { Ranch }
+import ./plan {
+  Move, Orders, buys_enough_hay, head_due, is_due, is_enough_hay_due, is_weaning_due, orders_for,
+  tons_due,
+}
+import ./ranch { Amount, Ranch }
 import ./sale { calves_at_side, is_counted_from }
 import ./week { Holdings, Week, live_week, opening_holdings }
 
@@ -52,7 +55,8 @@ fn orders_in(
   if buys_enough_hay(moves, at, has_rained) {
     // Until it rains she can't tell which future she's in, so she buys for the dry one.
     expected = if has_rained { copy forecast } else { outlook.forecast(ranch, :dry) }
-    orders.tons_to_buy += enough_tons(ranch, at, expected, orders, opening)
+    without_it = live_week(ranch, at, forecast[at], orders, opening)
+    orders.tons_to_buy += enough_tons(ranch, expected, at, without_it)
   }
 
   orders
@@ -107,8 +111,11 @@ pub proof fn each_week_follows_the_calendar(
   spec has_rained = forecast[at].has_rained
   claim week.conditions == forecast[at]
 
-  spec tons = tons_due(moves, at, has_rained)
+  // Only "Buy enough hay" adds to the tons that were typed in, and all are paid for alike.
+  spec tons = week.hay_bought / 2000
   claim week.hay_bought == tons * 2000 and week.hay_cents == tons * forecast[at].hay_cents_per_ton
+  claim tons >= tons_due(moves, at, has_rained)
+  claim tons == tons_due(moves, at, has_rained) or is_enough_hay_due(moves, at, has_rained)
 
   claim week.closing.is_weaned
     == (week.opening.is_weaned
@@ -185,6 +192,110 @@ pub proof fn no_winter_field_changes_the_season(
   if at > 0 {
     no_winter_field_changes_the_season(ranch, other, future, moves, at - 1)
   }
+}
+
+// No move, not even one that looks ahead, is helped by rain that hasn't come.
+pub proof fn a_season_is_the_dry_one_until_it_rains(
+  ranch: Ranch,
+  future: Future,
+  moves: [Move],
+  at: Size,
+) {
+  require at < ranch.weeks
+  require season_in(ranch, future, moves) returns _ and season_in(ranch, :dry, moves) returns _
+  require not season_in(ranch, future, moves)[at].conditions.has_rained
+  claim season_in(ranch, future, moves)[at] == season_in(ranch, :dry, moves)[at]
+
+  outlook.the_futures_are_alike_until_it_rains(ranch, future, at)
+  if at > 0 {
+    a_season_is_the_dry_one_until_it_rains(ranch, future, moves, at - 1)
+  }
+}
+
+// `typed` is the plan with one "Buy enough hay" replaced by the tons that its week added.
+pub proof fn typing_in_the_tons_changes_nothing(
+  ranch: Ranch,
+  forecast: [Conditions],
+  plan: [Move],
+  typed: [Move],
+  index: Size,
+  tons: Amount,
+  at: Size,
+) {
+  require is_typed_in(typed, plan, index, tons)
+  require at < forecast.size and plan[index].week < forecast.size
+  require run(ranch, forecast, plan) returns _ and run(ranch, forecast, typed) returns _
+
+  spec week = plan[index].week
+
+  require run(ranch, forecast, plan)[week].hay_bought
+    == (tons_due(plan, week, forecast[week].has_rained) + tons) * 2000
+
+  claim run(ranch, forecast, typed)[at] == run(ranch, forecast, plan)[at]
+
+  if at > 0 {
+    typing_in_the_tons_changes_nothing(ranch, forecast, plan, typed, index, tons, at - 1)
+  }
+
+  opening = run(ranch, forecast, plan)[at].opening
+  prove run(ranch, forecast, typed)[at].opening == opening
+  typing_gives_the_same_orders(ranch, forecast, plan, typed, index, tons, at, opening)
+}
+
+proof fn typing_gives_the_same_orders(
+  ranch: Ranch,
+  forecast: [Conditions],
+  plan: [Move],
+  typed: [Move],
+  index: Size,
+  tons: Amount,
+  at: Size,
+  opening: Holdings,
+) {
+  require is_typed_in(typed, plan, index, tons) and at < forecast.size
+  require orders_in(ranch, forecast, plan, at, opening) returns _
+  require orders_in(ranch, forecast, typed, at, opening) returns _
+
+  spec orders = orders_in(ranch, forecast, plan, at, opening)
+
+  require if at == plan[index].week {
+    orders.tons_to_buy == tons_due(plan, at, forecast[at].has_rained) + tons
+  }
+
+  claim orders_in(ranch, forecast, typed, at, opening) == orders
+
+  typing_adds_only_tons(plan, typed, index, tons, at, forecast[at].has_rained)
+  prove orders_for(typed, at, forecast[at].has_rained).head_to_sell
+    == orders_for(plan, at, forecast[at].has_rained).head_to_sell
+}
+
+proof fn typing_adds_only_tons(
+  plan: [Move],
+  typed: [Move],
+  index: Size,
+  tons: Amount,
+  at: Size,
+  has_rained: Bool,
+) {
+  require is_typed_in(typed, plan, index, tons)
+  claim is_weaning_due(typed, at, has_rained) == is_weaning_due(plan, at, has_rained)
+  claim every class: Class {
+    head_due(typed, at, has_rained, class) == head_due(plan, at, has_rained, class)
+  }
+
+  claim if is_due(plan[index], at, has_rained) {
+    tons_due(typed, at, has_rained) == tons_due(plan, at, has_rained) + tons
+      and is_enough_hay_due(plan, at, has_rained)
+  } else {
+    tons_due(typed, at, has_rained) == tons_due(plan, at, has_rained)
+      and is_enough_hay_due(typed, at, has_rained) == is_enough_hay_due(plan, at, has_rained)
+  }
+}
+
+spec fn is_typed_in(typed: [Move], plan: [Move], index: Size, tons: Amount) -> Bool {
+  index < plan.size
+    and plan[index].decision is :buy_enough_hay
+    and typed == plan.with_item_at(index, Move { ..plan[index], decision: :buy_hay(tons) })
 }
 
 // The two plans differ only in moves that are at `week` or later in both.

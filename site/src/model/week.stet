@@ -1,6 +1,8 @@
 // One week on the ranch. The moves are made on its first morning, then the grass grows, and then
 // the animals that are left eat.
-import ./feed { Forage, Meal, Pounds, Stand, grass_in, keeps_reserves, pounds_per_ton, spare_in }
+import ./feed {
+  Forage, Meal, Pounds, Stand, after_grazing, grass_in, keeps_reserves, pounds_per_ton, spare_in,
+}
 import ./herd { ByClass, Class, Herd, by_class, head_in, total, worth }
 import ./outlook { Conditions, full_level }
 import ./plan { Orders }
@@ -106,6 +108,13 @@ pub fn live_week(
 
   // Only the animals that stay are fed, so one that's sold eats nothing from that week on.
   claim result.meal.need == appetite(ranch, week, result.closing.herd, result.closing.is_weaned)
+
+  // So long as the reserve isn't grazed, the hay makes no difference to the grass.
+  spec grown = grow(ranch, conditions, opening.forage.stands).0
+  claim result.meal.grass == min(result.meal.need, spare_in(grown))
+  claim if result.meal.reserve == 0 {
+    result.closing.forage.stands == after_grazing(grown, result.meal.need)
+  }
 
   is_weaned = opening.is_weaned or orders.weans or week >= ranch.weaning.usual_after
   sold = pick_for_sale(opening.herd, opening.counted_from, is_weaned, orders.head_to_sell)
