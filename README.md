@@ -12,7 +12,7 @@ It's written in Stet, whose pages are experimental. This one has been tried only
 ## Using it
 
 1. **Enter your ranch** over the sample: the herd, the pastures, the hay, and your guesses at rain, growth, prices and the winter. Every number that the model uses is a field there. The sample's are invented, and aren't advice.
-2. **Place moves on the calendar.** Drag a dot to another week, or use the arrow keys. Press a move's name to change or remove it.
+2. **Place moves on the calendar.** Drag a dot to another week, or use the arrow keys. Press a move's name to change or remove it. When you buy hay, tick "Buy just enough" to have the tons worked out for you.
 3. **Read the top chart.** It reruns the whole plan with one move, or all your sales, in each week of the season. Bars above the line are what waiting until then gains, and those below are what it loses. Weeks that aren't safe are shaded, and the last safe one is marked.
 4. **Point at any chart** to read that week in all of them. The tables at the bottom have the figures behind them.
 
@@ -34,7 +34,7 @@ The brief left these open.
 - **A sale** takes no more than are left. Cows that are sold before weaning take their share of the calves, so the top chart jumps at the week of weaning.
 - **The calves' share is a running count.** Those that have left with cows so far are the nursing calves at the start, times the cows sold so far, over the cows at the start, rounded down. Both classes of cow count. After a week in which a move sells calves on their own, the count starts afresh from the herd that's left.
 - **"Buy enough hay"** is a purchase with "Buy just enough" ticked. It buys the fewest whole tons that would carry the herd from its week to the season's end, with no reserve grazed and no unfed day. In each future, the model takes the herd that's left after that week's other moves, and runs it forward with its gain and the usual weaning, while the grass grows and weathers. It adds up what the spare grass doesn't cover in each week, takes off the stack and that week's other purchases, and rounds up to a ton. Those tons are then bought just as if you had typed them in. The winter has its own purchase.
-- **It counts on nothing that hasn't happened by its week.** Until a future's rain has come, it expects the grass that grows with no rain. It leaves out the moves of later weeks too, or moving one of those would change the weeks before it. So a later rain, sale or purchase can leave hay over, and if you guess that rain grows less than drought does, the hay can fall short.
+- **It doesn't count on rain or moves that come after its week.** Until a future's rain has come, it expects the grass that grows with no rain. It leaves out the moves of later weeks too, or moving one of those would change the weeks before it. So a later rain, sale or purchase can leave hay over, and if you guess that rain grows less than drought does, the hay can fall short.
 - **If a week has two of them,** the first in the plan that isn't called off does the buying, and the other reads "none needed". Such a move keeps no tons of its own, so if you untick its box later, you type them in.
 - **The winter** runs from the season's end until turnout, and no move is made in it. The cows, older cows and bulls that are left each eat what they did in the season's last week, with nothing for milk, and cost their upkeep. Calves and yearlings aren't wintered. The charts and the calendar end with the season, and no winter field changes the season's feed, head or cash.
 - **In winter the herd eats** your percentage of all the spare grass that's left, rounded down to a pound, and then hay. Nothing grows or weathers, and the reserve is never grazed. What's still missing gives unfed days.
@@ -54,7 +54,9 @@ These hold for every ranch and plan that the model finishes running. They're abo
 - **Sold animals stop eating.** A week's need and its upkeep are worked out from just the animals that are left after its sales. One animal's appetite is only tested.
 - **Sold animals are paid for exactly once.** Each class ends the season with its starting count less its sales. A week's takings are the head that left at that week's prices, and the closing cash has each week's takings once. No price is below zero, but what the prices are is only tested.
 - **Moving a decision never changes the weeks before it.** Every figure is the same in each week that's before both its old date and its new one.
-- **Each week does just what the calendar says.** The season opens with the herd, grass, hay and cash that you entered. A week buys the hay that its moves ask for, at that week's price, and sells the head that they ask for, or all that are left. Calves are weaned by a move or in the usual week, and no sooner. A move that waits on the rain is called off from the week that you gave for that rain, and until then a future's growth and prices are the dry one's.
+- **Each week does just what the calendar says.** The season opens with the herd, grass, hay and cash that you entered. A week buys the tons that you typed in, and no more unless it has a "Buy enough hay" that isn't called off. It pays that week's price for all of them, and sells the head that its moves ask for, or all that are left. Calves are weaned by a move or in the usual week, and no sooner. A move that waits on the rain is called off from the week that you gave for that rain, and until then each of a future's weeks is just the dry one's, including the hay that's bought.
+- **"Buy enough hay" buys the fewest whole tons that will do.** That's in the weather that it can count on, and with no later move. Its tons then protect the reserve from its week to the season's end, and any fewer wouldn't. If it buys any, less than a ton is left when that season ends. That later moves can't make the hay run out is only tested.
+- **Typing in those tons gives the same season** in that future, week for week, up to the million tons that the field takes. The winter and your result are worked out from that season. That the lane shows those tons is only tested.
 - **Cows that are sold before weaning take their share of the nursing calves,** by the running count above. So while no calves are weaned or sold on their own, the same cows take the same number of calves, however their sales are split up. Before weaning, no sale adds to the calves that have no cow.
 - **Feed balances every week of the winter.** The need is that of just the cows and bulls that are left, at their appetites in the season's last week. It's met from your percentage of the spare grass, then from hay, and never from the reserve, and the rest is missing. Each pound of spare grass and hay is either eaten or left at turnout, and none is both.
 - **Winter hay is the fewest whole tons that will do, or the most that you can get,** at the last week's price. The herd goes hungry in winter only once all of that is bought and eaten, and if you buy any, less than a ton is left. Upkeep is paid for each head wintered and each week. The future that's picked for the sentence buys the most tons, and is the driest of those that do.
@@ -72,8 +74,8 @@ Two rules are proved of the page itself.
 
 ## What's only tested
 
-- The growth and price curves, weathering, one animal's appetite, and the order in which pastures are grazed. These, and the winter, are compared with a second, plain model on generated ranches, in site/src/model/plain_model.tests.
-- Which decision is weighed, which moves it covers, and what each lane of the calendar says became of its move.
+- The growth and price curves, weathering, one animal's appetite, and the order in which pastures are grazed. These, the tons of "Buy enough hay" and the winter are compared with a second, plain model on generated ranches, in site/src/model/plain_model.tests.
+- Which decision is weighed, which moves it covers, and what each lane of the calendar says became of its move, including which of two in a week buys enough hay.
 - That the model finishes with no overflow. It's tried on generated ranches, and on 100 pastures with the largest numbers that the fields take.
 - That a ranch that was saved before the page had a winter opens with the same figures, from the browser or a file.
 - That saving a move's form keeps what another tab did meanwhile, apart from what you changed in the form.
@@ -89,7 +91,7 @@ Two rules are proved of the page itself.
 
 | In site/src | |
 |-|-|
-| model/ | The rules, which have no vars or views. Start at week.stet, season.stet, winter.stet and waiting.stet |
+| model/ | The rules, which have no vars or views. Start at week.stet, season.stet, enough_hay.stet, winter.stet and waiting.stet |
 | store.stet, results.stet | What's saved, and what's worked out from it |
 | views/ | The charts, the calendar and the tables |
 | settings/ | The fields for the assumptions |
