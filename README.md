@@ -48,29 +48,31 @@ The brief left these open.
 
 ## What's proved
 
-These hold for every ranch and plan that the model finishes running. They're about the figures that the model works out, and stop where the page draws them.
+These hold for every ranch and plan that the model finishes running. They're about the figures that the model works out, and stop where the page draws them. They take four things as given, which are only tested: how much grass grows and weathers, what one animal eats, what the prices are, and which moves make up the decision in the top chart.
 
-- **Feed balances every week of the season.** What the herd needs equals the grass, hay and reserve that it ate, plus what was missing. The grass in all the pastures together, and the stack, change by just what grew, weathered, was bought and was eaten. Hay is fed only when the spare grass is gone, and the reserve only when the hay is too. Feed is missing only when nothing is left, and there are unfed days exactly when some is missing. How much grows or weathers is only tested.
-- **Sold animals stop eating.** A week's need and its upkeep are worked out from just the animals that are left after its sales. One animal's appetite is only tested.
-- **Sold animals are paid for exactly once.** Each class ends the season with its starting count less its sales. A week's takings are the head that left at that week's prices, and the closing cash has each week's takings once. No price is below zero, but what the prices are is only tested.
+- **Feed balances every week of the season.** What the herd needs equals the grass, hay and reserve that it ate, plus what was missing. The grass in all the pastures together, and the stack, change by just what grew, weathered, was bought and was eaten. Hay is fed only when the spare grass is gone, and the reserve only when the hay is too. Feed is missing only when nothing is left, and there are unfed days exactly when some is missing.
+- **Sold animals stop eating.** A week's need and its upkeep are worked out from just the animals that are left after its sales.
+- **Sold animals are paid for exactly once.** Each class ends the season with its starting count less its sales. A week's takings are the head that left at that week's prices, and the closing cash has each week's takings once. No price is below zero.
 - **Moving a decision never changes the weeks before it.** Every figure is the same in each week that's before both its old date and its new one.
-- **Each week does just what the calendar says.** The season opens with the herd, grass, hay and cash that you entered. A week buys the tons that you typed in, and no more unless it has a "Buy enough hay" that isn't called off. It pays that week's price for all of them, and sells the head that its moves ask for, or all that are left. Calves are weaned by a move or in the usual week, and no sooner. A move that waits on the rain is called off from the week that you gave for that rain, and until then each of a future's weeks is just the dry one's, including the hay that's bought.
-- **"Buy enough hay" buys the fewest whole tons that will do.** That's in the weather that it can count on, and with no later move. Its tons then protect the reserve from its week to the season's end, and any fewer wouldn't. If it buys any, less than a ton is left when that season ends. That later moves can't make the hay run out is only tested.
-- **Typing in those tons gives the same season** in that future, week for week, up to the million tons that the field takes. The winter and your result are worked out from that season. That the lane shows those tons is only tested.
+- **Each week does just what the calendar says.** The season opens with the herd, grass, hay and cash that you entered. A week sells the head that its moves ask for, or all that are left. It buys the tons that you typed in and any that "Buy enough hay" adds, all at that week's price. Calves are weaned by a move or in the usual week, and no sooner.
+- **Rain changes nothing until it comes.** Before the week that you gave for its rain, a future has the same figures as the one with no rain. From that week on, moves are called off unless you said otherwise.
+- **"Buy enough hay" buys the fewest whole tons that will do, if no move or rain comes after its week.** Those tons then protect the reserve from that week to the season's end, and any fewer wouldn't. If it buys any, less than a ton is left for the winter. A later move can leave more over, and it's only tested that one can't make the hay run out. Later rain can make it run out, if you guess that rain grows less than drought.
+- **Typing in a future's tons gives that future the same season,** week for week, up to the million tons that the field takes. The winter and your result are worked out from that season. That the calendar shows those tons is only tested.
 - **Cows that are sold before weaning take their share of the nursing calves,** by the running count above. So while no calves are weaned or sold on their own, the same cows take the same number of calves, however their sales are split up. Before weaning, no sale adds to the calves that have no cow.
 - **Feed balances every week of the winter.** The need is that of just the cows and bulls that are left, at their appetites in the season's last week. It's met from your percentage of the spare grass, then from hay, and never from the reserve, and the rest is missing. Each pound of spare grass and hay is either eaten or left at turnout, and none is both.
-- **Winter hay is the fewest whole tons that will do, or the most that you can get,** at the last week's price. The herd goes hungry in winter only once all of that is bought and eaten, and if you buy any, less than a ton is left. Upkeep is paid for each head wintered and each week. The future that's picked for the sentence buys the most tons, and is the driest of those that do.
+- **Winter hay is the fewest whole tons that will do, or the most that you can get,** at the last week's price. The herd goes hungry in winter only once all of that is bought and eaten, and if you buy any, less than a ton is left. Upkeep is paid for each head wintered and each week. The winter hay under the headline is for the future that buys the most, or the driest if they tie.
 - **No winter field changes any week of the season.** With 0 weeks, the winter costs nothing, leaves the season's hay and spare grass as they were, and makes no plan unsafe.
-- **The marked week is the last safe one.** Moving the decision to it protects the reserve and feeds the herd until turnout in all three futures, and moving it to any later week of the season doesn't. If no week is marked, none does. In a protected season the herd has no unfed day, and no pasture ends a week under its reserve, or under what it started with if that was less.
+- **The marked week is the last safe one.** Moving the decision to it protects the reserve and feeds the herd until turnout in all three futures, and moving it to any later week of the season doesn't. If no week is marked, none does. An earlier week can still be unsafe, and is then shaded. "Buy enough hay" is worked out afresh for each week that's tried, so waiting until the marked week can take more tons than the calendar now shows.
+- **In a season that protects the reserve, the herd has no unfed day,** and no pasture ends a week under its reserve, or under what it started with if that was less.
 - **The pastures that count as short** are just those that have acres and start under their reserve. In a protected season, no other ends a week under its own. The tons that they're short, and the notes that tell you, are only tested.
-- **Each column of the top chart is the plan with the decision in that week.** It counts as safe just when that plan protects the reserve and feeds the herd until turnout in all three futures. The winter alone is blamed just when the reserve is protected in all three, and a winter has feed missing. Its gain in a future is that plan's result, less the result of acting in the first week. Which moves count as the decision is only tested.
+- **Each column of the top chart is the plan with the decision in that week.** It counts as safe just when that plan protects the reserve and feeds the herd until turnout in all three futures. The winter alone is blamed just when the reserve is protected in all three, and a winter has feed missing. Its gain in a future is that plan's result, less the result of acting in the first week.
 - **A season's result is the sum that's described above,** with each line rounded to the dollar, and the calves and yearlings valued at their weight when the season ends. Before rounding, the season's four cash lines come to the closing cash, and each cow and bull that was sold is bought back once, at that future's price.
 - **The warning about your plan** counts the weeks until turnout, and starts with the future that's furthest short. For each future that it names, it gives the first week in which the hay and the spare grass that can be grazed aren't enough, and the unfed days. No future runs short sooner than it says or goes unfed for longer, and if there's no warning, none runs short.
 
-Two rules are proved of the page itself.
+Two rules about the page itself are proved in part.
 
-- **A file or the sample replaces your ranch only after you've said yes to a question,** unless all that's there is the untouched sample. Telling your ranch from the sample is only tested.
-- **A move's form, and the question before your ranch is replaced, act only after checking that their own ranch is still open.** Telling one ranch from the next is only tested.
+- **A file or the sample replaces your ranch only after you've said yes.** It's proved that the code for replacing it runs only after a yes, or after a check finds just the untouched sample. That check is only tested. A saved ranch that can't be read counts as the sample, so you aren't asked.
+- **A form that's left open doesn't change a ranch that has replaced its own.** It's proved that a move's form, and the question before your ranch is replaced, act only after a check has passed. That the check tells their ranch from the next is only tested.
 
 ## What's only tested
 
