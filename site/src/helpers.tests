@@ -1,6 +1,6 @@
 // Opens the page on the small ranch, whose figures can be worked out by hand.
 import json
-import test_tabs { BrowserTab, css, open_tab }
+import test_tabs { BrowserTab, css, open_blank_tab, open_tab }
 import ./model/future { by_future }
 import ./model/herd { by_class }
 import ./model/plan { Move }
@@ -21,6 +21,15 @@ pub fn open_sample_with(make_change: fn(edit Ranch)) -> BrowserTab {
   var ranch = sample_ranch
   make_change(edit ranch)
   open_ranch(sample_moves, ranch: ranch)
+}
+
+// Opens the sample.
+pub fn open_on_touch_screen(width: Int, height: Int) -> BrowserTab {
+  tab = open_blank_tab()
+  tab.add_touch_screen()
+  tab.resize(width, height)
+  tab.visit("/")
+  tab
 }
 
 // What a band reads under the cursor, for rain soon, rain late and no rain.
