@@ -86,3 +86,111 @@ test "a click on the words May 10 leaves the yearlings' sale there" {
   drag(tab, line, words.x + words.width / 2.0 - tab.bounding_box(line).x, 0.0, 0.0)
   expect dates(tab) == sample_dates and tab.is_disabled("Undo")
 }
+
+// Each of these is how far a press travels, to the right and down.
+const not_sideways: List<(F64, F64)> = [
+  (0.0, 0.0), (3.0, 0.0), (0.0, -60.0), (-25.0, 60.0), (25.0, -60.0),
+]
+
+const sideways: List<(F64, F64)> = [(30.0, 0.0), (-30.0, 10.0)]
+
+test "no press on a lane changes the plan, unless it's on the dot and goes sideways" {
+  set_time_limit(240s)
+  (width, by_finger) = each((360, true), (360, false), (1366, false))
+  tab = open_on_touch_screen(width, 800)
+  dot = x_of(tab, 20)
+  on_the_dot: List<F64> = [dot - 7.0, dot, dot + 7.0]
+  for x in on_the_dot + [x_of(tab, 4), dot - 30.0, dot + 22.0] {
+    for (right, down) in not_sideways + sideways.filter(_ => not on_the_dot.has(x)) {
+      tab.focus("Change: Sell 70 older cows")
+      if by_finger {
+        swipe(tab, sale_line, x, right, down)
+      } else {
+        drag(tab, sale_line, x, right, down)
+      }
+
+      expect (x, right, down, dates(tab)) == (x, right, down, sample_dates)
+    }
+  }
+
+  expect tab.is_disabled("Undo")
+}
+
+test "a dot goes as many weeks as it's dragged, wherever it's held, and stops at the season's ends" {
+  set_time_limit(240s)
+  (width, by_finger) = each((360, true), (1366, false))
+  tab = open_on_touch_screen(width, 800)
+  for off_center in [-7.0, 7.0] {
+    for (weeks, date) in [(-22, "Apr 19"), (-3, "Aug 16"), (2, "Sep 20"), (11, "Nov 8")] {
+      (x, right) = (x_of(tab, 20) + off_center, x_of(tab, 20 + weeks) - x_of(tab, 20))
+      if by_finger {
+        swipe(tab, sale_line, x, right, 4.0)
+      } else {
+        drag(tab, sale_line, x, right, 4.0)
+      }
+
+      expect dates(tab) == ["May 10", "Jun 7", "Jun 21", date]
+      tab.click("Undo")
+      expect dates(tab) == sample_dates and tab.is_disabled("Undo")
+    }
+  }
+}
+
+test "a drag that the browser takes over leaves the move where it was" {
+  set_time_limit(120s)
+  tab = open_on_touch_screen(390, 800)
+  tab.finger_down(sale_line, x_of(tab, 20), 13.0)
+  tab.finger_move(sale_line, x_of(tab, 15), 13.0)
+  expect dates(tab)[3] == "Aug 2"
+  tab.cancel_touch()
+  expect dates(tab) == sample_dates and tab.is_disabled("Undo")
+}
+
+test "the keys move a dot that was clicked, a step at a time" {
+  set_time_limit(120s)
+  tab = open_tab("/")
+  drag(tab, sale_line, x_of(tab, 20), 0.0, 0.0)
+  for key in ["left", "left"] { tab.press(key) }
+  expect dates(tab)[3] == "Aug 23"
+  tab.click("Undo")
+  expect dates(tab)[3] == "Aug 30"
+}
+
+test "a swipe up on the months or a chart leaves the cursor, and one along them brings it" {
+  set_time_limit(120s)
+  tab = open_on_touch_screen(390, 800)
+  line = each(css("#axis .plot"), css("#waiting .plot"), sale_line)
+  swipe(tab, line, x_of(tab, 7), 5.0, -100.0)
+  expect tab.value("Cursor") == "15"
+  swipe(tab, line, x_of(tab, 7), x_of(tab, 11) - x_of(tab, 7), 0.0)
+  expect tab.value("Cursor") == "11"
+}
+
+// All that a press can have changed.
+fn outcome(tab: BrowserTab) -> (List<Text>, Int, List<Text>) {
+  focused = tab.texts(css(":focus")).map(_ => tab.name_of(css(":focus")))
+  (tab.texts(css(".lane .band-title, .lane .tag")), tab.count(css("dialog")), focused)
+}
+
+test "a double click on a form's button does what one click does, whatever is behind it" {
+  set_time_limit(240s)
+  (width, height) = each((390, 800), (1366, 768), (1920, 950))
+  (once, twice) = (open_tab("/"), open_tab("/", browser: "other"))
+  for tab in [once, twice] { tab.resize(width, height) }
+  for (opener, button) in [
+    ("Change: Sell 70 older cows", "Cancel"),
+    ("Change: Buy 60 tons of hay", "Save"),
+    ("Add a move: Sell cattle", "Add to plan"),
+    ("Change: Wean early", "Remove"),
+  ] {
+    for tab in [once, twice] {
+      tab.focus("Cursor")
+      tab.type("Cursor", "3")
+      tab.click(opener)
+    }
+
+    once.click(button)
+    twice.double_click(button)
+    expect outcome(twice) == outcome(once)
+  }
+}
