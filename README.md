@@ -18,7 +18,9 @@ It's written in Stet, whose pages are experimental. This one has been tried only
 
 Your ranch is kept in the browser, and can be saved to a file. The browser keeps just one, so the page asks before a file or the sample takes its place. Changes can be undone, until you reload or change it in another tab. A browser that crashes can lose about the last minute of them.
 
-A drag is one step to undo, or none if the move ends in the week where it began. If another ranch takes the place of yours while a form is open, that form changes nothing, and says why. A date gives its year only if it's both after the season's last week and in a later year than its first.
+A lane changes its move's week only when you drag its dot sideways, or use the keys on it. A swipe up or down only scrolls, and a double click on a form's button does just what one click does. A drag is one step to undo, or none if the move ends in the week where it began. If the browser takes over a drag, as it does to scroll, the move goes back.
+
+If another ranch takes the place of yours while a form is open, that form changes nothing, and says why. A date gives its year only if it's both after the season's last week and in a later year than its first.
 
 ## How the model works
 
@@ -81,6 +83,7 @@ Two rules about the page itself are proved in part.
 - That the model finishes with no overflow. It's tried on generated ranches, and on 100 pastures with the largest numbers that the fields take.
 - That a ranch that was saved before the page had a winter opens with the same figures, from the browser or a file.
 - That saving a move's form keeps what another tab did meanwhile, apart from what you changed in the form.
+- That nothing but a sideways drag of its dot, or the keys, shifts a move along its lane, and that a double click on a form's button acts once. Touch is emulated.
 - That each chart's labels stay inside it and clear of one another, in windows 360 and 1,280 pixels wide.
 - That the page hands the model your ranch and plan, and all that it draws, saves and undoes, including the figures for "One more week". The page tests mostly use a small ranch whose figures were worked out by hand, in site/src/model/small_ranch.tests.
 
@@ -95,6 +98,7 @@ Two rules about the page itself are proved in part.
 |-|-|
 | model/ | The rules, which have no vars or views. Start at week.stet, season.stet, enough_hay.stet, winter.stet and waiting.stet |
 | store.stet, results.stet | What's saved, and what's worked out from it |
+| presses.stet | Keeps a click to what it was aimed at, when the page changes under it |
 | views/ | The charts, the calendar and the tables |
 | settings/ | The fields for the assumptions |
 

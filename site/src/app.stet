@@ -3,6 +3,7 @@ import widgets/dialog
 import widgets/shortcuts { Command }
 import widgets/toasts
 import widgets/tooltips
+import ./presses
 import ./settings/panel { Assumptions }
 import ./store
 import ./views/axis { Axis }
@@ -42,7 +43,7 @@ view Page() {
     }
   }
 
-  <div on.keydown={press(event)}>
+  <div on.keydown={press(event)} on.mousedown={presses.press(event)}>
     <Masthead/>
     <main>
       <div class="answer">

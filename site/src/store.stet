@@ -103,7 +103,7 @@ pub fn remove_move(id: Int) { save_moves(@moves.filter(move => move.id != id)) }
 
 pub fn reschedule(subject: Subject, week: Weeks) { save_moves(rescheduled(@moves, subject, week)) }
 
-// Each week that a move is dragged through is saved, so a drag that's cut short loses nothing. The
+// Each week that a move is dragged through is saved, so closing the page loses nothing. The
 // whole drag becomes one step when it ends, unless it has changed nothing.
 pub fn slide(id: Int, week: Weeks) {
   if @drag?.id != id {
@@ -116,6 +116,10 @@ pub fn slide(id: Int, week: Weeks) {
 
 pub fn end_slide() {
   if @drag.take() is some(ended) and not is_current(ended.before) { @history.record(ended.before) }
+}
+
+pub fn cancel_slide() {
+  if @drag.take() is some(canceled) { @slot.set(canceled.before) }
 }
 
 pub fn undo() {

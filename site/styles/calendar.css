@@ -25,12 +25,22 @@
   .band-title svg { flex: none; color: var(--faint) }
   .band-title span { text-decoration: underline dotted var(--faint); text-underline-offset: 3px }
   .plot { background: linear-gradient(var(--rule), var(--rule)) center / 100% 2px no-repeat }
-  .week-slider { --thumb-color: var(--straw) }
+  .week-slider { --thumb-color: var(--straw); pointer-events: none }
   &.weighed .band-title { font-weight: 600 }
   &.weighed .week-slider { --thumb-color: var(--ink) }
 
   /* "none needed" is wider than its column, and takes two lines. */
   .readout dd { padding-left: 3px; font-size: 12px; font-weight: 400; line-height: 1; white-space: normal; overflow-wrap: anywhere }
+}
+
+/* A week can be narrower than the dot or far wider, so just a box round the dot takes a press. */
+.dot-handle {
+  position: absolute;
+  inset-block: 0;
+  pointer-events: none;
+  cursor: ew-resize;
+
+  &::before { content: ""; position: absolute; inset: 0 calc(50% - 11px); pointer-events: auto }
 }
 
 /* A label beside a week's column. Past the middle, it's flipped to the other side. */

@@ -137,6 +137,9 @@
   background: none;
   cursor: ew-resize;
 
+  /* It would jump to a finger that's only scrolling. The plot under it follows one that isn't. */
+  @media (pointer: coarse) { pointer-events: none }
+
   &::-webkit-slider-runnable-track { height: auto; background: none }
   &::-moz-range-track { background: none }
 

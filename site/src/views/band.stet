@@ -20,7 +20,11 @@ pub view Plot(children: view()) {
     results.point_at((pointer.x / pointer.width * F64(weeks)).floor().to_int_clamped(0, weeks - 1))
   }
 
-  <div class="plot" on.pointermove={follow(event)} on.pointerup={follow(event)}>
+  <div
+    class="plot"
+    on.pointermove={if not may_be_scrolling(event) { follow(event) }}
+    on.pointerup={follow(event)}
+  >
     <Column week={results.cursor} class="cursor"/>
     for future in Future.all {
       if first_rain(store.ranch, future) is some(week) and week < store.ranch.weeks {
@@ -29,6 +33,11 @@ pub view Plot(children: view()) {
     }
     children()
   </div>
+}
+
+// The page hears the start of a swipe, before the browser takes it over.
+fn may_be_scrolling(pointer: PointerEvent) -> Bool {
+  pointer.touch and pointer.dy.abs() >= pointer.dx.abs()
 }
 
 // A box as wide as one week, and as tall as the plot.

@@ -8,6 +8,7 @@ import ../results
 import ../store
 import ../words
 import ./band { Column, Plot, Readout }
+import ./dot { DotHandle }
 import ./move_dialog { MoveDialog, title_of }
 
 // What each kind of move starts as, in its form.
@@ -73,6 +74,7 @@ view Lane(move: Move, on.open) {
         </span>
       </Column>
       <input
+        id="week-of-{move.id}"
         type="range"
         class="week-slider"
         aria-label="Week to {words.deed(move.decision)}"
@@ -82,8 +84,8 @@ view Lane(move: Move, on.open) {
         value={@shown_week}
         on.input={slide(value)}
         on.change={store.end_slide()}
-        on.pointerup={store.end_slide()}
       />
+      <DotHandle week={@shown_week} slider_id="week-of-{move.id}" on.slide={slide(value)}/>
     </Plot>
     <Readout
       texts={by_future(
