@@ -37,6 +37,7 @@ The brief left these open.
 - **The calves' share is a running count.** Those that have left with cows so far are the nursing calves at the start, times the cows sold so far, over the cows at the start, rounded down. Both classes of cow count. After a week in which a move sells calves on their own, the count starts afresh from the herd that's left.
 - **"Buy enough hay"** is a purchase with "Buy just enough" ticked. It buys the fewest whole tons that would carry the herd from its week to the season's end, with no reserve grazed and no unfed day. In each future, the model takes the herd that's left after that week's other moves, and runs it forward with its gain and the usual weaning, while the grass grows and weathers. It adds up what the spare grass doesn't cover in each week, takes off the stack and that week's other purchases, and rounds up to a ton. Those tons are then bought just as if you had typed them in. The winter has its own purchase.
 - **It doesn't count on rain or moves that come after its week.** Until a future's rain has come, it expects the grass that grows with no rain. It leaves out the moves of later weeks too, or moving one of those would change the weeks before it. So a later rain, sale or purchase can leave hay over, and if you guess that rain grows less than drought does, the hay can fall short.
+- **Waiting can take more of it than the calendar shows.** The page adds up the tons of all such moves with the decision in the marked week, and again as planned. If any future buys more, a sentence under the headline gives both figures for the one with the largest increase, or the driest if they tie.
 - **If a week has two of them,** the first in the plan that isn't called off does the buying, and the other reads "none needed". Such a move keeps no tons of its own, so if you untick its box later, you type them in.
 - **The winter** runs from the season's end until turnout, and no move is made in it. The cows, older cows and bulls that are left each eat what they did in the season's last week, with nothing for milk, and cost their upkeep. Calves and yearlings aren't wintered. The charts and the calendar end with the season, and no winter field changes the season's feed, head or cash.
 - **In winter the herd eats** your percentage of all the spare grass that's left, rounded down to a pound, and then hay. Nothing grows or weathers, and the reserve is never grazed. What's still missing gives unfed days.
@@ -65,6 +66,7 @@ These hold for every ranch and plan that the model finishes running. They're abo
 - **Winter hay is the fewest whole tons that will do, or the most that you can get,** at the last week's price. The herd goes hungry in winter only once all of that is bought and eaten, and if you buy any, less than a ton is left. Upkeep is paid for each head wintered and each week. The winter hay under the headline is for the future that buys the most, or the driest if they tie.
 - **No winter field changes any week of the season.** With 0 weeks, the winter costs nothing, leaves the season's hay and spare grass as they were, and makes no plan unsafe.
 - **The marked week is the last safe one.** Moving the decision to it protects the reserve and feeds the herd until turnout in all three futures, and moving it to any later week of the season doesn't. If no week is marked, none does. An earlier week can still be unsafe, and is then shaded. "Buy enough hay" is worked out afresh for each week that's tried, so waiting until the marked week can take more tons than the calendar now shows.
+- **If waiting takes more tons from "Buy enough hay" in any future, one is named,** and otherwise none is. It's the one with the largest increase, or the driest if they tie. Its two figures are the sums of those moves' lanes, as planned and once the decision is moved. What each lane says, and that the sentence gives these figures for the marked week, are only tested.
 - **In a season that protects the reserve, the herd has no unfed day,** and no pasture ends a week under its reserve, or under what it started with if that was less.
 - **The pastures that count as short** are just those that have acres and start under their reserve. In a protected season, no other ends a week under its own. The tons that they're short, and the notes that tell you, are only tested.
 - **Each column of the top chart is the plan with the decision in that week.** It counts as safe just when that plan protects the reserve and feeds the herd until turnout in all three futures. The winter alone is blamed just when the reserve is protected in all three, and a winter has feed missing. Its gain in a future is that plan's result, less the result of acting in the first week.

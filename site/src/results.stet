@@ -1,4 +1,5 @@
 // What the model makes of the ranch and its plan, and the week that's being looked at.
+import ./model/extra_hay { extra_hay }
 import ./model/future { ByFuture, by_future }
 import ./model/season { season_in }
 import ./model/waiting { Subject, last_safe_week, subject_in, try_every_week }
@@ -23,6 +24,11 @@ pub live trials = match @subject {
 }
 
 pub live last_safe = last_safe_week(@trials)
+
+pub live hay_for_waiting = match (@subject, @last_safe) {
+  (some(weighed), some(week)) => extra_hay(store.ranch, store.moves, weighed, week)
+  else => none
+}
 
 // The one cursor that all the charts share.
 pub live cursor = (@pointed_week else @last_safe else 0).clamp(0, store.ranch.weeks - 1)

@@ -33,7 +33,7 @@ const remedies = "Sell more, buy hay, bring other moves forward, or make them ev
 view Deadline(deed: Str) {
   if results.last_safe is some(week) {
     if week == store.ranch.weeks - 1 {
-      <h2>"Your grass lets you wait " <em>"all season"</em> " to {deed}."</h2>
+      <h2>"You can wait " <em>"all season"</em> " to {deed}."</h2>
     } else if week == 0 {
       <h2>"The time to {deed} is " <em>"now, {results.date_of(0)}"</em> "."</h2>
     } else {
@@ -48,6 +48,7 @@ view Deadline(deed: Str) {
         " The week of {results.date_of(week + 1)} is unsafe only because of the winter."
       }
     </p>
+    <HayForWaiting week={week}/>
   } else if results.trials.any(fails_only_in_winter) {
     <h2><em>"No week"</em> " to {deed} gets you safely to turnout."</h2>
     <p id="reason">
@@ -57,6 +58,16 @@ view Deadline(deed: Str) {
     <h2><em>"No week"</em> " to {deed} protects your reserve."</h2>
     <p id="reason">"At least one future runs short. {remedies}"</p>
   }
+}
+
+view HayForWaiting(week: Int) {
+  extra = results.hay_for_waiting else return
+  planned = if extra.planned == 0 { "none" } else { extra.planned.with_commas() }
+
+  <p id="extra-hay" class="caution">
+    "Waiting until {results.date_of(week)} takes " <b>{extra.waiting.with_noun("ton", "tons")}</b>
+    " from \"Buy enough hay\" {extra.future.condition}, where your plan now buys {planned}."
+  </p>
 }
 
 view WinterHay() {

@@ -27,8 +27,7 @@ test "the headline covers a deadline that's now, and there being none" {
 
 test "with hay enough, a sale can wait all season" {
   tab = open_ranch([cow_sales[0], Move { id: 2, week: 0, decision: :buy_hay(24) }])
-  expect tab.texts(css(".verdict h2"))
-    == ["Your grass lets you wait all season to sell 20 older cows."]
+  expect tab.texts(css(".verdict h2")) == ["You can wait all season to sell 20 older cows."]
 }
 
 test "an empty plan asks for a move, and counts the unfed days" {
