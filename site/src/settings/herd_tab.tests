@@ -1,4 +1,4 @@
-import test_tabs { css, open_tab }
+import test_tabs { BrowserTab, css, open_tab }
 import ../helpers { cow_sales, enter, lane, open_ranch, readout, saved_in }
 import ../model/ranch { Stock, Weaning }
 import ../model/small_ranch { small_ranch }
@@ -100,4 +100,39 @@ test "there may be more calves than cows, and a note counts those that have none
 
   enter(tab, "Calves: head", "200")
   expect tab.count(css(".caution")) == 0
+}
+
+// Opens the pop-up calendar of "First week" by its button, and presses these keys in it.
+fn use_calendar(tab: BrowserTab, keys: [Str]) {
+  tab.focus("First week")
+  field = tab.bounding_box("First week")
+  tab.point_at("First week", field.width - 16.0, field.height / 2.0)
+  tab.pointer_down()
+  tab.pointer_up()
+  for key in keys { tab.press(key) }
+}
+
+// Types over "First week", from its month on.
+fn type_digits(tab: BrowserTab, digits: Str) {
+  tab.focus("Ranch name")
+  tab.press("tab")
+  for digit in digits.chars { tab.press("{digit}") }
+}
+
+test "May 17 is answered for as soon as it's picked or entered, and one Undo takes it back" {
+  set_time_limit(120s)
+  tab = open_tab("/")
+  tab.click("Move it to Aug 2")
+  if each(true, false) {
+    use_calendar(tab, ["down", "down", "down", "down", "enter"])
+  } else {
+    type_digits(tab, "05172027")
+    tab.press("enter")
+  }
+
+  expect tab.value("First week") == "2027-05-17" and tab.count(css(".toast")) == 0
+  expect tab.texts(css(".verdict h2")) == ["You can wait until Jun 14 to sell 70 older cows."]
+  expect tab.has_text(css("#standing"), "if rain comes late, and the herd goes unfed for 26 days")
+  tab.click("Undo")
+  expect tab.value("First week") == "2027-04-19" and tab.texts(css(".lane .tag"))[3] == "Aug 2"
 }
