@@ -1,4 +1,4 @@
-import test_tabs { BrowserTab, css, open_tab }
+import test_tabs { BrowserTab, css, open_tab, wait }
 import ../helpers { cow_sales, enter, lane, open_ranch, readout, saved_in }
 import ../model/ranch { Stock, Weaning }
 import ../model/small_ranch { small_ranch }
@@ -135,4 +135,51 @@ test "May 17 is answered for as soon as it's picked or entered, and one Undo tak
   expect tab.has_text(css("#standing"), "if rain comes late, and the herd goes unfed for 26 days")
   tab.click("Undo")
   expect tab.value("First week") == "2027-04-19" and tab.texts(css(".lane .tag"))[3] == "Aug 2"
+}
+
+fn first_week(tab: BrowserTab) -> List<Text> {
+  [tab.value("First week"), "{saved_in(tab).ranch.start}"] + tab.texts(css(".key small"))[..1]
+}
+
+test "once the calendar closes, the page answers for the date in the field, whatever came before" {
+  set_time_limit(120s)
+  (digits, keys, date, rain) = each(
+    ("", "right enter", "2027-05-04", "May 18"),
+    ("", "down down escape escape", "2027-05-03", "May 17"),
+    ("06", "down enter", "2027-06-10", "Jun 24"),
+    ("0607", "enter", "2027-06-07", "Jun 21"),
+  )
+  tab = open_ranch([])
+  type_digits(tab, digits)
+  match each("button", "space", "f4") {
+    "button" => use_calendar(tab, [])
+    key => tab.press(key)
+  }
+
+  wait(1s)
+  for key in keys.split(' ') { tab.press(key) }
+  wait(1s)
+  expect first_week(tab) == [date, date, rain] and tab.count(css(".toast")) == 0
+  if date != "2027-05-03" { tab.click("Undo") }
+  expect first_week(tab) == ["2027-05-03", "2027-05-03", "May 17"] and tab.is_disabled("Undo")
+}
+
+test "no date that typing passes through is saved or complained of, even after a pick" {
+  set_time_limit(120s)
+  tab = open_ranch([])
+  use_calendar(tab, ["down", "enter"])
+  expect saved_in(tab).ranch.start.day == 10
+  tab.focus("Ranch name")
+  tab.press("tab")
+  for key in "1 1 2 2 2 0 2 8 up backspace 2 0 3 0".split(' ') {
+    tab.press(key)
+    wait(1s)
+    expect first_week(tab)[1] == "2027-05-10" and tab.count(css(".toast")) == 0
+  }
+
+  tab.press("enter")
+  for date in ["2030-11-22", "2027-05-10"] {
+    expect first_week(tab)[..2] == [date, date]
+    tab.click("Undo")
+  }
 }
