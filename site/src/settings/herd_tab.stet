@@ -1,4 +1,5 @@
 // The ranch, its season and its cattle.
+import page
 import time
 import widgets/toasts
 import ../model/herd { Class }
@@ -118,9 +119,14 @@ view Season() {
   </Group>
 }
 
-// A date that's being typed passes through years such as 0002, so it's only saved on leaving.
+// A browser that doesn't know :open finds no match for this.
+const open_calendar = "[type=date]:is(:open)"
+
+// A date that's picked is saved at once. One that's being typed passes through years such as 0002,
+// so it's only saved on Enter or on leaving.
 view StartField() {
   var typed: time.Date? = store.ranch.start
+  var is_typing = false
 
   task follow_the_ranch {
     restart on store.ranch.start
@@ -128,10 +134,26 @@ view StartField() {
     @typed = store.ranch.start
   }
 
+  // Picking the date that has just been typed sends no event at all.
+  task save_as_calendar_closes {
+    run while @typed != store.ranch.start
+
+    loop {
+      was_open = page.exists(open_calendar)
+      await sleep(100ms)
+      if was_open and not page.exists(open_calendar) { _ = save() }
+    }
+  }
+
+  // Returns false if there's no date that can be saved.
+  fn save() -> Bool {
+    start = StartDate.of(@typed else return false) else return false
+    change_ranch(it => it.start = start)
+    true
+  }
+
   fn finish() {
-    if @typed is some(day) and StartDate.of(day) is some(start) {
-      change_ranch(it => it.start = start)
-    } else {
+    if not save() {
       toasts.show(
         "The first week needs a whole date, with a year from 1900 to 2999.",
         kind: :warning,
@@ -139,10 +161,22 @@ view StartField() {
     }
 
     @typed = store.ranch.start
+    @is_typing = false
   }
 
   <label class="field wide">
     <span>"First week"</span>
-    <input type="date" value={edit @typed} on.blur={finish()} on.keydown.enter={finish()}/>
+    <input
+      type="date"
+      value={edit @typed}
+      on.keydown={@is_typing = not opens_calendar(event)}
+      on.keyup={@is_typing = false}
+      on.change={if not @is_typing { _ = save() }}
+      on.blur={finish()}
+      on.keydown.enter={finish()}
+    />
   </label>
 }
+
+// The field never hears such a key come up, since the calendar has the keys by then.
+fn opens_calendar(key: KeyEvent) -> Bool { key.alt or key.key is " " | "Enter" | "F4" }
