@@ -20,7 +20,7 @@ Your ranch is kept in the browser, and can be saved to a file. The browser keeps
 
 A lane changes its move's week only when you drag its dot sideways, or use the keys on it. A swipe up or down only scrolls, and a double click on a form's button does just what one click does. A drag is one step to undo, or none if the move ends in the week where it began. If the browser takes over a drag, as it does to scroll, the move goes back.
 
-A first week that you pick from its calendar counts at once. One that you type counts when you press Enter or leave the field. Either is one step to undo.
+A first week that you pick from its calendar counts at once. One that you type counts when you press Enter or leave the field. Either is one step to undo. A click that comes straight after an entry saves the entry first, and then does what it would have done after Tab.
 
 If another ranch takes the place of yours while a form is open, that form changes nothing, and says why. A date gives its year only if it's both after the season's last week and in a later year than its first.
 
@@ -89,6 +89,7 @@ Two rules about the page itself are proved in part.
 - That saving a move's form keeps what another tab did meanwhile, apart from what you changed in the form.
 - That nothing but a sideways drag of its dot, or the keys, shifts a move along its lane, and that a double click on a form's button acts once. Touch is emulated.
 - That a first week counts once it's picked, and that no date that typing passes through is saved. The tests pick with the keys, in Chromium's calendar.
+- That a click or a tap straight after an entry does what it would after Tab.
 - That each chart's labels stay inside it and clear of one another, in windows 360 and 1,280 pixels wide.
 - That the page hands the model your ranch and plan, and all that it draws, saves and undoes, including the figures for "One more week". The page tests mostly use a small ranch whose figures were worked out by hand, in site/src/model/small_ranch.tests.
 

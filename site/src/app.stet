@@ -43,7 +43,7 @@ view Page() {
     }
   }
 
-  <div on.keydown={press(event)} on.mousedown={presses.press(event)}>
+  <div on.keydown={press(event)} on.mousedown={presses.press(event)} on.mouseup={presses.release()}>
     <Masthead/>
     <main>
       <div class="answer">

@@ -1,6 +1,6 @@
 // What a mouse or a finger does to the sample's plan, and what it leaves alone.
 import test_tabs { BrowserTab, css, open_tab }
-import ./helpers { open_on_touch_screen }
+import ./helpers { focused, open_on_touch_screen }
 
 with test_tabs
 
@@ -167,9 +167,8 @@ test "a swipe up on the months or a chart leaves the cursor, and one along them 
 }
 
 // All that a press can have changed.
-fn outcome(tab: BrowserTab) -> (List<Text>, Int, List<Text>) {
-  focused = tab.texts(css(":focus")).map(_ => tab.name_of(css(":focus")))
-  (tab.texts(css(".lane .band-title, .lane .tag")), tab.count(css("dialog")), focused)
+fn outcome(tab: BrowserTab) -> (List<Text>, Int, Text?) {
+  (tab.texts(css(".lane .band-title, .lane .tag")), tab.count(css("dialog")), focused(tab))
 }
 
 test "a double click on a form's button does what one click does, whatever is behind it" {

@@ -55,6 +55,10 @@ pub fn enter(tab: BrowserTab, field: Str, text: Str) {
   tab.press("enter")
 }
 
+pub fn focused(tab: BrowserTab) -> Text? {
+  if tab.count(css(":focus")) > 0 { tab.name_of(css(":focus")) } else { none }
+}
+
 pub fn saved_in(tab: BrowserTab) -> Saved {
   saved = json.try_decode<Saved>(tab.stored(:local, storage_key) else "")
   saved?.contents() else panic("nothing is saved")

@@ -1,7 +1,14 @@
 // Keeps a click to what it was aimed at, when the page changes under the pointer.
+import browser
 import page
 
+// The button that opens a date's calendar is within this many pixels of the field's end.
+const calendar_button_width = 26.0
+
 var began_in_form = false
+
+// The control that's being pressed, and takes the focus once it's let go.
+var awaiting_focus: HTMLElement? = none
 
 // Whether this is the second half of a double click, whose first half closed a form.
 pub fn is_left_over(press: PointerEvent) -> Bool {
@@ -13,4 +20,24 @@ pub fn press(event: PointerEvent) {
 
   // Stet drops such a click, but its press would still take the focus or move a slider.
   if is_left_over(event) { event.prevent_default() }
+
+  // A field is saved as it loses the focus, and the new answer could push the control out from
+  // under the pointer. So the field keeps the focus until the click has found its target.
+  is_entering = event.button == 0 and page.exists("#assumptions input:focus")
+  @awaiting_focus = if is_entering { control_that_needs_a_click(event) } else { none }
+  if @awaiting_focus is not none { event.prevent_default() }
+}
+
+// This comes just before the click, which then acts on what was entered.
+pub fn release() {
+  if @awaiting_focus.take() is some(control) { control.focus(prevent_scroll: true) }
+}
+
+// A field needs only the press, which puts its caret in place.
+fn control_that_needs_a_click(press: PointerEvent) -> HTMLElement? {
+  target = try browser.event_of(press.handle)?.target?.as<Element>()
+  control = try target.closest("button, input, label")?.as<HTMLElement>()
+  is_on_calendar = control.matches("[type=date]")
+    and press.client_x >= control.get_bounding_client_rect().right - calendar_button_width
+  if control.matches("input") and not is_on_calendar { none } else { control }
 }

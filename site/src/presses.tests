@@ -1,5 +1,5 @@
 import test_tabs { BrowserTab, css, open_blank_tab, open_tab, role }
-import ./helpers { enter, saved_in }
+import ./helpers { enter, focused, saved_in }
 import ./store { Saved }
 
 with test_tabs
@@ -34,11 +34,11 @@ test "the first click after typing 136 cows saves them, and does its own job too
   expect (tab.texts(css("dialog h2")).join(""), tab.texts(css(".lane .tag"))[3]) == (forms, date)
 }
 
-fn outcome(tab: BrowserTab) -> (Saved, List<Text>, List<Text>, Int) {
+fn outcome(tab: BrowserTab) -> (Saved, List<Text>, Text?, Int) {
   (
     saved_in(tab),
     tab.texts(css(".verdict, dialog, [role=listbox], [aria-selected=true], [aria-pressed=true]")),
-    tab.texts(css(":focus")).map(_ => tab.name_of(css(":focus"))),
+    focused(tab),
     tab.count(css("input:open")),
   )
 }
@@ -59,7 +59,7 @@ test "a click or a tap after any entry does just what it does if Tab is pressed 
     ("Ranch name", "Lazy J", "First week"),
   )
   by_finger = each(false, true)
-  var outcomes = List<(Saved, List<Text>, List<Text>, Int)>()
+  var outcomes = List<(Saved, List<Text>, Text?, Int)>()
   for presses_tab in [false, true] {
     tab = open_blank_tab(browser: "{presses_tab}")
     tab.resize(1366, 768)
@@ -68,9 +68,14 @@ test "a click or a tap after any entry does just what it does if Tab is pressed 
     tab.type(field, text)
     if presses_tab { tab.press("tab") }
 
-    // Once the entry is saved, "Move it" has another date or has gone.
+    // Once the entry is saved, "Move it" has another date. If it has gone, there's nothing to
+    // press.
     target = if control == "Move it to Aug 2" { css(".standing button") } else { control }
-    if tab.is_visible(target) { click_in_place(tab, target, by_finger: by_finger) }
+    click_in_place(
+      tab,
+      if tab.is_visible(target) { target } else { css("h1") },
+      by_finger: by_finger,
+    )
     outcomes.push(outcome(tab))
     tab.close()
   }
