@@ -165,6 +165,23 @@ test "saving a form keeps the week that another tab gave its move" {
   expect saved_in(tab).moves[1] == Move { id: 2, week: 1, decision: :sell(:cows, 5) }
 }
 
+test "saving a sale's form keeps the class or the head that another tab gave it" {
+  set_time_limit(120s)
+  (theirs, mine, name) = each(
+    (("Head to sell", "40"), ("Class", "Cows"), "Sell 40 cows"),
+    (("Class", "Cows"), ("Head to sell", "50"), "Sell 50 cows"),
+    (("Head to sell", "40"), ("Head to sell", "50"), "Sell 50 older cows"),
+  )
+  (tab, other) = (open_tab("/"), open_tab("/"))
+  for opened in [tab, other] { opened.click("Change: Sell 70 older cows") }
+  for (opened, (field, text)) in [(other, theirs), (tab, mine)] {
+    opened.type(field, text)
+    opened.click("Save")
+  }
+
+  expect tab.texts(css("[data-move='4'] .band-title")) == [name]
+}
+
 test "a new move isn't weighed because a removed one was" {
   tab = open_ranch(cow_sales)
   tab.click("Decision to weigh")
