@@ -23,6 +23,21 @@ pub fn Move.tons_to_buy(self) -> Amount {
 
 // Takes just what an edit changed, since the rest may have been changed elsewhere meanwhile.
 pub fn Move.apply_edit(edit self, before: Move, after: Move) {
+  claim @id == old @id
+  claim @week == if after.week == before.week { old @week } else { after.week }
+  claim @only_if_dry
+    == if after.only_if_dry == before.only_if_dry { old @only_if_dry } else { after.only_if_dry }
+
+  // A sale's form has two more fields. How much hay to buy is one choice, whether ticked or typed.
+  claim match (old @decision, before.decision, after.decision) {
+    (:sell(class, head), :sell(class_before, head_before), :sell(class_after, head_after)) =>
+      @decision is :sell(saved_class, saved_head)
+        and saved_class == (if class_after == class_before { class } else { class_after })
+        and saved_head == (if head_after == head_before { head } else { head_after })
+    else => @decision
+      == if after.decision == before.decision { old @decision } else { after.decision }
+  }
+
   if after.week != before.week { @week = after.week }
   if after.decision != before.decision { @decision = after.decision }
   if after.only_if_dry != before.only_if_dry { @only_if_dry = after.only_if_dry }
