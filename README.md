@@ -22,7 +22,7 @@ A lane changes its move's week only when you drag its dot sideways, or use the k
 
 A first week that you pick from its calendar counts at once. One that you type counts when you press Enter or leave the field. Either is one step to undo. A click that comes straight after an entry saves the entry first, and then does what it would have done after Tab.
 
-If another ranch takes the place of yours while a form is open, that form changes nothing, and says why. A date gives its year only if it's both after the season's last week and in a later year than its first.
+A move's form saves only the fields that you changed in it. If another tab changed the same field, the later save stands. The tons and "Buy just enough" count as one field, since a move can't have both. If another ranch takes the place of yours while a form is open, that form changes nothing, and says why. A date gives its year only if it's both after the season's last week and in a later year than its first.
 
 ## How the model works
 
@@ -75,9 +75,10 @@ These hold for every ranch and plan that the model finishes running. They're abo
 - **A season's result is the sum that's described above,** with each line rounded to the dollar, and the calves and yearlings valued at their weight when the season ends. Before rounding, the season's four cash lines come to the closing cash, and each cow and bull that was sold is bought back once, at that future's price.
 - **The warning about your plan** counts the weeks until turnout, and starts with the future that's furthest short. For each future that it names, it gives the first week in which the hay and the spare grass that can be grazed aren't enough, and the unfed days. No future runs short sooner than it says or goes unfed for longer, and if there's no warning, none runs short.
 
-Two rules about the page itself are proved in part.
+Three rules about the page itself are proved in part.
 
 - **A file or the sample replaces your ranch only after you've said yes.** It's proved that the code for replacing it runs only after a yes, or after a check finds just the untouched sample. That check is only tested. A saved ranch that can't be read counts as the sample, so you aren't asked.
+- **A move's form saves only the fields that you changed in it.** It's proved that an edit gives those fields your values, and leaves the move's others as they are by then. That the form hands over what it opened with and what you entered, for the right move, is only tested. If another tab has removed the move, saving adds it again.
 - **A form that's left open doesn't change a ranch that has replaced its own.** It's proved that a move's form, and the question before your ranch is replaced, act only after a check has passed. That the check tells their ranch from the next is only tested.
 
 ## What's only tested
@@ -86,7 +87,6 @@ Two rules about the page itself are proved in part.
 - Which decision is weighed, which moves it covers, and what each lane of the calendar says became of its move, including which of two in a week buys enough hay.
 - That the model finishes with no overflow. It's tried on generated ranches, and on 100 pastures with the largest numbers that the fields take.
 - That a ranch that was saved before the page had a winter opens with the same figures, from the browser or a file.
-- That saving a move's form keeps what another tab did meanwhile, apart from what you changed in the form.
 - That nothing but a sideways drag of its dot, or the keys, shifts a move along its lane, and that a double click on a form's button acts once. Touch is emulated.
 - That a first week counts once it's picked, and that no date that typing passes through is saved. The tests pick with the keys, in Chromium's calendar.
 - That a click or a tap straight after an entry does what it would after Tab.

@@ -39,8 +39,15 @@ pub fn Move.apply_edit(edit self, before: Move, after: Move) {
   }
 
   if after.week != before.week { @week = after.week }
-  if after.decision != before.decision { @decision = after.decision }
   if after.only_if_dry != before.only_if_dry { @only_if_dry = after.only_if_dry }
+  if edit @decision is :sell(class, head)
+      and before.decision is :sell(class_before, head_before)
+      and after.decision is :sell(class_after, head_after) {
+    if class_after != class_before { class = class_after }
+    if head_after != head_before { head = head_after }
+  } else if after.decision != before.decision {
+    @decision = after.decision
+  }
 }
 
 pub type Count = Int where it >= 0
