@@ -33,11 +33,12 @@ pub fn release() {
   if @awaiting_focus.take() is some(control) { control.focus(prevent_scroll: true) }
 }
 
-// A field needs only the press, which puts its caret in place.
+// A field needs only the press, which puts its caret in place. The entry's own label would just
+// hand the focus back, and leave the entry unsaved.
 fn control_that_needs_a_click(press: PointerEvent) -> HTMLElement? {
   target = try browser.event_of(press.handle)?.target?.as<Element>()
   control = try target.closest("button, input, label")?.as<HTMLElement>()
   is_on_calendar = control.matches("[type=date]")
     and press.client_x >= control.get_bounding_client_rect().right - calendar_button_width
-  if control.matches("input") and not is_on_calendar { none } else { control }
+  if control.matches("input, label:focus-within") and not is_on_calendar { none } else { control }
 }

@@ -94,3 +94,12 @@ test "a press that slides off its button saves the entry, and does nothing else"
   tab.pointer_up()
   expect saved_in(tab).ranch.herd.cows.head == 136 and saved_in(tab).moves[3].week == 20
 }
+
+test "a click on a field's own label saves what was typed in it" {
+  set_time_limit(120s)
+  tab = open_tab("/")
+  enter(tab, "Cash at the start", "1")
+  tab.type("Usual weaning after", "20")
+  click_in_place(tab, css("label span", text: "Usual weaning after"))
+  expect saved_in(tab).ranch.weaning.usual_after == 20
+}
