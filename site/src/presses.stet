@@ -30,7 +30,8 @@ pub fn press(event: PointerEvent) {
 
 // This comes just before the click, which then acts on what was entered.
 pub fn release() {
-  if @awaiting_focus.take() is some(control) { control.focus(prevent_scroll: true) }
+  control = @awaiting_focus.take() else return
+  control.focus(focus_visible: not control.matches("button"), prevent_scroll: true)
 }
 
 // A field needs only the press, which puts its caret in place. The entry's own label would just

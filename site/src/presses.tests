@@ -103,3 +103,11 @@ test "a click on a field's own label saves what was typed in it" {
   click_in_place(tab, css("label span", text: "Usual weaning after"))
   expect saved_in(tab).ranch.weaning.usual_after == 20
 }
+
+test "a button that's clicked after an entry doesn't look as if the keyboard had reached it" {
+  set_time_limit(120s)
+  tab = open_tab("/")
+  tab.type("Cows: head", "136")
+  click_in_place(tab, "Pastures: Rain soon")
+  expect tab.is_focused("Pastures: Rain soon") and tab.count(css(":focus-visible")) == 0
+}
