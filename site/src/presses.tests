@@ -1,5 +1,5 @@
 import test_tabs { BrowserTab, css, open_blank_tab, open_tab, role }
-import ./helpers { enter, focused, saved_in }
+import ./helpers { enter, focused, open_on_touch_screen, saved_in }
 import ./store { Saved }
 
 with test_tabs
@@ -110,4 +110,61 @@ test "a button that's clicked after an entry doesn't look as if the keyboard had
   tab.type("Cows: head", "136")
   click_in_place(tab, "Pastures: Rain soon")
   expect tab.is_focused("Pastures: Rain soon") and tab.count(css(":focus-visible")) == 0
+}
+
+fn messages(tab: BrowserTab) -> List<Text> { tab.texts(css("#notices span, .toast")) }
+
+const not_whole_tons =
+  "Hay in the stack: Please enter a valid value. The two nearest valid values are 12 and 13."
+
+fn type_hay(tons: Str) -> BrowserTab {
+  tab = open_tab("/")
+  tab.resize(1366, 768)
+  tab.click(role(:tab, "Grass"))
+  tab.type("Hay in the stack", tons)
+  tab
+}
+
+test "a click on \"Move it\" says why 12.5 tons are refused, or counts 12, and moves the sale" {
+  set_time_limit(120s)
+  (typed, said, counted, date) =
+    each(("12.5", not_whole_tons, 40, "Aug 2"), ("12", "", 12, "Jul 5"))
+  tab = type_hay(typed)
+  click_in_place(tab, "Move it to Aug 2")
+  expect messages(tab).join("") == said and tab.value("Hay in the stack") == "{counted}"
+  expect saved_in(tab).ranch.hay_tons == counted and tab.texts(css(".lane .tag"))[3] == date
+}
+
+test "a click on another field's label says why 12.5 tons are refused, and puts back the 40" {
+  set_time_limit(120s)
+  tab = type_hay("12.5")
+  click_in_place(tab, css("label span", text: "Reserve to leave standing"))
+  expect messages(tab) == [not_whole_tons] and tab.value("Hay in the stack") == "40"
+  expect tab.is_focused("Reserve to leave standing") and tab.is_disabled("Undo")
+}
+
+test "a click that opens a form or a topic says why a season of 45 weeks is refused" {
+  set_time_limit(120s)
+  tab = open_tab("/")
+  tab.type("Season length", "45")
+  if each(true, false) {
+    click_in_place(tab, "Add a move: Buy hay")
+    expect tab.texts(css("dialog h2")) == ["Buy hay"] and tab.value(css("[max='44']")) == "30"
+  } else {
+    click_in_place(tab, role(:tab, "Grass"))
+    expect tab.is_visible("Hay in the stack")
+  }
+
+  expect messages(tab) == ["Season length: Value must be less than or equal to 44."]
+}
+
+test "a tap on a topic says why a gain of 2.25 is refused" {
+  set_time_limit(120s)
+  tab = open_on_touch_screen(390, 800)
+  tab.type("Calves: gain", "2.25")
+  tab.tap(role(:tab, "Grass"))
+  expect messages(tab)
+    == ["Calves: gain: Please enter a valid value. The two nearest valid values are 2.2 and 2.3."]
+  tab.tap(role(:tab, "Herd"))
+  expect tab.value("Calves: gain") == "1.8"
 }
