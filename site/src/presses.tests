@@ -34,9 +34,12 @@ test "the first click after typing 136 cows saves them, and does its own job too
   expect (tab.texts(css("dialog h2")).join(""), tab.texts(css(".lane .tag"))[3]) == (forms, date)
 }
 
-fn outcome(tab: BrowserTab) -> (Saved, List<Text>, Text?, Int) {
+fn messages(tab: BrowserTab) -> List<Text> { tab.texts(css("#notices span, .toast")) }
+
+fn outcome(tab: BrowserTab) -> (Saved, List<Text>, List<Text>, Text?, Int) {
   (
     saved_in(tab),
+    messages(tab),
     tab.texts(css(".verdict, dialog, [role=listbox], [aria-selected=true], [aria-pressed=true]")),
     focused(tab),
     tab.count(css("input:open")),
@@ -46,7 +49,7 @@ fn outcome(tab: BrowserTab) -> (Saved, List<Text>, Text?, Int) {
 test "a click or a tap after any entry does just what it does if Tab is pressed first" {
   set_time_limit(240s)
 
-  // Each entry moves its control, removes it, or changes what it does.
+  // Each entry moves its control, removes it, changes what it does, or is refused.
   (field, text, control) = each(
     ("Cows: head", "136", "Add a move: Sell cattle"),
     ("Cows: head", "136", "Change: Buy 60 tons of hay"),
@@ -57,9 +60,12 @@ test "a click or a tap after any entry does just what it does if Tab is pressed 
     ("Calves: head", "210", css("label span", text: "Usual weaning after")),
     ("Ranch name", "Lazy J", role(:tab, "Grass")),
     ("Ranch name", "Lazy J", "First week"),
+    ("Cows: head", "1.5", "Move it to Aug 2"),
+    ("Calves: gain", "2.20", "Undo"),
+    ("First week", "0027-05-03", role(:tab, "Grass")),
   )
   by_finger = each(false, true)
-  var outcomes = List<(Saved, List<Text>, Text?, Int)>()
+  var outcomes = List<(Saved, List<Text>, List<Text>, Text?, Int)>()
   for presses_tab in [false, true] {
     tab = open_blank_tab(browser: "{presses_tab}")
     tab.resize(1366, 768)
@@ -111,8 +117,6 @@ test "a button that's clicked after an entry doesn't look as if the keyboard had
   click_in_place(tab, "Pastures: Rain soon")
   expect tab.is_focused("Pastures: Rain soon") and tab.count(css(":focus-visible")) == 0
 }
-
-fn messages(tab: BrowserTab) -> List<Text> { tab.texts(css("#notices span, .toast")) }
 
 const not_whole_tons =
   "Hay in the stack: Please enter a valid value. The two nearest valid values are 12 and 13."
@@ -167,4 +171,66 @@ test "a tap on a topic says why a gain of 2.25 is refused" {
     == ["Calves: gain: Please enter a valid value. The two nearest valid values are 2.2 and 2.3."]
   tab.tap(role(:tab, "Herd"))
   expect tab.value("Calves: gain") == "1.8"
+}
+
+// A target is clicked or tapped, and any other way is named.
+fn leave_by(tab: BrowserTab, way: Str, by_finger: Bool) {
+  match way {
+    "tab" | "shift+tab" => tab.press(way)
+    "enter, and then a click" => {
+      tab.press("enter")
+      click_in_place(tab, "Add a move: Buy hay", by_finger: by_finger)
+    }
+    "a press that slides off" => {
+      tab.point_at("Add a move: Buy hay", 20.0, 10.0)
+      tab.pointer_down()
+      tab.point_at(css("h1"), 50.0, 10.0)
+      tab.pointer_up()
+    }
+    target => click_in_place(tab, target, by_finger: by_finger)
+  }
+}
+
+test "however a refused number is left, it's put back, and the reason is given once" {
+  set_time_limit(240s)
+
+  // The browser refuses the first three, and only Stet the fourth. A blank needs no reason.
+  entries = [
+    ("45", "Season length: Value must be less than or equal to 44."),
+    (
+      "9.5",
+      "Season length: Please enter a valid value. The two nearest valid values are 9 and 10.",
+    ),
+    ("1e", "Season length: Please enter a number."),
+    ("12.0", "Season length: This isn't valid."),
+    ("", ""),
+  ]
+  way = each(
+    "tab",
+    "shift+tab",
+    "enter, and then a click",
+    "a press that slides off",
+    "Add a move: Buy hay",
+    "Ranch file",
+    "Decision to weigh",
+    "Undo",
+    "Cows: head",
+    css("h1"),
+    css("label span", text: "Season length"),
+    css("label span", text: "Cash at the start"),
+    role(:tab, "Herd"),
+    role(:tab, "Grass"),
+  )
+  by_finger = each(false, true)
+  tab = open_tab("/")
+  for (typed, reason) in entries {
+    tab.type("Season length", typed)
+    leave_by(tab, way, by_finger)
+    expect messages(tab).join(" ") == reason
+    if way == role(:tab, "Grass") { tab.click(role(:tab, "Herd")) }
+    expect tab.value(css("[max='44']")) == "30" and tab.stored_keys(:local).is_empty()
+
+    // This closes any form or menu that the click opened.
+    tab.press("escape")
+  }
 }
