@@ -22,6 +22,8 @@ A lane changes its move's week only when you drag its dot sideways, or use the k
 
 A first week that you pick from its calendar counts at once. One that you type counts when you press Enter or leave the field. Either is one step to undo. A click that comes straight after an entry saves the entry first, and then does what it would have done after Tab.
 
+A number that's refused is put back however you leave its field, and the page says why, once. A blank is put back with no message.
+
 A move's form saves only the fields that you changed in it. If another tab changed the same field, the later save stands. The tons and "Buy just enough" count as one field, since a move can't have both. If another ranch takes the place of yours while a form is open, that form changes nothing, and says why. A date gives its year only if it's both after the season's last week and in a later year than its first.
 
 ## How the model works
@@ -89,7 +91,8 @@ Three rules about the page itself are proved in part.
 - That a ranch that was saved before the page had a winter opens with the same figures, from the browser or a file.
 - That nothing but a sideways drag of its dot, or the keys, shifts a move along its lane, and that a double click on a form's button acts once. Touch is emulated.
 - That a first week counts once it's picked, and that no date that typing passes through is saved. The tests pick with the keys, in Chromium's calendar.
-- That a click or a tap straight after an entry does what it would after Tab.
+- That a click or a tap straight after an entry, good or bad, does what it would after Tab.
+- That a refused number is put back with its reason, however its field is left.
 - That each chart's labels stay inside it and clear of one another, in windows 360 and 1,280 pixels wide.
 - That the page hands the model your ranch and plan, and all that it draws, saves and undoes, including the figures for "One more week". The page tests mostly use a small ranch whose figures were worked out by hand, in site/src/model/small_ranch.tests.
 

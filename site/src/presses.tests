@@ -213,7 +213,7 @@ test "however a refused number is left, it's put back, and the reason is given o
     "Add a move: Buy hay",
     "Ranch file",
     "Decision to weigh",
-    "Undo",
+    css("#waiting .plot"),
     "Cows: head",
     css("h1"),
     css("label span", text: "Season length"),
@@ -230,7 +230,8 @@ test "however a refused number is left, it's put back, and the reason is given o
     if way == role(:tab, "Grass") { tab.click(role(:tab, "Herd")) }
     expect tab.value(css("[max='44']")) == "30" and tab.stored_keys(:local).is_empty()
 
-    // This closes any form or menu that the click opened.
+    // The click may have opened a form or a menu. A message stays if its topic has been left.
     tab.press("escape")
+    if tab.is_visible("Dismiss") { tab.click("Dismiss") }
   }
 }

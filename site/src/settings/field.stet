@@ -1,4 +1,5 @@
 // The fields that assumptions are entered in.
+import browser
 
 // A number's type keeps a bad entry out of the ranch. These repeat the types' ranges for the
 // browser, which can then say what's wrong, and step a field with the arrow keys.
@@ -24,8 +25,16 @@ pub view NumberBox(label: Str, limits: Limits, ...input) {
     min={limits.least}
     max={limits.most}
     step={limits.step}
+    on.blur={await report_leaving(event)}
     ...
   />
+}
+
+// Stet puts back a refused number and says why at a focusout, but passes over one that the page's
+// own code caused, as presses.stet does. An awaited event comes from outside that code.
+fn report_leaving(blur: BasicEvent) {
+  field = browser.event_of(blur.handle)?.target else return
+  _ = await field.dispatch_event(FocusEvent("focusout", bubbles: true))
 }
 
 pub view Field(label: Str, unit: Str, limits: Limits, ...NumberBox) {
