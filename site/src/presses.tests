@@ -235,3 +235,13 @@ test "however a refused number is left, it's put back, and the reason is given o
     if tab.is_visible("Dismiss") { tab.click("Dismiss") }
   }
 }
+
+test "a refused first week is put back with one message, after a key or a click" {
+  set_time_limit(120s)
+  typed = each("0027-05-03", "3027-05-03", "202777-05-03")
+  tab = open_tab("/")
+  tab.type("First week", typed)
+  leave_by(tab, each("enter, and then a click", css("h1"), role(:tab, "Herd")), false)
+  expect messages(tab) == ["The first week needs a whole date, with a year from 1900 to 2999. ×"]
+  expect tab.value("First week") == "2027-04-19"
+}

@@ -125,18 +125,21 @@ const open_calendar = "[type=date]:is(:open)"
 // A date that's picked is saved at once. One that's being typed passes through years such as 0002,
 // so it's only saved on Enter or on leaving.
 view StartField() {
-  var typed: time.Date? = store.ranch.start
+  live saved = "{store.ranch.start}"
+
+  // If this were a date, Stet would add a message of its own, for some ways of leaving the field.
+  var typed = "{store.ranch.start}"
   var is_typing = false
 
   task follow_the_ranch {
-    restart on store.ranch.start
+    restart on @saved
 
-    @typed = store.ranch.start
+    @typed = @saved
   }
 
   // Picking the date that has just been typed sends no event at all.
   task save_as_calendar_closes {
-    run while @typed != store.ranch.start
+    run while @typed != @saved
 
     loop {
       was_open = page.exists(open_calendar)
@@ -147,7 +150,7 @@ view StartField() {
 
   // Returns false if there's no date that can be saved.
   fn save() -> Bool {
-    start = StartDate.of(@typed else return false) else return false
+    start = StartDate.of(time.Date.parse(@typed) else return false) else return false
     change_ranch(it => it.start = start)
     true
   }
@@ -160,7 +163,7 @@ view StartField() {
       )
     }
 
-    @typed = store.ranch.start
+    @typed = @saved
     @is_typing = false
   }
 
