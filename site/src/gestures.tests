@@ -1,6 +1,6 @@
 // What a mouse or a finger does to the sample's plan, and what it leaves alone.
-import test_tabs { BrowserTab, css, open_tab }
-import ./helpers { focused, open_on_touch_screen }
+import test_tabs { BrowserTab, css, open_tab, role }
+import ./helpers { focused, open_on_touch_screen, saved_in }
 
 with test_tabs
 
@@ -192,4 +192,14 @@ test "a double click on a form's button does what one click does, whatever is be
     twice.double_click(button)
     expect outcome(twice) == outcome(once)
   }
+}
+
+test "12 tons that were typed count once a finger drags the sale's dot" {
+  set_time_limit(120s)
+  tab = open_on_touch_screen(1366, 1024)
+  tab.click(role(:tab, "Grass"))
+  tab.type("Hay in the stack", "12")
+  swipe(tab, sale_line, x_of(tab, 20), x_of(tab, 15) - x_of(tab, 20), 0.0)
+  expect dates(tab)[3] == "Aug 2" and saved_in(tab).ranch.hay_tons == 12
+  expect tab.has_text(css("#standing"), "the herd goes unfed")
 }
