@@ -1,6 +1,7 @@
 // What a mouse or a finger does to the sample's plan, and what it leaves alone.
 import test_tabs { BrowserTab, css, open_tab, role }
-import ./helpers { focused, open_on_touch_screen, saved_in }
+import ./helpers { focused, messages, open_on_touch_screen, saved_in }
+import ./store { first_visit }
 
 with test_tabs
 
@@ -202,4 +203,28 @@ test "12 tons that were typed count once a finger drags the sale's dot" {
   swipe(tab, sale_line, x_of(tab, 20), x_of(tab, 15) - x_of(tab, 20), 0.0)
   expect dates(tab)[3] == "Aug 2" and saved_in(tab).ranch.hay_tons == 12
   expect tab.has_text(css("#standing"), "the herd goes unfed")
+}
+
+test "any drag that changes the plan or the ranch first counts an entry, or says why it can't" {
+  set_time_limit(120s)
+  (typed, counted, reasons) = each(("12", 12, 0), ("12.5", 40, 1))
+  (handle, right, down) =
+    each((css("[data-move='4'] .dot-handle"), -90.0, 0.0), ("Move Creek Bottom", 0.0, 130.0))
+  tab = open_on_touch_screen(1366, 1024)
+  tab.click(role(:tab, "Grass"))
+  tab.type("Hay in the stack", typed)
+  if each(true, false) {
+    swipe(tab, handle, 8.0, right, down)
+  } else {
+    drag(tab, handle, 8.0, right, down)
+  }
+
+  var entered = first_visit
+  entered.ranch.hay_tons = counted
+  expect saved_in(tab) != entered and saved_in(tab).ranch.hay_tons == counted
+  expect tab.value("Hay in the stack") == "{counted}" and messages(tab).size == reasons
+
+  // The drag is one step, which comes after the entry's.
+  tab.click("Undo")
+  expect saved_in(tab) == entered
 }

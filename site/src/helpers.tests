@@ -59,6 +59,8 @@ pub fn focused(tab: BrowserTab) -> Text? {
   if tab.count(css(":focus")) > 0 { tab.name_of(css(":focus")) } else { none }
 }
 
+pub fn messages(tab: BrowserTab) -> List<Text> { tab.texts(css("#notices span, .toast")) }
+
 pub fn saved_in(tab: BrowserTab) -> Saved {
   saved = json.try_decode<Saved>(tab.stored(:local, storage_key) else "")
   saved?.contents() else panic("nothing is saved")

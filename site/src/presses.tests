@@ -1,5 +1,5 @@
 import test_tabs { BrowserTab, css, open_blank_tab, open_tab, role }
-import ./helpers { enter, focused, open_on_touch_screen, saved_in }
+import ./helpers { enter, focused, messages, open_on_touch_screen, saved_in }
 import ./store { Saved }
 
 with test_tabs
@@ -33,8 +33,6 @@ test "the first click after typing 136 cows saves them, and does its own job too
   expect saved_in(tab).ranch.herd.cows.head == 136
   expect (tab.texts(css("dialog h2")).join(""), tab.texts(css(".lane .tag"))[3]) == (forms, date)
 }
-
-fn messages(tab: BrowserTab) -> List<Text> { tab.texts(css("#notices span, .toast")) }
 
 fn outcome(tab: BrowserTab) -> (Saved, List<Text>, List<Text>, Text?, Int) {
   (
