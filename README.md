@@ -22,7 +22,7 @@ A lane changes its move's week only when you drag its dot sideways, or use the k
 
 A first week that you pick from its calendar counts at once. One that you type counts when you press Enter or leave the field. Either is one step to undo. A click that comes straight after an entry saves the entry first, and then does what it would have done after Tab.
 
-A number or a first week that's refused is put back however you leave its field, and the page says why, once. A number that's left blank is put back with no message.
+A number or a first week that's refused is put back however you leave its field, and the page says why, once. A number that's left blank is put back with no message. Dragging a dot or a pasture leaves the field too, even with a finger. Scrolling, or pointing along a chart, doesn't.
 
 A move's form saves only the fields that you changed in it. If another tab changed the same field, the later save stands. The tons and "Buy just enough" count as one field, since a move can't have both. If another ranch takes the place of yours while a form is open, that form changes nothing, and says why. A date gives its year only if it's both after the season's last week and in a later year than its first.
 

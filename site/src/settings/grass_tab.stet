@@ -3,6 +3,7 @@ import icons { Icon }
 import extra/sortable { Sortable }
 import ../model/ids { unused_id }
 import ../model/ranch { Pasture }
+import ../presses
 import ../store { change_ranch }
 import ./field { Field, Group, NumberBox }
 
@@ -50,7 +51,10 @@ pub view GrassTab() {
       label="Pastures"
       by_handle_only
       class="pastures"
-      on.move={change_ranch(it => value.apply(edit it.pastures, pasture => pasture.id))}
+      on.move={
+        await presses.leave_field()
+        change_ranch(it => value.apply(edit it.pastures, pasture => pasture.id))
+      }
     >
       view row(pasture) { <PastureFields pasture={pasture}/> }
     </Sortable>

@@ -15,12 +15,15 @@ pub view DotHandle(week: Int, slider_id: Str, on.slide: Int) {
     if pointer.id != held.press.id { return }
     held.is_dragging = held.is_dragging or has_gone_sideways(held.press, pointer)
     if not held.is_dragging { return }
+    pointer.stop_propagation()
 
     // The handle is one week wide.
-    weeks = (pointer.client_x - held.press.client_x) / pointer.width
-    reached = (F64(held.week) + weeks).round().to_int_clamped(0, store.ranch.weeks - 1)
-    if reached != week { on.slide(reached) }
-    pointer.stop_propagation()
+    position = F64(held.week) + (pointer.client_x - held.press.client_x) / pointer.width
+
+    // A finger's drag doesn't take the focus, as the mouse's press does.
+    await presses.leave_field()
+    reached = position.round().to_int_clamped(0, store.ranch.weeks - 1)
+    if reached != week { await on.slide(reached) }
   }
 
   // A context menu can swallow the release, so losing the pointer counts too.
@@ -42,7 +45,7 @@ pub view DotHandle(week: Int, slider_id: Str, on.slide: Int) {
     class="dot-handle"
     on.pointerdown={if event.button == 0 { @hold = Hold { press: event, week } }}
     on.mousedown={if presses.is_left_over(event) { @hold = none }}
-    on.pointermove={follow(event)}
+    on.pointermove={await follow(event)}
     on.pointerup={let_go(event)}
     on.pointercancel={give_up()}
     on.lostpointercapture={let_go(event)}
