@@ -1,6 +1,6 @@
 import test_tabs { BrowserTab, css, open_tab, role }
 import time
-import ../helpers { enter, open_ranch, saved_in }
+import ../helpers { enter, open_on_touch_screen, open_ranch, saved_in }
 import ../model/future { ByFuture }
 import ../model/plan { Move }
 import ../model/ranch { Market, Stock, Trend }
@@ -105,6 +105,35 @@ test "leaving the page does just what leaving the field does" {
   later = open_tab("/")
   later.click(role(:tab, topic))
   expect later.value(field) == kept
+}
+
+const headline = css(".verdict h2")
+
+fn is_in_view(tab: BrowserTab, target: Str) -> Bool { 0.0 <= tab.bounding_box(target).y < 800.0 }
+
+test "a reload or the Back button comes back to the headline or the table that she was reading" {
+  set_time_limit(120s)
+  tab = open_on_touch_screen(each(390, 1200), 800)
+  tab.reload()
+  expect is_in_view(tab, headline)
+  tab.visit("/?elsewhere")
+  tab.back()
+  expect is_in_view(tab, headline)
+
+  feed = css("h2", text: "Feed, week by week")
+  tab.hover(feed)
+  expect is_in_view(tab, feed) and not is_in_view(tab, headline)
+  tab.reload()
+  expect is_in_view(tab, feed)
+}
+
+test "136 cows that are still being typed on a phone are counted after a reload" {
+  set_time_limit(120s)
+  tab = open_on_touch_screen(390, 800)
+  tab.type("Cows: head", "136")
+  tab.reload()
+  expect tab.value("Cows: head") == "136"
+  expect tab.texts(headline) == ["You can wait until Jul 5 to sell 70 older cows."]
 }
 
 test "rain after 52 weeks gives its year" {
