@@ -127,6 +127,20 @@ test "a reload or the Back button comes back to the headline or the table that s
   expect is_in_view(tab, feed)
 }
 
+test "the page comes back just where it was, in any window, even in the middle of an entry" {
+  set_time_limit(120s)
+  tab = open_on_touch_screen(each(390, 820, 1366), 800)
+  if each(false, true) { tab.type("Cash at the start", "5") }
+  place = each(headline, css("#cash"), css("#feed-book h2"))
+  tab.hover(place)
+  was = tab.bounding_box(place).y
+  tab.reload()
+  expect tab.bounding_box(place).y == was
+  tab.visit("/?elsewhere")
+  tab.back()
+  expect tab.bounding_box(place).y == was
+}
+
 test "136 cows that are still being typed on a phone are counted after a reload" {
   set_time_limit(120s)
   tab = open_on_touch_screen(390, 800)
