@@ -24,6 +24,8 @@ A first week that you pick from its calendar counts at once. One that you type c
 
 A number or a first week that's refused is put back however you leave its field, and the page says why, once. A number that's left blank is put back with no message. Dragging a dot or a pasture leaves the field too, even with a finger. Scrolling, or pointing along a chart, doesn't.
 
+A reload or the Back button comes back to where you were reading. A number that you were still typing is saved as the page goes. If it's one that's refused, the reloaded page shows the old number, with no message.
+
 A move's form saves only the fields that you changed in it. If another tab changed the same field, the later save stands. The tons and "Buy just enough" count as one field, since a move can't have both. If another ranch takes the place of yours while a form is open, that form changes nothing, and says why. A date gives its year only if it's both after the season's last week and in a later year than its first.
 
 ## How the model works
@@ -93,6 +95,7 @@ Three rules about the page itself are proved in part.
 - That a first week counts once it's picked, and that no date that typing passes through is saved. The tests pick with the keys, in Chromium's calendar.
 - That a click or a tap straight after an entry, good or bad, does what it would after Tab.
 - That a refused number is put back with its reason, however its field is left.
+- That a reload or the Back button comes back to the same place, on a phone, a tablet and a laptop.
 - That each chart's labels stay inside it and clear of one another, in windows 360 and 1,280 pixels wide.
 - That the page hands the model your ranch and plan, and all that it draws, saves and undoes, including the figures for "One more week". The page tests mostly use a small ranch whose figures were worked out by hand, in site/src/model/small_ranch.tests.
 

@@ -1,5 +1,6 @@
 // The panel beside the charts, where every assumption can be seen and changed.
 import widgets/tabs
+import ../presses
 import ../store
 import ./feed_tab { FeedTab }
 import ./grass_tab { GrassTab }
@@ -24,7 +25,7 @@ pub view Assumptions() {
   task save_last_entry {
     loop {
       await Window.wait_for(["pagehide"])
-      Window.focus("assumptions")
+      await presses.leave_field()
     }
   }
 

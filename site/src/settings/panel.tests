@@ -129,16 +129,21 @@ test "a reload or the Back button comes back to the headline or the table that s
 
 test "the page comes back just where it was, in any window, even in the middle of an entry" {
   set_time_limit(120s)
-  tab = open_on_touch_screen(each(390, 820, 1366), 800)
+
+  // A test's touch screen, with its larger type, doesn't outlast the Back button.
+  tab = open_tab("/")
+  tab.resize(each(390, 820, 1366), 800)
   if each(false, true) { tab.type("Cash at the start", "5") }
-  place = each(headline, css("#cash"), css("#feed-book h2"))
+  place = each(headline, css("#cash h3"), css("#feed-book h2"))
   tab.hover(place)
   was = tab.bounding_box(place).y
+
+  // The browser can be a fraction of a pixel out.
   tab.reload()
-  expect tab.bounding_box(place).y == was
+  expect (tab.bounding_box(place).y - was).abs() < 1.0
   tab.visit("/?elsewhere")
   tab.back()
-  expect tab.bounding_box(place).y == was
+  expect (tab.bounding_box(place).y - was).abs() < 1.0
 }
 
 test "136 cows that are still being typed on a phone are counted after a reload" {
