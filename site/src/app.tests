@@ -6,12 +6,14 @@ import ./model/waiting { last_safe_week, try_every_week }
 
 with test_tabs
 
+const topics = ["Herd", "Grass", "Rain", "Prices", "Feed", "Winter"]
+
 test "nothing runs off the side of a phone or a laptop" {
   set_time_limit(120s)
   tab = open_tab("/")
   for width in [360, 1280] {
     tab.resize(width, 800)
-    for topic in ["Herd", "Grass", "Rain", "Prices", "Feed", "Winter"] {
+    for topic in topics {
       tab.click(role(:tab, topic))
       expect not tab.overflows_horizontally(css("html"))
     }
@@ -101,5 +103,16 @@ test "the winter's tables, and the word on an unsafe week, fit a phone and a lap
     for other in tab.bounding_boxes(css("#waiting :is(.plot, .band-title, dd)")) {
       expect not safety.overlaps(other)
     }
+  }
+}
+
+test "the panel beside the charts has nothing to scroll sideways" {
+  set_time_limit(120s)
+  (width, height) = each((1240, 800), (1366, 768), (1920, 950))
+  tab = open_tab("/")
+  tab.resize(width, height)
+  for topic in topics {
+    tab.click(role(:tab, topic))
+    expect not tab.overflows_horizontally(css("#assumptions"))
   }
 }
