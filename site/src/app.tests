@@ -1,4 +1,4 @@
-import test_tabs { css, open_tab, role }
+import test_tabs { BoundingBox, css, open_tab, role }
 import ./helpers { cow_sales, lane, largest_ranch, open_ranch, open_sample_with }
 import ./model/plan { Move }
 import ./model/ranch { Wintering }
@@ -115,4 +115,33 @@ test "the panel beside the charts has nothing to scroll sideways" {
     tab.click(role(:tab, topic))
     expect not tab.overflows_horizontally(css("#assumptions"))
   }
+}
+
+test "no part of any topic overflows, and each control has room for its focus ring" {
+  set_time_limit(120s)
+  tab = if each(true, false) { open_tab("/") } else { open_ranch([], ranch: largest_ranch(2)) }
+  tab.resize(each(360, 1239, 1240), 600)
+  for topic in topics {
+    tab.click(role(:tab, topic))
+    for part in ["#assumptions", "[role=tablist]", ".groups", ".class-table"] {
+      expect tab.count(css(part)) == 0 or not tab.overflows_horizontally(css(part))
+    }
+
+    // The panel clips what's in it only where it's beside the charts, and a cell always does.
+    panel = tab.bounding_box(css("#assumptions"))
+    ring = if panel.y < 100.0 { 2.0 } else { 0.0 }
+    for box in tab.bounding_boxes(css(".groups :is(input, button, small)")) {
+      expect has_room(box, panel, ring)
+    }
+
+    if tab.count(css(".class-table")) == 0 { continue }
+    cells = tab.bounding_boxes(css(".class-table td:has(input)"))
+    for i, box in tab.bounding_boxes(css(".class-table input")) {
+      expect has_room(box, cells[i], 2.0)
+    }
+  }
+}
+
+fn has_room(inner: BoundingBox, outer: BoundingBox, room: F64) -> Bool {
+  inner.x - room >= outer.x and inner.x + inner.width + room <= outer.x + outer.width
 }
