@@ -96,6 +96,7 @@ Three rules about the page itself are proved in part.
 - That a click or a tap straight after an entry, good or bad, does what it would after Tab.
 - That a refused number is put back with its reason, however its field is left.
 - That a reload or the Back button comes back to the same place, on a phone, a tablet and a laptop.
+- That no topic of the assumptions scrolls sideways, and that its fields and units are whole, with room for a focus ring.
 - That each chart's labels stay inside it and clear of one another, in windows 360 and 1,280 pixels wide.
 - That the page hands the model your ranch and plan, and all that it draws, saves and undoes, including the figures for "One more week". The page tests mostly use a small ranch whose figures were worked out by hand, in site/src/model/small_ranch.tests.
 

@@ -37,6 +37,9 @@
 }
 
 .class-table {
+  /* A data table otherwise reaches past its box on both sides, and the panel would scroll. */
+  margin-inline: 0;
+  padding-inline: 0;
   border: 0;
   background: none;
   --row-background: var(--paper);
