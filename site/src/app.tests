@@ -120,7 +120,8 @@ test "the panel beside the charts has nothing to scroll sideways" {
 test "no part of any topic overflows, and each control has room for its focus ring" {
   set_time_limit(120s)
   tab = if each(true, false) { open_tab("/") } else { open_ranch([], ranch: largest_ranch(2)) }
-  tab.resize(each(360, 1239, 1240), 600)
+  width = each(360, 1239, 1240)
+  tab.resize(width, 600)
   for topic in topics {
     tab.click(role(:tab, topic))
     for part in ["#assumptions", "[role=tablist]", ".groups", ".class-table"] {
@@ -129,9 +130,13 @@ test "no part of any topic overflows, and each control has room for its focus ri
 
     // The panel clips what's in it only where it's beside the charts, and a cell always does.
     panel = tab.bounding_box(css("#assumptions"))
-    ring = if panel.y < 100.0 { 2.0 } else { 0.0 }
-    for box in tab.bounding_boxes(css(".groups :is(input, button, small)")) {
-      expect has_room(box, panel, ring)
+    for (parts, ring) in [
+      (".groups", 8.0),
+      (".groups :is(input, button, small, .class-table)", 4.0),
+    ] {
+      for box in tab.bounding_boxes(css(parts)) {
+        expect has_room(box, panel, if width >= 1240 { ring } else { 0.0 })
+      }
     }
 
     if tab.count(css(".class-table")) == 0 { continue }
