@@ -67,9 +67,12 @@ main { display: grid; grid-template-columns: minmax(0, 1fr); gap: 28px 20px; max
     grid-area: 1 / 2 / 3 / 3;
     align-self: start;
     max-height: calc(100vh - 24px);
-    padding-inline: 3px;
     overflow-y: auto;
     scrollbar-width: thin;
+
+    /* Scrolling clips what's outside, and the topic's focus ring reaches 8 pixels out. */
+    margin-inline: -5px;
+    padding: 0 8px 8px;
   }
 }
 
