@@ -111,7 +111,7 @@ Three rules about the page itself are proved in part.
 |-|-|
 | model/ | The rules, which have no vars or views. Start at week.stet, season.stet, enough_hay.stet, winter.stet and waiting.stet |
 | store.stet, results.stet | What's saved, and what's worked out from it |
-| presses.stet | Keeps a click to what it was aimed at, when the page changes under it |
+| presses.stet | Keeps a click to what it was aimed at, when the page changes under it, and ends an entry that you've moved on from |
 | views/ | The charts, the calendar and the tables |
 | settings/ | The fields for the assumptions |
 

@@ -1,4 +1,5 @@
-// Keeps a click to what it was aimed at, when the page changes under the pointer.
+// Keeps a click to what it was aimed at, when the page changes under the pointer, and ends an entry
+// that she has moved on from.
 import browser
 import page
 
