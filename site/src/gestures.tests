@@ -1,6 +1,8 @@
 // What a mouse or a finger does to the sample's plan, and what it leaves alone.
 import test_tabs { BrowserTab, css, open_tab, role }
-import ./helpers { focused, messages, open_on_touch_screen, saved_in }
+import ./helpers {
+  drag, focused, lane_middle, messages, open_on_touch_screen, press_on, saved_in, x_of,
+}
 import ./store { first_visit }
 
 with test_tabs
@@ -10,24 +12,6 @@ const sale_line = css("[data-move='4'] .plot")
 
 fn dates(tab: BrowserTab) -> List<Text> { tab.texts(css(".lane .tag")) }
 
-// How far along a lane's line the middle of this week is.
-fn x_of(tab: BrowserTab, week: Int) -> F64 {
-  tab.bounding_box(sale_line).width * (F64(week) + 0.5) / 30.0
-}
-
-fn swipe(tab: BrowserTab, line: Str, x: F64, right: F64, down: F64) {
-  tab.finger_down(line, x, 13.0)
-  tab.finger_move(line, x + right, 13.0 + down)
-  tab.finger_up()
-}
-
-fn drag(tab: BrowserTab, line: Str, x: F64, right: F64, down: F64) {
-  tab.point_at(line, x, 13.0)
-  tab.pointer_down()
-  tab.point_at(line, x + right, 13.0 + down)
-  tab.pointer_up()
-}
-
 test "a swipe up or down on a lane scrolls the page, and leaves the sale on Sep 6" {
   set_time_limit(120s)
   tab = open_on_touch_screen(390, 800)
@@ -35,7 +19,7 @@ test "a swipe up or down on a lane scrolls the page, and leaves the sale on Sep 
     for down in [-150.0, 100.0] {
       tab.focus("Change: Sell 70 older cows")
       top = tab.bounding_box(css("main")).y
-      swipe(tab, sale_line, x_of(tab, week), 0.0, down)
+      drag(tab, sale_line, x_of(tab, week), 0.0, down, by_finger: true)
       expect dates(tab) == sample_dates and tab.is_disabled("Undo")
       expect (tab.bounding_box(css("main")).y - top) * down > 0.0
     }
@@ -49,12 +33,7 @@ test "dragging the dot to Aug 2, by finger or mouse, moves the sale in one step"
   set_time_limit(120s)
   tab = open_on_touch_screen(390, 800)
   (from, to) = (x_of(tab, 20), x_of(tab, 15))
-  if each(false, true) {
-    swipe(tab, sale_line, from, to - from, 0.0)
-  } else {
-    drag(tab, sale_line, from, to - from, 0.0)
-  }
-
+  drag(tab, sale_line, from, to - from, 0.0, by_finger: each(false, true))
   expect dates(tab) == ["May 10", "Jun 7", "Jun 21", "Aug 2"]
   tab.click("Undo")
   expect dates(tab) == sample_dates and tab.is_disabled("Undo")
@@ -104,12 +83,7 @@ test "no press on a lane changes the plan, unless it's on the dot and goes sidew
   for x in on_the_dot + [x_of(tab, 4), dot - 30.0, dot + 22.0] {
     for (right, down) in not_sideways + sideways.filter(_ => not on_the_dot.has(x)) {
       tab.focus("Change: Sell 70 older cows")
-      if by_finger {
-        swipe(tab, sale_line, x, right, down)
-      } else {
-        drag(tab, sale_line, x, right, down)
-      }
-
+      drag(tab, sale_line, x, right, down, by_finger: by_finger)
       expect (x, right, down, dates(tab)) == (x, right, down, sample_dates)
     }
   }
@@ -124,12 +98,7 @@ test "a dot goes as many weeks as it's dragged, wherever it's held, and stops at
   for off_center in [-7.0, 7.0] {
     for (weeks, date) in [(-22, "Apr 19"), (-3, "Aug 16"), (2, "Sep 20"), (11, "Nov 8")] {
       (x, right) = (x_of(tab, 20) + off_center, x_of(tab, 20 + weeks) - x_of(tab, 20))
-      if by_finger {
-        swipe(tab, sale_line, x, right, 4.0)
-      } else {
-        drag(tab, sale_line, x, right, 4.0)
-      }
-
+      drag(tab, sale_line, x, right, 4.0, by_finger: by_finger)
       expect dates(tab) == ["May 10", "Jun 7", "Jun 21", date]
       tab.click("Undo")
       expect dates(tab) == sample_dates and tab.is_disabled("Undo")
@@ -140,8 +109,8 @@ test "a dot goes as many weeks as it's dragged, wherever it's held, and stops at
 test "a drag that the browser takes over leaves the move where it was" {
   set_time_limit(120s)
   tab = open_on_touch_screen(390, 800)
-  tab.finger_down(sale_line, x_of(tab, 20), 13.0)
-  tab.finger_move(sale_line, x_of(tab, 15), 13.0)
+  press = press_on(tab, sale_line, x_of(tab, 20), lane_middle, by_finger: true)
+  press.move_to(sale_line, x_of(tab, 15), lane_middle)
   expect dates(tab)[3] == "Aug 2"
   tab.cancel_touch()
   expect dates(tab) == sample_dates and tab.is_disabled("Undo")
@@ -161,9 +130,9 @@ test "a swipe up on the months or a chart leaves the cursor, and one along them 
   set_time_limit(120s)
   tab = open_on_touch_screen(390, 800)
   line = each(css("#axis .plot"), css("#waiting .plot"), sale_line)
-  swipe(tab, line, x_of(tab, 7), 5.0, -100.0)
+  drag(tab, line, x_of(tab, 7), 5.0, -100.0, by_finger: true)
   expect tab.value("Cursor") == "15"
-  swipe(tab, line, x_of(tab, 7), x_of(tab, 11) - x_of(tab, 7), 0.0)
+  drag(tab, line, x_of(tab, 7), x_of(tab, 11) - x_of(tab, 7), 0.0, by_finger: true)
   expect tab.value("Cursor") == "11"
 }
 
@@ -200,7 +169,7 @@ test "12 tons that were typed count once a finger drags the sale's dot" {
   tab = open_on_touch_screen(1366, 1024)
   tab.click(role(:tab, "Grass"))
   tab.type("Hay in the stack", "12")
-  swipe(tab, sale_line, x_of(tab, 20), x_of(tab, 15) - x_of(tab, 20), 0.0)
+  drag(tab, sale_line, x_of(tab, 20), x_of(tab, 15) - x_of(tab, 20), 0.0, by_finger: true)
   expect dates(tab)[3] == "Aug 2" and saved_in(tab).ranch.hay_tons == 12
   expect tab.has_text(css("#standing"), "the herd goes unfed")
 }
@@ -213,11 +182,7 @@ test "any drag that changes the plan or the ranch first counts an entry, or says
   tab = open_on_touch_screen(1366, 1024)
   tab.click(role(:tab, "Grass"))
   tab.type("Hay in the stack", typed)
-  if each(true, false) {
-    swipe(tab, handle, 8.0, right, down)
-  } else {
-    drag(tab, handle, 8.0, right, down)
-  }
+  drag(tab, handle, 8.0, right, down, by_finger: each(true, false))
 
   var entered = first_visit
   entered.ranch.hay_tons = counted

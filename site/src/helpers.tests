@@ -55,6 +55,54 @@ pub fn enter(tab: BrowserTab, field: Str, text: Str) {
   tab.press("enter")
 }
 
+// The mouse's button or a finger, which is down at a point of its target.
+pub type Press { tab: BrowserTab, target: Text, x: F64, y: F64, by_finger: Bool }
+
+pub fn press_on(tab: BrowserTab, target: Str, x: F64, y: F64, by_finger: Bool = false) -> Press {
+  if by_finger {
+    tab.finger_down(target, x, y)
+  } else {
+    tab.point_at(target, x, y)
+    tab.pointer_down()
+  }
+
+  Press { tab, target, x, y, by_finger }
+}
+
+pub fn Press.move_to(self, target: Str, x: F64, y: F64) {
+  if @by_finger { @tab.finger_move(target, x, y) } else { @tab.point_at(target, x, y) }
+}
+
+// This is measured from where the press began.
+pub fn Press.move_by(self, right: F64, down: F64) { @move_to(@target, @x + right, @y + down) }
+
+pub fn Press.let_go(self) {
+  if @by_finger { @tab.finger_up() } else { @tab.pointer_up() }
+}
+
+// This far down a lane's line is the middle of its dot.
+pub const lane_middle = 13.0
+
+// Begins `x` along the target, at the height of a lane's dot.
+pub fn drag(tab: BrowserTab, target: Str, x: F64, right: F64, down: F64, by_finger: Bool = false) {
+  press = press_on(tab, target, x, lane_middle, by_finger: by_finger)
+  press.move_by(right, down)
+  press.let_go()
+}
+
+// Presses near the target's end, where a date has its calendar, and lets go there even if it has
+// moved.
+pub fn click_in_place(tab: BrowserTab, target: Str, by_finger: Bool = false) {
+  box = tab.bounding_box(target)
+  press_on(tab, target, box.width - 16.0, box.height / 2.0, by_finger: by_finger).let_go()
+}
+
+// How far along a chart or a lane the middle of this week is.
+pub fn x_of(tab: BrowserTab, week: Int) -> F64 {
+  weeks = (tab.attribute("Cursor", "max")?.to_int() else panic("there's no cursor")) + 1
+  tab.bounding_box(css("#axis .plot")).width * (F64(week) + 0.5) / F64(weeks)
+}
+
 pub fn focused(tab: BrowserTab) -> Text? {
   if tab.count(css(":focus")) > 0 { tab.name_of(css(":focus")) } else { none }
 }

@@ -1,23 +1,10 @@
 import test_tabs { BrowserTab, css, open_blank_tab, open_tab, role }
-import ./helpers { enter, focused, messages, open_on_touch_screen, saved_in }
+import ./helpers {
+  click_in_place, enter, focused, messages, open_on_touch_screen, press_on, saved_in,
+}
 import ./store { Saved }
 
 with test_tabs
-
-// Presses near the target's end, where a date has its calendar, and lets go there even if it has
-// moved.
-fn click_in_place(tab: BrowserTab, target: Str, by_finger: Bool = false) {
-  box = tab.bounding_box(target)
-  (x, y) = (box.width - 16.0, box.height / 2.0)
-  if by_finger {
-    tab.finger_down(target, x, y)
-    tab.finger_up()
-  } else {
-    tab.point_at(target, x, y)
-    tab.pointer_down()
-    tab.pointer_up()
-  }
-}
 
 test "the first click after typing 136 cows saves them, and does its own job too" {
   set_time_limit(120s)
@@ -87,15 +74,19 @@ test "a click or a tap after any entry does just what it does if Tab is pressed 
   expect outcomes[0] == outcomes[1]
 }
 
+// Presses a button, and lets go over the page's title.
+fn slip_off(tab: BrowserTab, button: Str) {
+  box = tab.bounding_box(button)
+  press = press_on(tab, button, box.width / 2.0, box.height / 2.0)
+  press.move_to(css("h1"), 50.0, 10.0)
+  press.let_go()
+}
+
 test "a press that slides off its button saves the entry, and does nothing else" {
   set_time_limit(120s)
   tab = open_tab("/")
   tab.type("Cows: head", "136")
-  box = tab.bounding_box("Move it to Aug 2")
-  tab.point_at("Move it to Aug 2", box.width / 2.0, box.height / 2.0)
-  tab.pointer_down()
-  tab.point_at(css("h1"), 50.0, 10.0)
-  tab.pointer_up()
+  slip_off(tab, "Move it to Aug 2")
   expect saved_in(tab).ranch.herd.cows.head == 136 and saved_in(tab).moves[3].week == 20
 }
 
@@ -179,12 +170,7 @@ fn leave_by(tab: BrowserTab, way: Str, by_finger: Bool) {
       tab.press("enter")
       click_in_place(tab, "Add a move: Buy hay", by_finger: by_finger)
     }
-    "a press that slides off" => {
-      tab.point_at("Add a move: Buy hay", 20.0, 10.0)
-      tab.pointer_down()
-      tab.point_at(css("h1"), 50.0, 10.0)
-      tab.pointer_up()
-    }
+    "a press that slides off" => slip_off(tab, "Add a move: Buy hay")
     target => click_in_place(tab, target, by_finger: by_finger)
   }
 }

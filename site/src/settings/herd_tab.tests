@@ -1,5 +1,5 @@
 import test_tabs { BrowserTab, css, open_tab, wait }
-import ../helpers { cow_sales, enter, lane, open_ranch, readout, saved_in }
+import ../helpers { click_in_place, cow_sales, enter, lane, open_ranch, readout, saved_in }
 import ../model/ranch { Stock, Weaning }
 import ../model/small_ranch { small_ranch }
 
@@ -105,10 +105,7 @@ test "there may be more calves than cows, and a note counts those that have none
 // Opens the pop-up calendar of "First week" by its button, and presses these keys in it.
 fn use_calendar(tab: BrowserTab, keys: [Str]) {
   tab.focus("First week")
-  field = tab.bounding_box("First week")
-  tab.point_at("First week", field.width - 16.0, field.height / 2.0)
-  tab.pointer_down()
-  tab.pointer_up()
+  click_in_place(tab, "First week")
   for key in keys { tab.press(key) }
 }
 

@@ -1,5 +1,5 @@
 import test_tabs { BrowserTab, css, open_tab }
-import ../helpers { lane, largest_ranch, open_ranch, readout }
+import ../helpers { lane, lane_middle, largest_ranch, open_ranch, press_on, readout, x_of }
 import ../model/plan { Decision, Move }
 import ../model/sample { sample_ranch }
 import ../model/small_ranch { small_ranch }
@@ -61,17 +61,8 @@ test "sliding a move reprices it, keeps the weeks before it, and is saved" {
 test "a whole drag is one step to undo, and the next drag is another" {
   set_time_limit(120s)
   tab = open_ranch([yearling_sale])
-  column = tab.bounding_box(css(".lane .plot")).width / 8.0
-  for (from, to) in [(1, 4), (4, 6)] {
-    tab.point_at(css(".lane .plot"), (F64(from) + 0.5) * column, 13.0)
-    tab.pointer_down()
-    for week in from + 1..=to {
-      tab.point_at(css(".lane .plot"), (F64(week) + 0.5) * column, 13.0)
-    }
-
-    tab.pointer_up()
-  }
-
+  drag_through(tab, [1, 2, 3, 4])
+  drag_through(tab, [4, 5, 6])
   expect tab.value(slider) == "6"
   tab.click("Undo")
   expect tab.value(slider) == "4"
@@ -135,22 +126,21 @@ test "the calves' share is counted afresh once some are sold on their own" {
 }
 
 // Takes move 1's dot from the first of these weeks through the rest, and lets go.
-fn drag_through(tab: BrowserTab, weeks: [Int], season: Int = 8) {
+fn drag_through(tab: BrowserTab, weeks: [Int]) {
   plot = css("[data-move='1'] .plot")
-  column = tab.bounding_box(plot).width / F64(season)
+  press = press_on(tab, plot, x_of(tab, weeks[0]), lane_middle)
   for at, week in weeks {
-    tab.point_at(plot, (F64(week) + 0.5) * column, 13.0)
-    if at == 0 { tab.pointer_down() }
+    if at > 0 { press.move_to(plot, x_of(tab, week), lane_middle) }
     expect tab.value(css("[data-move='1'] input")) == "{week}"
   }
 
-  tab.pointer_up()
+  press.let_go()
 }
 
 test "dragging a move away and back leaves nothing to undo" {
   set_time_limit(120s)
   tab = open_tab("/")
-  drag_through(tab, [3, 6, 3], season: 30)
+  drag_through(tab, [3, 6, 3])
   expect tab.is_disabled("Undo")
 }
 
