@@ -1,5 +1,7 @@
 import test_tabs { BoundingBox, css, open_tab, role }
-import ./helpers { cow_sales, lane, largest_ranch, open_ranch, open_sample_with }
+import ./helpers {
+  cow_sales, is_inside, lane, largest_ranch, open_ranch, open_sample_with, season_line,
+}
 import ./model/plan { Move }
 import ./model/ranch { Wintering }
 import ./model/waiting { last_safe_week, try_every_week }
@@ -22,14 +24,13 @@ test "nothing runs off the side of a phone or a laptop" {
 
 test "moving the sale changes where she ends up by just what the chart said it would" {
   tab = open_ranch([Move { ..cow_sales[0], week: 0 }])
-  last_line = css("#season-book tbody tr:last-child td")
-  expect tab.texts(last_line) == ["Where you end up", "$41,786", "$44,486", "$36,214"]
+  expect season_line(tab, "Where you end up") == ["$41,786", "$44,486", "$36,214"]
   tab.type("Cursor", "2")
   promised: List<Text> = ["gains $15,754", "loses $3,661", "loses $5,320"]
   expect tab.texts(css("#stakes b")) == promised
 
   tab.type("Week to sell 20 older cows", "2")
-  expect tab.texts(last_line) == ["Where you end up", "$57,540", "$40,825", "$30,894"]
+  expect season_line(tab, "Where you end up") == ["$57,540", "$40,825", "$30,894"]
   expect tab.texts(css("#stakes b")) == promised
 }
 
@@ -135,18 +136,16 @@ test "no part of any topic overflows, and each control has room for its focus ri
       (".groups :is(input, button, small, .class-table)", 4.0),
     ] {
       for box in tab.bounding_boxes(css(parts)) {
-        expect has_room(box, panel, if width >= 1240 { ring } else { 0.0 })
+        // The panel may scroll up and down, so only its sides count.
+        sides = BoundingBox { ..panel, y: box.y, height: box.height }
+        expect is_inside(box, sides, room_beside: if width >= 1240 { ring } else { 0.0 })
       }
     }
 
     if tab.count(css(".class-table")) == 0 { continue }
     cells = tab.bounding_boxes(css(".class-table td:has(input)"))
     for i, box in tab.bounding_boxes(css(".class-table input")) {
-      expect has_room(box, cells[i], 2.0)
+      expect is_inside(box, cells[i], room_beside: 2.0)
     }
   }
-}
-
-fn has_room(inner: BoundingBox, outer: BoundingBox, room: F64) -> Bool {
-  inner.x - room >= outer.x and inner.x + inner.width + room <= outer.x + outer.width
 }

@@ -1,6 +1,6 @@
 // "Buy enough hay" on the sample ranch, from the form through to the figures on the page.
 import test_tabs { BrowserTab, css, open_tab, role }
-import ./helpers { choose, enter, lane, open_file, open_ranch, saved_in }
+import ./helpers { choose, enter, lane, open_file, open_ranch, saved_in, season_line }
 import ./model/plan { Move }
 import ./model/sample { sample_moves, sample_ranch }
 
@@ -10,19 +10,13 @@ const on_oct_4 = Move { id: 5, week: 24, decision: :buy_enough_hay }
 
 fn open_plan(moves: List<Move>) -> BrowserTab { open_ranch(moves, ranch: sample_ranch) }
 
-// A line of "How the season adds up", for rain soon, rain late and no rain.
-fn line(tab: BrowserTab, label: Str) -> List<Text> {
-  cells = tab.texts(css("#season-book tbody td"))
-  at = cells.find(label) else panic("no such line")
-  cells[at + 1..at + 4]
-}
-
 fn has_warning(tab: BrowserTab) -> Bool { tab.count(css("#standing.broken")) > 0 }
 
 fn expect_33_tons_on_oct_4(tab: BrowserTab) {
   expect not has_warning(tab)
-  expect line(tab, "Hay bought")[2] == "−$24,094" and line(tab, "Reserve grazed")[2] == "$0"
-  expect line(tab, "Where you end up") == ["$451,523", "$379,777", "$230,525"]
+  expect season_line(tab, "Hay bought")[2] == "−$24,094"
+    and season_line(tab, "Reserve grazed")[2] == "$0"
+  expect season_line(tab, "Where you end up") == ["$451,523", "$379,777", "$230,525"]
 }
 
 test "33 tons on Oct 4 end the warning, and do so after a reload, from a file and when typed in" {
@@ -57,7 +51,7 @@ test "the tons follow the stack as she changes it" {
   expect lane(tab, 5) == ["none needed", "none needed", "33 tons"]
   tab.click(role(:tab, "Grass"))
   enter(tab, "Hay in the stack", "50")
-  expect lane(tab, 5)[2] == "23 tons" and line(tab, "Where you end up")[2] == "$233,660"
+  expect lane(tab, 5)[2] == "23 tons" and season_line(tab, "Where you end up")[2] == "$233,660"
   enter(tab, "Hay in the stack", "72")
   expect lane(tab, 5)[2] == "1 ton"
   enter(tab, "Hay in the stack", "73")
@@ -67,13 +61,13 @@ test "the tons follow the stack as she changes it" {
 test "it comes after a sale in its week, whichever is first in the plan" {
   on_sep_6: List<Move> = [Move { ..on_oct_4, week: 20 }]
   tab = open_plan(each(sample_moves + on_sep_6, on_sep_6 + sample_moves))
-  expect lane(tab, 5)[2] == "33 tons" and line(tab, "Where you end up")[2] == "$230,901"
+  expect lane(tab, 5)[2] == "33 tons" and season_line(tab, "Where you end up")[2] == "$230,901"
 }
 
 test "on Nov 8 it doesn't make up for the reserve that's already grazed" {
   tab = open_plan(sample_moves + [Move { ..on_oct_4, week: 29 }])
-  expect lane(tab, 5)[2] == "20 tons" and line(tab, "Reserve grazed")[2] == "−$4,442"
-  expect line(tab, "Where you end up")[2] == "$230,113"
+  expect lane(tab, 5)[2] == "20 tons" and season_line(tab, "Reserve grazed")[2] == "−$4,442"
+  expect season_line(tab, "Where you end up")[2] == "$230,113"
   expect tab.has_text(css("#standing"), "in the week of Nov 1 if the rain fails")
 }
 
@@ -84,7 +78,7 @@ test "the first of two buys what a typed purchase in their week leaves" {
   )
 
   expect [5, 6].map(id => lane(tab, id)[2]) == ["23 tons", "none needed"]
-  expect line(tab, "Where you end up")[2] == "$230,525"
+  expect season_line(tab, "Where you end up")[2] == "$230,525"
 }
 
 test "sliding it to the week of the late rain lets it count on that rain" {
@@ -93,7 +87,7 @@ test "sliding it to the week of the late rain lets it count on that rain" {
   tab.type("Week to buy enough hay", "12")
   expect tab.texts(css(".lane .tag")) == ["Jul 12, rain or not"]
   expect lane(tab, 5) == ["none needed", "147 tons", "411 tons"]
-  expect line(tab, "Where you end up") == ["$450,041", "$309,022", "$94,409"]
+  expect season_line(tab, "Where you end up") == ["$450,041", "$309,022", "$94,409"]
   tab.click("Undo")
   expect lane(tab, 5)[1] == "411 tons"
 }
@@ -103,8 +97,8 @@ test "the top chart works the tons out afresh for each week" {
   ranch.winter.most_hay_tons = 500
   tab = open_ranch([Move { ..on_oct_4, week: 0 }], ranch: ranch)
   expect lane(tab, 5) == ["411 tons", "411 tons", "411 tons"]
-  expect line(tab, "Hay bought") == ["−$78,090", "−$78,090", "−$78,090"]
-  expect line(tab, "Where you end up") == ["$444,161", "$380,874", "$168,988"]
+  expect season_line(tab, "Hay bought") == ["−$78,090", "−$78,090", "−$78,090"]
+  expect season_line(tab, "Where you end up") == ["$444,161", "$380,874", "$168,988"]
   expect tab.texts(css(".verdict h2")) == ["You can wait until Jul 5 to buy enough hay."]
   expect tab.texts(css("#stakes b")) == ["gains $5,880", "loses $25,379", "loses $25,379"]
 }

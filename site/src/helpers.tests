@@ -1,6 +1,6 @@
 // Opens the page on the small ranch, whose figures can be worked out by hand.
 import json
-import test_tabs { BrowserTab, css, open_blank_tab, open_tab }
+import test_tabs { BoundingBox, BrowserTab, css, open_blank_tab, open_tab }
 import ./model/future { by_future }
 import ./model/herd { by_class }
 import ./model/plan { Move }
@@ -36,6 +36,27 @@ pub fn open_on_touch_screen(width: Int, height: Int) -> BrowserTab {
 pub fn readout(tab: BrowserTab, band: Str) -> List<Text> { tab.texts(css("{band} .readout dd")) }
 
 pub fn lane(tab: BrowserTab, id: Int) -> List<Text> { readout(tab, "[data-move='{id}']") }
+
+// Each row of one of the tables at the foot of the page, as in "Hay on hand | $500 | $500 | $0".
+pub fn rows(tab: BrowserTab, book: Str) -> List<Text> {
+  width = tab.texts(css("{book} th")).count(heading => not heading.is_empty())
+  cells = tab.texts(css("{book} tbody td")).filter(cell => not cell.is_empty())
+  List.filled_by(cells.size / width, row => cells[row * width..(row + 1) * width].join(" | "))
+}
+
+// One line of "How the season adds up", for rain soon, rain late and no rain.
+pub fn season_line(tab: BrowserTab, label: Str) -> List<Text> {
+  row = rows(tab, "#season-book").first_where(it => it.starts_with("{label} | "))
+    else panic("there's no line called {label}")
+  row.split_text(" | ").list()[1..].map(figure => "{figure}")
+}
+
+pub fn is_inside(inner: BoundingBox, outer: BoundingBox, room_beside: F64 = 0.0) -> Bool {
+  outer.x <= inner.x - room_beside
+    and inner.x + inner.width + room_beside <= outer.x + outer.width
+    and outer.y <= inner.y
+    and inner.y + inner.height <= outer.y + outer.height
+}
 
 // Each of these saves 6,160 lb a week, and the ranch has to save 48,000 if the rain fails.
 pub const cow_sales: List<Move> = [

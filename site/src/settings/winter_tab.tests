@@ -1,5 +1,5 @@
 import test_tabs { BrowserTab, css, open_tab, role }
-import ../helpers { enter, open_file, sample_before_winter, saved_in }
+import ../helpers { enter, open_file, sample_before_winter, saved_in, season_line }
 import ../model/ranch { Ranch, Wintering }
 import ../model/sample { sample_ranch }
 
@@ -44,7 +44,6 @@ test "a ranch that was saved before there was a winter opens with none, from the
 
   expect winter_fields(tab) == ["0", "80", "350", "Turnout is Nov 15."]
   expect tab.has_text(css("#winter-hay"), "Winter isn't counted.")
-  expect tab.texts(css("#season-book tbody tr:last-child td"))
-    == ["Where you end up", "$506,981", "$470,819", "$334,450"]
+  expect season_line(tab, "Where you end up") == ["$506,981", "$470,819", "$334,450"]
   expect tab.texts(css("#stakes b")) == ["gains $49,277", "gains $29,119", "loses $41,457"]
 }

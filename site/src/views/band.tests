@@ -1,5 +1,5 @@
 import test_tabs { BoundingBox, BrowserTab, css, open_tab, role }
-import ../helpers { largest_ranch, open_ranch }
+import ../helpers { is_inside, largest_ranch, open_ranch }
 import ../model/plan { Move }
 import ../model/sample { sample_moves, sample_ranch }
 import ../model/small_ranch { small_ranch }
@@ -17,13 +17,6 @@ test "the top label of the sample's Hay is clear of the bottom one of its Grass"
   tab.resize(1366, 800)
   hay = tab.bounding_box(css("#hay .gridline span", text: "100 t"))
   expect are_apart(hay, tab.bounding_box(css("#grass .zero span")))
-}
-
-fn is_inside(inner: BoundingBox, outer: BoundingBox) -> Bool {
-  outer.x <= inner.x
-    and inner.x + inner.width <= outer.x + outer.width
-    and outer.y <= inner.y
-    and inner.y + inner.height <= outer.y + outer.height
 }
 
 // Names each label that leaves its chart, or comes within a pixel of another.
