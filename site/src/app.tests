@@ -1,9 +1,8 @@
 import test_tabs { BoundingBox, css, open_tab, role }
-import ./helpers {
-  cow_sales, is_inside, lane, largest_ranch, open_ranch, open_sample_with, season_line,
-}
+import ./helpers { is_inside, lane, largest_ranch, open_ranch, open_sample_with, season_line }
 import ./model/plan { Move }
 import ./model/ranch { Wintering }
+import ./model/small_ranch { cow_sales }
 import ./model/waiting { last_safe_week, try_every_week }
 
 with test_tabs
@@ -91,7 +90,7 @@ test "the dates that stay at the top never cover a control that the keyboard has
 
 test "the winter's tables, and the word on an unsafe week, fit a phone and a laptop" {
   set_time_limit(120s)
-  tab = open_sample_with(it => it.winter.most_hay_tons = 300)
+  tab = open_sample_with(it => it.ranch.winter.most_hay_tons = 300)
   tab.type("Cursor", "13")
   expect tab.has_text(css(".safety"), "only because of the winter")
   for width in [360, 700, 1280] {

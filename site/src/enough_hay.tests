@@ -1,14 +1,11 @@
 // "Buy enough hay" on the sample ranch, from the form through to the figures on the page.
 import test_tabs { BrowserTab, css, open_tab, role }
-import ./helpers { choose, enter, lane, open_file, open_ranch, saved_in, season_line }
+import ./helpers { choose, enter, lane, open_file, open_sample_with, saved_in, season_line }
 import ./model/plan { Move }
-import ./model/sample { sample_moves, sample_ranch }
 
 with test_tabs
 
 const on_oct_4 = Move { id: 5, week: 24, decision: :buy_enough_hay }
-
-fn open_plan(moves: List<Move>) -> BrowserTab { open_ranch(moves, ranch: sample_ranch) }
 
 fn has_warning(tab: BrowserTab) -> Bool { tab.count(css("#standing.broken")) > 0 }
 
@@ -47,7 +44,7 @@ test "33 tons on Oct 4 end the warning, and do so after a reload, from a file an
 }
 
 test "the tons follow the stack as she changes it" {
-  tab = open_plan(sample_moves + [Move { ..on_oct_4, only_if_dry: false }])
+  tab = open_sample_with(it => it.moves.push(Move { ..on_oct_4, only_if_dry: false }))
   expect lane(tab, 5) == ["none needed", "none needed", "33 tons"]
   tab.click(role(:tab, "Grass"))
   enter(tab, "Hay in the stack", "50")
@@ -59,30 +56,27 @@ test "the tons follow the stack as she changes it" {
 }
 
 test "it comes after a sale in its week, whichever is first in the plan" {
-  on_sep_6: List<Move> = [Move { ..on_oct_4, week: 20 }]
-  tab = open_plan(each(sample_moves + on_sep_6, on_sep_6 + sample_moves))
+  place = each(4, 0)
+  tab = open_sample_with(it => it.moves.insert(place, Move { ..on_oct_4, week: 20 }))
   expect lane(tab, 5)[2] == "33 tons" and season_line(tab, "Where you end up")[2] == "$230,901"
 }
 
 test "on Nov 8 it doesn't make up for the reserve that's already grazed" {
-  tab = open_plan(sample_moves + [Move { ..on_oct_4, week: 29 }])
+  tab = open_sample_with(it => it.moves.push(Move { ..on_oct_4, week: 29 }))
   expect lane(tab, 5)[2] == "20 tons" and season_line(tab, "Reserve grazed")[2] == "−$4,442"
   expect season_line(tab, "Where you end up")[2] == "$230,113"
   expect tab.has_text(css("#standing"), "in the week of Nov 1 if the rain fails")
 }
 
 test "the first of two buys what a typed purchase in their week leaves" {
-  tab = open_plan(
-    sample_moves
-      + [on_oct_4, Move { ..on_oct_4, id: 6 }, Move { ..on_oct_4, id: 7, decision: :buy_hay(10) }]
-  )
-
+  typed = Move { ..on_oct_4, id: 7, decision: :buy_hay(10) }
+  tab = open_sample_with(it => it.moves.extend([on_oct_4, Move { ..on_oct_4, id: 6 }, typed]))
   expect [5, 6].map(id => lane(tab, id)[2]) == ["23 tons", "none needed"]
   expect season_line(tab, "Where you end up")[2] == "$230,525"
 }
 
 test "sliding it to the week of the late rain lets it count on that rain" {
-  tab = open_plan([Move { ..on_oct_4, week: 11, only_if_dry: false }])
+  tab = open_sample_with(it => it.moves = [Move { ..on_oct_4, week: 11, only_if_dry: false }])
   expect lane(tab, 5) == ["none needed", "411 tons", "411 tons"]
   tab.type("Week to buy enough hay", "12")
   expect tab.texts(css(".lane .tag")) == ["Jul 12, rain or not"]
@@ -93,9 +87,11 @@ test "sliding it to the week of the late rain lets it count on that rain" {
 }
 
 test "the top chart works the tons out afresh for each week" {
-  var ranch = sample_ranch
-  ranch.winter.most_hay_tons = 500
-  tab = open_ranch([Move { ..on_oct_4, week: 0 }], ranch: ranch)
+  tab = open_sample_with(it => {
+    it.ranch.winter.most_hay_tons = 500
+    it.moves = [Move { ..on_oct_4, week: 0 }]
+  })
+
   expect lane(tab, 5) == ["411 tons", "411 tons", "411 tons"]
   expect season_line(tab, "Hay bought") == ["−$78,090", "−$78,090", "−$78,090"]
   expect season_line(tab, "Where you end up") == ["$444,161", "$380,874", "$168,988"]

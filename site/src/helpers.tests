@@ -1,13 +1,12 @@
 // Opens the page on the small ranch, whose figures can be worked out by hand.
 import json
-import test_tabs { BoundingBox, BrowserTab, css, open_blank_tab, open_tab }
+import test_tabs { BoundingBox, BrowserTab, css, open_blank_tab, open_tab, role }
 import ./model/future { by_future }
 import ./model/herd { by_class }
 import ./model/plan { Move }
 import ./model/ranch { Market, Pasture, Ranch, Stock, Trend }
-import ./model/sample { sample_moves, sample_ranch }
 import ./model/small_ranch { small_ranch }
-import ./store { Saved, storage_key }
+import ./store { Saved, first_visit, storage_key }
 
 pub fn open_ranch(moves: List<Move>, ranch: Ranch = small_ranch()) -> BrowserTab {
   tab = open_tab("/")
@@ -16,11 +15,11 @@ pub fn open_ranch(moves: List<Move>, ranch: Ranch = small_ranch()) -> BrowserTab
   tab
 }
 
-// Opens the sample's plan, on its ranch with one change.
-pub fn open_sample_with(make_change: fn(edit Ranch)) -> BrowserTab {
-  var ranch = sample_ranch
-  make_change(edit ranch)
-  open_ranch(sample_moves, ranch: ranch)
+// Opens the sample, with a change to its ranch or its plan.
+pub fn open_sample_with(make_change: fn(edit Saved)) -> BrowserTab {
+  var sample = first_visit
+  make_change(edit sample)
+  open_ranch(sample.moves, ranch: sample.ranch)
 }
 
 // Opens the sample.
@@ -57,12 +56,6 @@ pub fn is_inside(inner: BoundingBox, outer: BoundingBox, room_beside: F64 = 0.0)
     and outer.y <= inner.y
     and inner.y + inner.height <= outer.y + outer.height
 }
-
-// Each of these saves 6,160 lb a week, and the ranch has to save 48,000 if the rain fails.
-pub const cow_sales: List<Move> = [
-  Move { id: 1, week: 3, decision: :sell(:older_cows, 20) },
-  Move { id: 2, week: 6, decision: :sell(:cows, 20) },
-]
 
 // Here rain calls a move off and grows nothing, so a wet future can be worse than the dry one.
 pub fn ranch_with_useless_rain() -> Ranch {
@@ -122,6 +115,20 @@ pub fn click_in_place(tab: BrowserTab, target: Str, by_finger: Bool = false) {
 pub fn x_of(tab: BrowserTab, week: Int) -> F64 {
   weeks = (tab.attribute("Cursor", "max")?.to_int() else panic("there's no cursor")) + 1
   tab.bounding_box(css("#axis .plot")).width * (F64(week) + 0.5) / F64(weeks)
+}
+
+// Fills in one topic's fields. Each has to show what was entered, and a reload has to change
+// nothing.
+pub fn fill_in(tab: BrowserTab, topic: Str, entries: [(Str, Str)]) {
+  tab.click(role(:tab, topic))
+  for (field, text) in entries { enter(tab, field, text) }
+  for (field, text) in entries { expect tab.value(field) == text }
+  shown = tab.texts(css("main"))
+
+  tab.reload()
+  tab.click(role(:tab, topic))
+  for (field, text) in entries { expect tab.value(field) == text }
+  expect tab.texts(css("main")) == shown
 }
 
 pub fn focused(tab: BrowserTab) -> Text? {

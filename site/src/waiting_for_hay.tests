@@ -3,17 +3,11 @@ import test_tabs { BrowserTab, css, role }
 import ./helpers { lane, largest_ranch, open_ranch, open_sample_with, ranch_with_useless_rain }
 import ./model/future { Future }
 import ./model/plan { Move }
-import ./model/sample { sample_moves, sample_ranch }
 import ./model/small_ranch { small_ranch }
-import ./model/ranch { Weeks }
 
 with test_tabs
 
 const all_season = "You can wait all season to sell 70 older cows."
-
-fn open_with_enough_hay(week: Weeks) -> BrowserTab {
-  open_ranch(sample_moves + [Move { id: 5, week, decision: :buy_enough_hay }], ranch: sample_ranch)
-}
 
 fn sentences(tab: BrowserTab) -> List<Text> { tab.texts(css(".verdict #extra-hay")) }
 
@@ -23,7 +17,7 @@ fn takes_106_tons(planned: Str) -> Text {
 
 test "the page says how much more hay waiting takes, until the sale is moved there" {
   set_time_limit(120s)
-  tab = open_with_enough_hay(24)
+  tab = open_sample_with(it => it.moves.push(Move { id: 5, week: 24, decision: :buy_enough_hay }))
   expect sentences(tab) == [takes_106_tons("33")]
   expect tab.texts(css(".verdict h2")) == [all_season]
   tab.type("Week to sell 70 older cows", "15")
@@ -42,7 +36,7 @@ test "the page says how much more hay waiting takes, until the sale is moved the
 
 test "where two futures take as much more hay, the drier is named" {
   set_time_limit(120s)
-  tab = open_with_enough_hay(11)
+  tab = open_sample_with(it => it.moves.push(Move { id: 5, week: 11, decision: :buy_enough_hay }))
   tab.type("Week to sell 70 older cows", "7")
   expect sentences(tab) == [takes_106_tons("none")]
   tab.click("Move it to Nov 8")
@@ -50,7 +44,7 @@ test "where two futures take as much more hay, the drier is named" {
 }
 
 test "a ranch with no pastures isn't told that its grass lets it wait" {
-  tab = open_sample_with(it => (it.pastures, it.hay_tons) = ([], 2000))
+  tab = open_sample_with(it => (it.ranch.pastures, it.ranch.hay_tons) = ([], 2000))
   expect tab.texts(css(".verdict h2")) == [all_season] and sentences(tab) == []
 }
 

@@ -2,6 +2,7 @@
 import time
 import ./future { ByFuture }
 import ./herd { ByClass }
+import ./plan { Move }
 import ./ranch { Amount, Market, Pasture, Ranch, Stock, Trend, Weaning, Weather, Wintering }
 
 // The herd eats 14,000 lb a week, which is 7 tons:
@@ -71,3 +72,10 @@ pub fn small_ranch() -> Ranch {
 pub fn small_ranch_with_winter(most_hay_tons: Amount) -> Ranch {
   Ranch { ..small_ranch(), winter: Wintering { weeks: 4, grazable: 25, most_hay_tons } }
 }
+
+// Each of these saves 6,160 lb a week, and the ranch has to save 48,000 if the rain fails. Together
+// they leave only the bull and the yearlings, who eat 1,680 lb a week.
+pub const cow_sales: List<Move> = [
+  Move { id: 1, week: 3, decision: :sell(:older_cows, 20) },
+  Move { id: 2, week: 6, decision: :sell(:cows, 20) },
+]

@@ -1,10 +1,4 @@
-import ./small_ranch { small_ranch }
-
-// Together these leave only the bull and the yearlings, who eat 1,680 lb a week.
-const cow_sales: List<Move> = [
-  Move { id: 1, week: 3, decision: :sell(:older_cows, 20) },
-  Move { id: 2, week: 6, decision: :sell(:cows, 20) },
-]
+import ./small_ranch { cow_sales, small_ranch }
 
 fn trials_for(moves: [Move], subject: Subject, ranch: Ranch = small_ranch()) -> List<Trial> {
   try_every_week(ranch, moves, subject)

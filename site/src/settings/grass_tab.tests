@@ -1,5 +1,5 @@
 import test_tabs { css, role }
-import ../helpers { enter, open_ranch, open_sample_with, readout, saved_in }
+import ../helpers { enter, fill_in, open_ranch, open_sample_with, readout, saved_in }
 
 with test_tabs
 
@@ -8,16 +8,15 @@ test "a new pasture, the reserve and the hay all reach the charts" {
   tab.click(role(:tab, "Grass"))
   tab.click("Add a pasture")
   enter(tab, "Pasture 3: name", "Lease")
-  entries = [
+  fill_in(tab, "Grass", [
     ("Lease: acres", "50"),
     ("Lease: standing", "400"),
     ("Lease: growth", "80"),
     ("Reserve to leave standing", "200"),
     ("Hay in the stack", "9"),
     ("Spare grass lost to wind and hooves", "10.4"),
-  ]
-  for (field, text) in entries { enter(tab, field, text) }
-  for (field, text) in entries { expect tab.value(field) == text }
+  ])
+
   expect saved_in(tab).ranch.pastures[2]
     == Pasture { id: 3, name: "Lease", acres: 50, standing_per_acre: 400, vigor: 80 }
 
@@ -52,7 +51,7 @@ test "a pasture can be added after an earlier one was removed" {
 
 test "she's told to leave out her winter hay only while the winter isn't counted" {
   (weeks, advice) = each((0, "Leave out any hay"), (1, "Include any hay"))
-  tab = open_sample_with(it => it.winter.weeks = weeks)
+  tab = open_sample_with(it => it.ranch.winter.weeks = weeks)
   tab.click(role(:tab, "Grass"))
   expect tab.has_text(css("#assumptions"), advice)
 }

@@ -1,13 +1,13 @@
 import test_tabs { BrowserTab, css, open_tab, wait }
-import ../helpers { click_in_place, cow_sales, enter, lane, open_ranch, readout, saved_in }
+import ../helpers { click_in_place, enter, fill_in, lane, open_ranch, readout, saved_in }
 import ../model/ranch { Stock, Weaning }
-import ../model/small_ranch { small_ranch }
+import ../model/small_ranch { cow_sales, small_ranch }
 
 with test_tabs
 
 test "each field shows and changes its own assumption" {
   tab = open_ranch([])
-  entries = [
+  fill_in(tab, "Herd", [
     ("Bulls: head", "3"),
     ("Bulls: weight", "1800"),
     ("Bulls: gain", "0.5"),
@@ -19,10 +19,7 @@ test "each field shows and changes its own assumption" {
     ("First week", "2028-06-05"),
     ("Season length", "12"),
     ("Cash at the start", "-500"),
-  ]
-  for (field, text) in entries { enter(tab, field, text) }
-  tab.reload()
-  for (field, text) in entries { expect tab.value(field) == text }
+  ])
 
   var expected = small_ranch()
   expected.herd.bulls = Stock {

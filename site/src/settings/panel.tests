@@ -1,6 +1,6 @@
 import test_tabs { BrowserTab, css, open_tab, role }
 import time
-import ../helpers { enter, open_on_touch_screen, open_ranch, saved_in }
+import ../helpers { enter, fill_in, open_on_touch_screen, open_ranch, saved_in }
 import ../model/future { ByFuture }
 import ../model/plan { Move }
 import ../model/ranch { Market, Stock, Trend }
@@ -8,23 +8,13 @@ import ../model/small_ranch { small_ranch }
 
 with test_tabs
 
-// Fills in one topic's fields, and checks that each then shows what was entered.
-fn fill_in(topic: Str, entries: [(Str, Str)]) -> BrowserTab {
-  tab = open_ranch([])
-  tab.click(role(:tab, topic))
-  for (field, text) in entries { enter(tab, field, text) }
-  tab.reload()
-  tab.click(role(:tab, topic))
-  for (field, text) in entries { expect tab.value(field) == text }
-  tab
-}
-
 fn curve(tab: BrowserTab, future: Str) -> Text {
   tab.attribute(css(".curve path.future-{future}"), "d") else ""
 }
 
 test "each field under Rain changes its own assumption" {
-  tab = fill_in("Rain", [
+  tab = open_ranch([])
+  fill_in(tab, "Rain", [
     ("Rain soon comes after", "1"), ("Rain late comes after", "6"), ("Growth in Jun", "50"),
     ("Growth while dry, percent", "20"), ("Growth while dry, weeks", "2"),
     ("Growth after rain, percent", "90"), ("Growth after rain, weeks", "3"),
@@ -43,7 +33,8 @@ test "each field under Rain changes its own assumption" {
 }
 
 test "each field under Prices changes its own assumption" {
-  tab = fill_in("Prices", [
+  tab = open_ranch([])
+  fill_in(tab, "Prices", [
     ("Cows: price", "222"), ("Cows: value of gain", "111"), ("Cows: buy-back", "3333"),
     ("Trucking and commission", "3.5"), ("Upkeep for each head", "1.75"),
     ("Cattle while dry, weeks", "1"), ("If rain comes late", "133"),
@@ -60,7 +51,8 @@ test "each field under Prices changes its own assumption" {
 }
 
 test "each field under Feed changes its own assumption" {
-  tab = fill_in("Feed", [
+  tab = open_ranch([])
+  fill_in(tab, "Feed", [
     ("Hay today, delivered", "150"),
     ("Hay while dry, weeks", "1"),
     ("Hay on hand is worth", "90"),

@@ -1,5 +1,5 @@
 import test_tabs { BrowserTab, css, open_tab, role }
-import ../helpers { enter, open_file, sample_before_winter, saved_in, season_line }
+import ../helpers { enter, fill_in, open_file, sample_before_winter, saved_in, season_line }
 import ../model/ranch { Ranch, Wintering }
 import ../model/sample { sample_ranch }
 
@@ -19,9 +19,8 @@ fn winter_fields(tab: BrowserTab) -> List<Text> {
 test "each field under Winter changes its own assumption, and turnout follows" {
   tab = open_tab("/")
   expect winter_fields(tab) == ["22", "80", "350", "Turnout is Apr 17, 2028."]
-  for at, text in ["3", "55", "1000"] { enter(tab, labels[at], text) }
-  tab.reload()
-  expect winter_fields(tab) == ["3", "55", "1000", "Turnout is Dec 6."]
+  fill_in(tab, "Winter", [(labels[0], "3"), (labels[1], "55"), (labels[2], "1000")])
+  expect tab.texts(css("#turnout")) == ["Turnout is Dec 6."]
   expect saved_in(tab).ranch
     == Ranch { ..sample_ranch, winter: Wintering { weeks: 3, grazable: 55, most_hay_tons: 1000 } }
 }

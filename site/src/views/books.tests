@@ -1,7 +1,7 @@
 import test_tabs { BrowserTab, css, open_tab }
 import ../helpers { lane, open_ranch, open_sample_with, rows, season_line }
 import ../model/plan { Move }
-import ../model/sample { sample_moves, sample_ranch }
+import ../model/sample { sample_ranch }
 
 with test_tabs
 
@@ -45,7 +45,7 @@ test "each week's feed is shown by where it came from, in the future that's chos
 
 test "every week of a long season is listed, and of its winter" {
   (season, winter) = each((30, 0), (30, 22), (44, 30))
-  tab = open_sample_with(it => (it.weeks, it.winter.weeks) = (season, winter))
+  tab = open_sample_with(it => (it.ranch.weeks, it.ranch.winter.weeks) = (season, winter))
   expect rows(tab, "#feed-book").size == season + winter
   expect tab.count(css(".winter-begins")) == min(winter, 1)
 }
@@ -81,7 +81,7 @@ test "the calves and yearlings that are kept get the last week's gain, and a sal
 }
 
 test "with no winter, the sample ends where its owner worked out that it should" {
-  tab = open_sample_with(it => it.winter.weeks = 0)
+  tab = open_sample_with(it => it.ranch.winter.weeks = 0)
   expect rows(tab, "#season-book")[12] == "Where you end up | $506,981 | $470,819 | $334,450"
   expect tab.texts(css("#stakes b")) == ["gains $49,277", "gains $29,119", "loses $41,457"]
   expect tab.count(css("#winter-book")) == 0
@@ -112,11 +112,11 @@ test "the sample's winter is paid for, and turns late rain's gain from waiting i
 
 test "with just the 332 tons that it needs, no figure of the sample's changes" {
   before = open_tab("/").texts(css("main"))
-  expect open_sample_with(it => it.winter.most_hay_tons = 332).texts(css("main")) == before
+  expect open_sample_with(it => it.ranch.winter.most_hay_tons = 332).texts(css("main")) == before
 }
 
 test "with a ton less, rain late misses some feed in the last week of winter" {
-  tab = open_sample_with(it => it.winter.most_hay_tons = 331)
+  tab = open_sample_with(it => it.ranch.winter.most_hay_tons = 331)
   expect season_line(tab, "Where you end up") == ["$451,523", "$379,613", "$229,385"]
   expect rows(tab, "#winter-book")[4..]
     == ["Feed missing | 0 t | 0.4 t | 0 t", "Unfed days | 0 | 1 | 0"]
@@ -125,19 +125,19 @@ test "with a ton less, rain late misses some feed in the last week of winter" {
 }
 
 test "with 300 tons, the feed that's missing in winter doesn't come from the reserve" {
-  tab = open_sample_with(it => it.winter.most_hay_tons = 300)
+  tab = open_sample_with(it => it.ranch.winter.most_hay_tons = 300)
   expect season_line(tab, "Where you end up") == ["$451,523", "$363,803", "$225,223"]
   expect rows(tab, "#season-book")[10] == "Reserve grazed | $0 | $0 | −$11,438"
 }
 
 test "spare grass that can't be grazed in winter is still there at turnout" {
-  tab = open_sample_with(it => it.winter.grazable = 0)
+  tab = open_sample_with(it => it.ranch.winter.grazable = 0)
   expect rows(tab, "#season-book")[8] == "Grass above the reserve | $14,685 | $2,020 | $0"
   expect season_line(tab, "Where you end up")[0] == "$365,803"
 }
 
 test "a sale that a shorter season leaves in the winter isn't made" {
-  tab = open_sample_with(it => it.weeks = 20)
+  tab = open_sample_with(it => it.ranch.weeks = 20)
   expect lane(tab, 4) == ["too late", "too late", "too late"]
   expect season_line(tab, "Where you end up") == ["$456,535", "$376,372", "$269,677"]
   winter = rows(tab, "#winter-book")
@@ -151,7 +151,7 @@ test "cows and bulls that are sold in the last week aren't wintered" {
     Move { id: 6, week: 29, decision: :sell(:bulls, 8), only_if_dry: false },
   ]
 
-  tab = open_ranch(sample_moves + sales, ranch: sample_ranch)
+  tab = open_sample_with(it => it.moves.extend(sales))
   expect season_line(tab, "Where you end up") == ["$315,126", "$311,648", "$154,139"]
   winter = rows(tab, "#winter-book")
   expect winter[0] == "Head wintered | 70 | 70 | 0"

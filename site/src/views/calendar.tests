@@ -1,5 +1,7 @@
 import test_tabs { BrowserTab, css, open_tab }
-import ../helpers { lane, lane_middle, largest_ranch, open_ranch, press_on, readout, x_of }
+import ../helpers {
+  lane, lane_middle, largest_ranch, open_ranch, open_sample_with, press_on, readout, x_of,
+}
 import ../model/plan { Decision, Move }
 import ../model/sample { sample_ranch }
 import ../model/small_ranch { small_ranch }
@@ -103,7 +105,7 @@ fn head_through(sales: [Decision]) -> List<Text> {
     only_if_dry: false,
   })
 
-  tab = open_ranch(moves, ranch: sample_ranch)
+  tab = open_sample_with(it => it.moves = moves)
   moves.map(move => {
     tab.type("Cursor", "{move.week}")
     readout(tab, "#head")[2]

@@ -1,7 +1,7 @@
 import test_tabs { css }
-import ../helpers { cow_sales, open_ranch, open_sample_with, ranch_with_useless_rain, readout }
+import ../helpers { open_ranch, open_sample_with, ranch_with_useless_rain, readout }
 import ../model/plan { Move }
-import ../model/small_ranch { small_ranch }
+import ../model/small_ranch { cow_sales, small_ranch }
 
 with test_tabs
 
@@ -106,7 +106,7 @@ test "a herd that goes unfed only in winter isn't said to be always fed" {
     (332, "None. The herd is fed every day in all three futures."),
     (331, "None in the season, but the herd can go unfed in winter."),
   )
-  tab = open_sample_with(it => it.winter.most_hay_tons = tons)
+  tab = open_sample_with(it => it.ranch.winter.most_hay_tons = tons)
   expect tab.texts(css("#unfed .plot-note")) == [note]
 
   // The chart still ends with the season.

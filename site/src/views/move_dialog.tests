@@ -1,7 +1,7 @@
 import json
 import test_tabs { BrowserTab, css, open_tab, role }
-import ../helpers { choose, cow_sales, enter, lane, open_file, open_ranch, readout, saved_in }
-import ../model/small_ranch { small_ranch }
+import ../helpers { choose, enter, lane, open_file, open_ranch, readout, saved_in }
+import ../model/small_ranch { cow_sales, small_ranch }
 import ../store { Saved }
 
 with test_tabs

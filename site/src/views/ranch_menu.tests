@@ -1,6 +1,6 @@
 import test_tabs { css, open_tab, role }
-import ../helpers { choose, cow_sales, enter, open_file, open_ranch, saved_in }
-import ../model/small_ranch { small_ranch }
+import ../helpers { choose, enter, open_file, open_ranch, saved_in }
+import ../model/small_ranch { cow_sales, small_ranch }
 
 with test_tabs
 

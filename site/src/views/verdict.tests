@@ -1,8 +1,8 @@
 import test_tabs { css, open_tab, role }
-import ../helpers { cow_sales, enter, open_ranch, open_sample_with, ranch_with_useless_rain }
+import ../helpers { enter, open_ranch, open_sample_with, ranch_with_useless_rain }
 import ../model/plan { Move }
 import ../model/ranch { Pasture }
-import ../model/small_ranch { small_ranch, small_ranch_with_winter }
+import ../model/small_ranch { cow_sales, small_ranch, small_ranch_with_winter }
 
 with test_tabs
 
@@ -183,7 +183,9 @@ test "the last safe week counts the winter, which is named only if it alone is w
     (80, 331, "Jul 5", " The week of Jul 12 is unsafe only because of the winter."),
     (0, 350, "May 17", " The week of May 24 is unsafe only because of the winter."),
   )
-  tab = open_sample_with(it => (it.winter.grazable, it.winter.most_hay_tons) = (grazable, tons))
+  tab = open_sample_with(
+    it => (it.ranch.winter.grazable, it.ranch.winter.most_hay_tons) = (grazable, tons)
+  )
   expect tab.texts(css(".verdict h2, #reason")) == [
     "You can wait until {date} to sell 70 older cows.",
     "{date} is the last week that protects your grass reserve and feeds the herd until turnout, whether rain comes soon, late or never.{why}",
@@ -220,12 +222,14 @@ test "the warning counts the winter's weeks along with the season's" {
       "As planned, your winter grazing and hay run out in the week of Mar 20, 2028 if rain comes soon, and the herd goes unfed for 27 days. Your spare grass and hay run out in the week of Nov 1 if the rain fails.",
     ),
   )
-  tab = open_sample_with(it => (it.winter.grazable, it.winter.most_hay_tons) = (grazable, tons))
+  tab = open_sample_with(
+    it => (it.ranch.winter.grazable, it.ranch.winter.most_hay_tons) = (grazable, tons)
+  )
   expect tab.texts(css("#standing.broken")) == [warning]
 }
 
 test "a plan that fails only in winter is mended by moving the sale to the last safe week" {
-  tab = open_sample_with(it => it.winter.most_hay_tons = 331)
+  tab = open_sample_with(it => it.ranch.winter.most_hay_tons = 331)
   tab.type("Week to sell 70 older cows", "15")
   expect tab.texts(css("#standing.broken")) == [
     "As planned, your winter grazing and hay run out in the week of Apr 10, 2028 if rain comes late, and the herd goes unfed for 1 day.",
@@ -245,7 +249,9 @@ test "the winter hay that's named is the most tons, or the driest future's where
     (22, 0, "As planned, you buy no winter hay in any of the three futures."),
     (0, 350, "Winter isn't counted. To count it, give its weeks under Winter."),
   )
-  tab = open_sample_with(it => (it.winter.weeks, it.winter.most_hay_tons) = (weeks, tons))
+  tab = open_sample_with(
+    it => (it.ranch.winter.weeks, it.ranch.winter.most_hay_tons) = (weeks, tons)
+  )
   expect tab.texts(css(".verdict #winter-hay")) == [sentence]
 }
 

@@ -1,7 +1,7 @@
 import test_tabs { css, role }
-import ../helpers { cow_sales, open_ranch, open_sample_with, ranch_with_useless_rain, readout }
+import ../helpers { open_ranch, open_sample_with, ranch_with_useless_rain, readout }
 import ../model/plan { Move }
-import ../model/small_ranch { small_ranch }
+import ../model/small_ranch { cow_sales, small_ranch }
 
 with test_tabs
 
@@ -101,7 +101,7 @@ test "waiting to sell animals that she doesn't have changes nothing" {
 }
 
 test "a week that only the winter makes unsafe is shaded, and says why when it's pointed at" {
-  tab = open_sample_with(it => it.winter.most_hay_tons = 331)
+  tab = open_sample_with(it => it.ranch.winter.most_hay_tons = 331)
   expect tab.is_visible("Last safe week: Jul 5") and tab.count(css(".unsafe")) == 18
 
   // Rain on Jul 12 calls the sale off. From Aug 9, the dry season grazes the reserve as well.
