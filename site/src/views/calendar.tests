@@ -1,8 +1,8 @@
-import test_tabs { BrowserTab, css, open_tab }
+import test_tabs { BrowserTab, css, open_tab, role }
 import ../helpers {
-  lane, lane_middle, largest_ranch, open_ranch, open_sample_with, press_on, readout, x_of,
+  enter, lane, lane_middle, largest_ranch, open_ranch, open_sample_with, press_on, readout,
+  season_line, x_of,
 }
-import ../model/plan { Decision, Move }
 import ../model/sample { sample_ranch }
 import ../model/small_ranch { small_ranch }
 
@@ -199,4 +199,55 @@ test "the tons of enough hay stay in their columns, on a phone and a laptop" {
       expect not tab.overflows_horizontally(css(part))
     }
   }
+}
+
+const enough_on_oct_4 = Move { id: 5, week: 24, decision: :buy_enough_hay }
+
+test "the tons of enough hay follow the stack as she changes it" {
+  tab = open_sample_with(it => it.moves.push(Move { ..enough_on_oct_4, only_if_dry: false }))
+  expect lane(tab, 5) == ["none needed", "none needed", "33 tons"]
+  tab.click(role(:tab, "Grass"))
+  enter(tab, "Hay in the stack", "50")
+  expect lane(tab, 5)[2] == "23 tons" and season_line(tab, "Where you end up")[2] == "$233,660"
+  enter(tab, "Hay in the stack", "72")
+  expect lane(tab, 5)[2] == "1 ton"
+  enter(tab, "Hay in the stack", "73")
+  expect lane(tab, 5)[2] == "none needed"
+}
+
+test "enough hay comes after a sale in its week, whichever is first in the plan" {
+  place = each(4, 0)
+  tab = open_sample_with(it => it.moves.insert(place, Move { ..enough_on_oct_4, week: 20 }))
+  expect lane(tab, 5)[2] == "33 tons" and season_line(tab, "Where you end up")[2] == "$230,901"
+}
+
+test "enough hay on Nov 8 doesn't make up for the reserve that's already grazed" {
+  tab = open_sample_with(it => it.moves.push(Move { ..enough_on_oct_4, week: 29 }))
+  expect lane(tab, 5)[2] == "20 tons" and season_line(tab, "Reserve grazed")[2] == "−$4,442"
+  expect season_line(tab, "Where you end up")[2] == "$230,113"
+  expect tab.has_text(css("#standing"), "in the week of Nov 1 if the rain fails")
+}
+
+test "the first of two purchases of enough hay buys what a typed purchase in their week leaves" {
+  typed = Move { ..enough_on_oct_4, id: 7, decision: :buy_hay(10) }
+  tab = open_sample_with(it => it.moves.extend([
+    enough_on_oct_4,
+    Move { ..enough_on_oct_4, id: 6 },
+    typed,
+  ]))
+  expect [5, 6].map(id => lane(tab, id)[2]) == ["23 tons", "none needed"]
+  expect season_line(tab, "Where you end up")[2] == "$230,525"
+}
+
+test "sliding enough hay to the week of the late rain lets it count on that rain" {
+  tab = open_sample_with(it => it.moves = [
+    Move { ..enough_on_oct_4, week: 11, only_if_dry: false },
+  ])
+  expect lane(tab, 5) == ["none needed", "411 tons", "411 tons"]
+  tab.type("Week to buy enough hay", "12")
+  expect tab.texts(css(".lane .tag")) == ["Jul 12, rain or not"]
+  expect lane(tab, 5) == ["none needed", "147 tons", "411 tons"]
+  expect season_line(tab, "Where you end up") == ["$450,041", "$309,022", "$94,409"]
+  tab.click("Undo")
+  expect lane(tab, 5)[1] == "411 tons"
 }

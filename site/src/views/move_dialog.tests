@@ -1,6 +1,6 @@
 import json
 import test_tabs { BrowserTab, css, open_tab, role }
-import ../helpers { choose, enter, lane, open_file, open_ranch, readout, saved_in }
+import ../helpers { choose, enter, lane, open_file, open_ranch, readout, saved_in, season_line }
 import ../model/small_ranch { cow_sales, small_ranch }
 import ../store { Saved }
 
@@ -331,4 +331,40 @@ test "a form still works on an opened ranch that another tab has only changed" {
   act_on_plan(other, :remove)
   tab.click("Remove")
   expect saved_in(tab).moves.map(move => move.id) == [3, 4] and not tab.is_visible(refusal)
+}
+
+fn has_warning(tab: BrowserTab) -> Bool { tab.count(css("#standing.broken")) > 0 }
+
+fn expect_33_tons_on_oct_4(tab: BrowserTab) {
+  expect not has_warning(tab)
+  expect season_line(tab, "Hay bought")[2] == "−$24,094"
+    and season_line(tab, "Reserve grazed")[2] == "$0"
+  expect season_line(tab, "Where you end up") == ["$451,523", "$379,777", "$230,525"]
+}
+
+test "just enough hay on Oct 4 ends the warning, as it does after a reload, from a file or typed in" {
+  set_time_limit(120s)
+  tab = open_tab("/")
+  expect has_warning(tab)
+  tab.click("Add a move: Buy hay")
+  tab.click("Buy just enough")
+  tab.type("In the week of", "Oct 4")
+  tab.click("Add to plan")
+  expect_33_tons_on_oct_4(tab)
+
+  tab.reload()
+  choose(tab, "Save to a file")
+  other = open_tab("/", browser: "phone")
+  open_file(other, tab.downloads()[0].body)
+  for opened in [tab, other] {
+    expect lane(opened, saved_in(opened).moves[4].id) == ["called off", "called off", "33 tons"]
+    expect_33_tons_on_oct_4(opened)
+  }
+
+  tab.click("Change: Buy enough hay")
+  tab.click("Buy just enough")
+  tab.type("Tons", "33")
+  tab.click("Save")
+  expect tab.is_visible("Change: Buy 33 tons of hay")
+  expect_33_tons_on_oct_4(tab)
 }

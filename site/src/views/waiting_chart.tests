@@ -1,5 +1,7 @@
 import test_tabs { css, role }
-import ../helpers { open_ranch, open_sample_with, ranch_with_useless_rain, readout }
+import ../helpers {
+  lane, open_ranch, open_sample_with, ranch_with_useless_rain, readout, season_line,
+}
 import ../model/plan { Move }
 import ../model/small_ranch { cow_sales, small_ranch }
 
@@ -114,4 +116,17 @@ test "a week that only the winter makes unsafe is shaded, and says why when it's
     tab.type("Cursor", "{week}")
     expect tab.texts(css(".safety")) == [safety]
   }
+}
+
+test "the tons of enough hay are worked out afresh for each week" {
+  tab = open_sample_with(it => {
+    it.ranch.winter.most_hay_tons = 500
+    it.moves = [Move { id: 5, week: 0, decision: :buy_enough_hay }]
+  })
+
+  expect lane(tab, 5) == ["411 tons", "411 tons", "411 tons"]
+  expect season_line(tab, "Hay bought") == ["−$78,090", "−$78,090", "−$78,090"]
+  expect season_line(tab, "Where you end up") == ["$444,161", "$380,874", "$168,988"]
+  expect tab.texts(css(".verdict h2")) == ["You can wait until Jul 5 to buy enough hay."]
+  expect tab.texts(css("#stakes b")) == ["gains $5,880", "loses $25,379", "loses $25,379"]
 }
