@@ -36,6 +36,14 @@ pub fn readout(tab: BrowserTab, band: Str) -> List<Text> { tab.texts(css("{band}
 
 pub fn lane(tab: BrowserTab, id: Int) -> List<Text> { readout(tab, "[data-move='{id}']") }
 
+// The date beside each move's dot.
+pub fn dates(tab: BrowserTab) -> List<Text> { tab.texts(css(".lane .tag")) }
+
+pub const sample_dates: List<Text> = ["May 10", "Jun 7", "Jun 21", "Sep 6"]
+
+// The line that the sample's sale of older cows slides along.
+pub const sale_line = css("[data-move='4'] .plot")
+
 // Each row of one of the tables at the foot of the page, as in "Hay on hand | $500 | $500 | $0".
 pub fn rows(tab: BrowserTab, book: Str) -> List<Text> {
   width = tab.texts(css("{book} th")).count(heading => not heading.is_empty())

@@ -1,8 +1,9 @@
 import test_tabs { BrowserTab, css, open_blank_tab, open_tab, role }
 import ./helpers {
-  click_in_place, enter, focused, messages, open_on_touch_screen, press_on, saved_in,
+  click_in_place, dates, drag, enter, focused, messages, open_on_touch_screen, press_on, sale_line,
+  saved_in, x_of,
 }
-import ./store { Saved }
+import ./store { Saved, first_visit }
 
 with test_tabs
 
@@ -18,7 +19,7 @@ test "the first click after typing 136 cows saves them, and does its own job too
   tab.type("Cows: head", "136")
   click_in_place(tab, button)
   expect saved_in(tab).ranch.herd.cows.head == 136
-  expect (tab.texts(css("dialog h2")).join(""), tab.texts(css(".lane .tag"))[3]) == (forms, date)
+  expect (tab.texts(css("dialog h2")).join(""), dates(tab)[3]) == (forms, date)
 }
 
 fn outcome(tab: BrowserTab) -> (Saved, List<Text>, List<Text>, Text?, Int) {
@@ -125,7 +126,7 @@ test "a click on \"Move it\" says why 12.5 tons are refused, or counts 12, and m
   tab = type_hay(typed)
   click_in_place(tab, "Move it to Aug 2")
   expect messages(tab).join("") == said and tab.value("Hay in the stack") == "{counted}"
-  expect saved_in(tab).ranch.hay_tons == counted and tab.texts(css(".lane .tag"))[3] == date
+  expect saved_in(tab).ranch.hay_tons == counted and dates(tab)[3] == date
 }
 
 test "a click on another field's label says why 12.5 tons are refused, and puts back the 40" {
@@ -228,4 +229,34 @@ test "a refused first week is put back with one message, after a key or a click"
   leave_by(tab, each("enter, and then a click", css("h1"), role(:tab, "Herd")), false)
   expect messages(tab) == ["The first week needs a whole date, with a year from 1900 to 2999. ×"]
   expect tab.value("First week") == "2027-04-19"
+}
+
+test "12 tons that were typed count once a finger drags the sale's dot" {
+  set_time_limit(120s)
+  tab = open_on_touch_screen(1366, 1024)
+  tab.click(role(:tab, "Grass"))
+  tab.type("Hay in the stack", "12")
+  drag(tab, sale_line, x_of(tab, 20), x_of(tab, 15) - x_of(tab, 20), 0.0, by_finger: true)
+  expect dates(tab)[3] == "Aug 2" and saved_in(tab).ranch.hay_tons == 12
+  expect tab.has_text(css("#standing"), "the herd goes unfed")
+}
+
+test "any drag that changes the plan or the ranch first counts an entry, or says why it can't" {
+  set_time_limit(120s)
+  (typed, counted, reasons) = each(("12", 12, 0), ("12.5", 40, 1))
+  (handle, right, down) =
+    each((css("[data-move='4'] .dot-handle"), -90.0, 0.0), ("Move Creek Bottom", 0.0, 130.0))
+  tab = open_on_touch_screen(1366, 1024)
+  tab.click(role(:tab, "Grass"))
+  tab.type("Hay in the stack", typed)
+  drag(tab, handle, 8.0, right, down, by_finger: each(true, false))
+
+  var entered = first_visit
+  entered.ranch.hay_tons = counted
+  expect saved_in(tab) != entered and saved_in(tab).ranch.hay_tons == counted
+  expect tab.value("Hay in the stack") == "{counted}" and messages(tab).size == reasons
+
+  // The drag is one step, which comes after the entry's.
+  tab.click("Undo")
+  expect saved_in(tab) == entered
 }

@@ -1,5 +1,7 @@
 import test_tabs { BoundingBox, BrowserTab, css, open_tab, role }
-import ../helpers { is_inside, largest_ranch, open_ranch }
+import ../helpers {
+  drag, is_inside, largest_ranch, open_on_touch_screen, open_ranch, sale_line, x_of,
+}
 import ../model/plan { Move }
 import ../model/sample { sample_moves, sample_ranch }
 import ../model/small_ranch { small_ranch }
@@ -90,4 +92,14 @@ test "the labels of a move and of the last safe week fit a phone, on either side
   expect tab.value("Cursor") == "{week}"
   expect misplaced_labels(tab, ["#waiting", ".lane"]) == []
   expect is_inside(tab.bounding_box(css(".deadline span")), tab.bounding_box(css("#waiting .plot")))
+}
+
+test "a swipe up on the months or a chart leaves the cursor, and one along them brings it" {
+  set_time_limit(120s)
+  tab = open_on_touch_screen(390, 800)
+  line = each(css("#axis .plot"), css("#waiting .plot"), sale_line)
+  drag(tab, line, x_of(tab, 7), 5.0, -100.0, by_finger: true)
+  expect tab.value("Cursor") == "15"
+  drag(tab, line, x_of(tab, 7), x_of(tab, 11) - x_of(tab, 7), 0.0, by_finger: true)
+  expect tab.value("Cursor") == "11"
 }

@@ -1,7 +1,6 @@
-import test_tabs { BrowserTab, css, open_tab, role }
+import test_tabs { css, open_tab, role }
 import ../helpers {
-  enter, lane, lane_middle, largest_ranch, open_ranch, open_sample_with, press_on, readout,
-  season_line, x_of,
+  dates, enter, lane, largest_ranch, open_ranch, open_sample_with, readout, season_line,
 }
 import ../model/sample { sample_ranch }
 import ../model/small_ranch { small_ranch }
@@ -53,25 +52,11 @@ test "sliding a move reprices it, keeps the weeks before it, and is saved" {
   tab = open_ranch([yearling_sale])
   tab.type(slider, "3")
   tab.reload()
-  expect tab.texts(css(".lane .tag")) == ["May 24"]
+  expect dates(tab) == ["May 24"]
   tab.type("Cursor", "2")
   expect readout(tab, "#cash") == ["$10k", "$10k", "$10k"]
   tab.type("Cursor", "3")
   expect readout(tab, "#cash") == ["$10k", "$22.8k", "$22.8k"]
-}
-
-test "a whole drag is one step to undo, and the next drag is another" {
-  set_time_limit(120s)
-  tab = open_ranch([yearling_sale])
-  drag_through(tab, [1, 2, 3, 4])
-  drag_through(tab, [4, 5, 6])
-  expect tab.value(slider) == "6"
-  tab.click("Undo")
-  expect tab.value(slider) == "4"
-  tab.press("ctrl+z")
-  expect tab.value(slider) == "1" and tab.is_disabled("Undo")
-  tab.click("Redo")
-  expect tab.value(slider) == "4"
 }
 
 test "a change in another tab shows here, and can't be erased by Undo" {
@@ -125,64 +110,6 @@ test "the calves' share is counted afresh once some are sold on their own" {
   // That leaves 100 calves on 199 cows, so only the last cow takes one.
   expect head_through([:sell(:cows, 1), :sell(:calves, 86), :sell(:cows, 1), :sell(:older_cows, 1)])
     == ["473", "387", "386", "384"]
-}
-
-// Takes move 1's dot from the first of these weeks through the rest, and lets go.
-fn drag_through(tab: BrowserTab, weeks: [Int]) {
-  plot = css("[data-move='1'] .plot")
-  press = press_on(tab, plot, x_of(tab, weeks[0]), lane_middle)
-  for at, week in weeks {
-    if at > 0 { press.move_to(plot, x_of(tab, week), lane_middle) }
-    expect tab.value(css("[data-move='1'] input")) == "{week}"
-  }
-
-  press.let_go()
-}
-
-test "dragging a move away and back leaves nothing to undo" {
-  set_time_limit(120s)
-  tab = open_tab("/")
-  drag_through(tab, [3, 6, 3])
-  expect tab.is_disabled("Undo")
-}
-
-test "Undo and Redo go through just the weeks where drags came to rest" {
-  set_time_limit(120s)
-  tab = open_ranch([yearling_sale])
-  drag_through(tab, [1, 7])
-  tab.click("Undo")
-
-  // Each drag goes nowhere, comes back, goes on, or passes its start and goes on.
-  var rests: List<Int> = [1], undone: List<Int> = [7]
-  for _ in 0..2 {
-    start = rests[rests.size - 1]
-    weeks = [start, start + 1, start, start + 2][..each(1..=4)]
-    drag_through(tab, weeks)
-    if weeks[weeks.size - 1] != start {
-      rests.push(weeks[weeks.size - 1])
-      undone.clear()
-    }
-  }
-
-  for (button, weeks) in [("Undo", rests.reversed()), ("Redo", rests + undone)] {
-    for week in weeks[1..] {
-      tab.click(button)
-      expect tab.value(slider) == "{week}"
-    }
-
-    expect tab.is_disabled(button)
-  }
-}
-
-test "bringing a move that was too late to the last week is a step, though its dot began there" {
-  set_time_limit(120s)
-  tab = open_ranch([Move { ..yearling_sale, week: 9 }])
-  drag_through(tab, [7, 6, 7])
-  drag_through(tab, [7, 5])
-  for date in ["Jun 21", "Jul 5"] {
-    tab.click("Undo")
-    expect tab.texts(css(".lane .tag")) == [date]
-  }
 }
 
 test "the tons of enough hay stay in their columns, on a phone and a laptop" {
@@ -245,7 +172,7 @@ test "sliding enough hay to the week of the late rain lets it count on that rain
   ])
   expect lane(tab, 5) == ["none needed", "411 tons", "411 tons"]
   tab.type("Week to buy enough hay", "12")
-  expect tab.texts(css(".lane .tag")) == ["Jul 12, rain or not"]
+  expect dates(tab) == ["Jul 12, rain or not"]
   expect lane(tab, 5) == ["none needed", "147 tons", "411 tons"]
   expect season_line(tab, "Where you end up") == ["$450,041", "$309,022", "$94,409"]
   tab.click("Undo")

@@ -1,6 +1,8 @@
 import json
 import test_tabs { BrowserTab, css, open_tab, role }
-import ../helpers { choose, enter, lane, open_file, open_ranch, readout, saved_in, season_line }
+import ../helpers {
+  choose, dates, enter, lane, open_file, open_ranch, readout, saved_in, season_line,
+}
 import ../model/small_ranch { cow_sales, small_ranch }
 import ../store { Saved }
 
@@ -14,7 +16,7 @@ test "a sale is added with the class, head, week and condition that were entered
   tab.type("In the week of", "May 31")
   tab.click("Call it off if the rain has come by then")
   tab.click("Add to plan")
-  expect tab.texts(css(".lane .tag")) == ["May 31, rain or not"]
+  expect dates(tab) == ["May 31, rain or not"]
   expect lane(tab, saved_in(tab).moves[0].id) == ["4 sold", "4 sold", "4 sold"]
   tab.type("Cursor", "4")
   expect readout(tab, "#cash") == ["$16k", "$14.8k", "$14.8k"]
@@ -28,7 +30,7 @@ test "hay and weaning start in the week under the cursor" {
   tab.click("Add to plan")
   tab.click("Add a move: Wean early")
   tab.click("Add to plan")
-  expect tab.texts(css(".lane .tag")) == ["May 24", "May 24"]
+  expect dates(tab) == ["May 24", "May 24"]
   expect lane(tab, saved_in(tab).moves[0].id) == ["called off", "−$1.3k", "−$1.3k"]
   expect readout(tab, "#hay") == ["2 t", "7 t", "7 t"]
 }

@@ -1,6 +1,6 @@
 import test_tabs { css, role }
 import ../helpers {
-  lane, open_ranch, open_sample_with, ranch_with_useless_rain, readout, season_line,
+  dates, lane, open_ranch, open_sample_with, ranch_with_useless_rain, readout, season_line,
 }
 import ../model/plan { Move }
 import ../model/small_ranch { cow_sales, small_ranch }
@@ -65,7 +65,7 @@ test "any move can be weighed, or all the sales together" {
   }
 
   tab.click("Move them to May 31")
-  expect tab.texts(css(".lane .tag")) == ["May 31", "May 31"]
+  expect dates(tab) == ["May 31", "May 31"]
 }
 
 test "a week is shaded if any future fails in it, even when the dry one doesn't" {
