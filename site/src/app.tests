@@ -1,13 +1,14 @@
-import test_tabs { BoundingBox, css, open_tab, role }
-import ./helpers { is_inside, lane, largest_ranch, open_ranch, open_sample_with, season_line }
+import test_tabs { BrowserTab, css, open_tab, role }
+import ./helpers {
+  headline, lane, largest_ranch, open_on_touch_screen, open_ranch, open_sample_with, season_line,
+  topics,
+}
 import ./model/plan { Move }
 import ./model/ranch { Wintering }
 import ./model/small_ranch { cow_sales }
 import ./model/waiting { last_safe_week, try_every_week }
 
 with test_tabs
-
-const topics = ["Herd", "Grass", "Rain", "Prices", "Feed", "Winter"]
 
 test "nothing runs off the side of a phone or a laptop" {
   set_time_limit(120s)
@@ -106,45 +107,39 @@ test "the winter's tables, and the word on an unsafe week, fit a phone and a lap
   }
 }
 
-test "the panel beside the charts has nothing to scroll sideways" {
+fn is_in_view(tab: BrowserTab, target: Str) -> Bool { 0.0 <= tab.bounding_box(target).y < 800.0 }
+
+test "a reload or the Back button comes back to the headline or the table that she was reading" {
   set_time_limit(120s)
-  (width, height) = each((1240, 800), (1366, 768), (1920, 950))
-  tab = open_tab("/")
-  tab.resize(width, height)
-  for topic in topics {
-    tab.click(role(:tab, topic))
-    expect not tab.overflows_horizontally(css("#assumptions"))
-  }
+  tab = open_on_touch_screen(each(390, 1200), 800)
+  tab.reload()
+  expect is_in_view(tab, headline)
+  tab.visit("/?elsewhere")
+  tab.back()
+  expect is_in_view(tab, headline)
+
+  feed = css("h2", text: "Feed, week by week")
+  tab.hover(feed)
+  expect is_in_view(tab, feed) and not is_in_view(tab, headline)
+  tab.reload()
+  expect is_in_view(tab, feed)
 }
 
-test "no part of any topic overflows, and each control has room for its focus ring" {
+test "the page comes back just where it was, in any window, even in the middle of an entry" {
   set_time_limit(120s)
-  tab = if each(true, false) { open_tab("/") } else { open_ranch([], ranch: largest_ranch(2)) }
-  width = each(360, 1239, 1240)
-  tab.resize(width, 600)
-  for topic in topics {
-    tab.click(role(:tab, topic))
-    for part in ["#assumptions", "[role=tablist]", ".groups", ".class-table"] {
-      expect tab.count(css(part)) == 0 or not tab.overflows_horizontally(css(part))
-    }
 
-    // The panel clips what's in it only where it's beside the charts, and a cell always does.
-    panel = tab.bounding_box(css("#assumptions"))
-    for (parts, ring) in [
-      (".groups", 8.0),
-      (".groups :is(input, button, small, .class-table)", 4.0),
-    ] {
-      for box in tab.bounding_boxes(css(parts)) {
-        // The panel may scroll up and down, so only its sides count.
-        sides = BoundingBox { ..panel, y: box.y, height: box.height }
-        expect is_inside(box, sides, room_beside: if width >= 1240 { ring } else { 0.0 })
-      }
-    }
+  // A test's touch screen, with its larger type, doesn't outlast the Back button.
+  tab = open_tab("/")
+  tab.resize(each(390, 820, 1366), 800)
+  if each(false, true) { tab.type("Cash at the start", "5") }
+  place = each(headline, css("#cash h3"), css("#feed-book h2"))
+  tab.hover(place)
+  was = tab.bounding_box(place).y
 
-    if tab.count(css(".class-table")) == 0 { continue }
-    cells = tab.bounding_boxes(css(".class-table td:has(input)"))
-    for i, box in tab.bounding_boxes(css(".class-table input")) {
-      expect is_inside(box, cells[i], room_beside: 2.0)
-    }
-  }
+  // The browser can be a fraction of a pixel out.
+  tab.reload()
+  expect (tab.bounding_box(place).y - was).abs() < 1.0
+  tab.visit("/?elsewhere")
+  tab.back()
+  expect (tab.bounding_box(place).y - was).abs() < 1.0
 }

@@ -1,4 +1,5 @@
-// Opens the page on the small ranch, whose figures can be worked out by hand.
+// What the page's tests share. In order, that's some ranches, and ways to open the page, fill it
+// in, press on it and read it back. The small ranch itself is in model/small_ranch.tests.
 import json
 import test_tabs { BoundingBox, BrowserTab, css, open_blank_tab, open_tab, role }
 import ./model/future { by_future }
@@ -8,157 +9,11 @@ import ./model/ranch { Market, Pasture, Ranch, Stock, Trend }
 import ./model/small_ranch { small_ranch }
 import ./store { Saved, first_visit, storage_key }
 
-pub fn open_ranch(moves: List<Move>, ranch: Ranch = small_ranch()) -> BrowserTab {
-  tab = open_tab("/")
-  tab.store(:local, storage_key, json.encode(Saved { ranch, moves }))
-  tab.reload()
-  tab
-}
-
-// Opens the sample, with a change to its ranch or its plan.
-pub fn open_sample_with(make_change: fn(edit Saved)) -> BrowserTab {
-  var sample = first_visit
-  make_change(edit sample)
-  open_ranch(sample.moves, ranch: sample.ranch)
-}
-
-// Opens the sample.
-pub fn open_on_touch_screen(width: Int, height: Int) -> BrowserTab {
-  tab = open_blank_tab()
-  tab.add_touch_screen()
-  tab.resize(width, height)
-  tab.visit("/")
-  tab
-}
-
-// What a band reads under the cursor, for rain soon, rain late and no rain.
-pub fn readout(tab: BrowserTab, band: Str) -> List<Text> { tab.texts(css("{band} .readout dd")) }
-
-pub fn lane(tab: BrowserTab, id: Int) -> List<Text> { readout(tab, "[data-move='{id}']") }
-
-// The date beside each move's dot.
-pub fn dates(tab: BrowserTab) -> List<Text> { tab.texts(css(".lane .tag")) }
-
-pub const sample_dates: List<Text> = ["May 10", "Jun 7", "Jun 21", "Sep 6"]
-
-// The line that the sample's sale of older cows slides along.
-pub const sale_line = css("[data-move='4'] .plot")
-
-// Each row of one of the tables at the foot of the page, as in "Hay on hand | $500 | $500 | $0".
-pub fn rows(tab: BrowserTab, book: Str) -> List<Text> {
-  width = tab.texts(css("{book} th")).count(heading => not heading.is_empty())
-  cells = tab.texts(css("{book} tbody td")).filter(cell => not cell.is_empty())
-  List.filled_by(cells.size / width, row => cells[row * width..(row + 1) * width].join(" | "))
-}
-
-// One line of "How the season adds up", for rain soon, rain late and no rain.
-pub fn season_line(tab: BrowserTab, label: Str) -> List<Text> {
-  row = rows(tab, "#season-book").first_where(it => it.starts_with("{label} | "))
-    else panic("there's no line called {label}")
-  row.split_text(" | ").list()[1..].map(figure => "{figure}")
-}
-
-pub fn is_inside(inner: BoundingBox, outer: BoundingBox, room_beside: F64 = 0.0) -> Bool {
-  outer.x <= inner.x - room_beside
-    and inner.x + inner.width + room_beside <= outer.x + outer.width
-    and outer.y <= inner.y
-    and inner.y + inner.height <= outer.y + outer.height
-}
-
 // Here rain calls a move off and grows nothing, so a wet future can be worse than the dry one.
 pub fn ranch_with_useless_rain() -> Ranch {
   var ranch = small_ranch()
   ranch.weather.growth.wet_level = 0
   ranch
-}
-
-pub fn enter(tab: BrowserTab, field: Str, text: Str) {
-  tab.type(field, text)
-  tab.press("enter")
-}
-
-// The mouse's button or a finger, which is down at a point of its target.
-pub type Press { tab: BrowserTab, target: Text, x: F64, y: F64, by_finger: Bool }
-
-pub fn press_on(tab: BrowserTab, target: Str, x: F64, y: F64, by_finger: Bool = false) -> Press {
-  if by_finger {
-    tab.finger_down(target, x, y)
-  } else {
-    tab.point_at(target, x, y)
-    tab.pointer_down()
-  }
-
-  Press { tab, target, x, y, by_finger }
-}
-
-pub fn Press.move_to(self, target: Str, x: F64, y: F64) {
-  if @by_finger { @tab.finger_move(target, x, y) } else { @tab.point_at(target, x, y) }
-}
-
-// This is measured from where the press began.
-pub fn Press.move_by(self, right: F64, down: F64) { @move_to(@target, @x + right, @y + down) }
-
-pub fn Press.let_go(self) {
-  if @by_finger { @tab.finger_up() } else { @tab.pointer_up() }
-}
-
-// This far down a lane's line is the middle of its dot.
-pub const lane_middle = 13.0
-
-// Begins `x` along the target, at the height of a lane's dot.
-pub fn drag(tab: BrowserTab, target: Str, x: F64, right: F64, down: F64, by_finger: Bool = false) {
-  press = press_on(tab, target, x, lane_middle, by_finger: by_finger)
-  press.move_by(right, down)
-  press.let_go()
-}
-
-// Presses near the target's end, where a date has its calendar, and lets go there even if it has
-// moved.
-pub fn click_in_place(tab: BrowserTab, target: Str, by_finger: Bool = false) {
-  box = tab.bounding_box(target)
-  press_on(tab, target, box.width - 16.0, box.height / 2.0, by_finger: by_finger).let_go()
-}
-
-// How far along a chart or a lane the middle of this week is.
-pub fn x_of(tab: BrowserTab, week: Int) -> F64 {
-  weeks = (tab.attribute("Cursor", "max")?.to_int() else panic("there's no cursor")) + 1
-  tab.bounding_box(css("#axis .plot")).width * (F64(week) + 0.5) / F64(weeks)
-}
-
-// Fills in one topic's fields. Each has to show what was entered, and a reload has to change
-// nothing.
-pub fn fill_in(tab: BrowserTab, topic: Str, entries: [(Str, Str)]) {
-  tab.click(role(:tab, topic))
-  for (field, text) in entries { enter(tab, field, text) }
-  for (field, text) in entries { expect tab.value(field) == text }
-  shown = tab.texts(css("main"))
-
-  tab.reload()
-  tab.click(role(:tab, topic))
-  for (field, text) in entries { expect tab.value(field) == text }
-  expect tab.texts(css("main")) == shown
-}
-
-pub fn focused(tab: BrowserTab) -> Text? {
-  if tab.count(css(":focus")) > 0 { tab.name_of(css(":focus")) } else { none }
-}
-
-pub fn messages(tab: BrowserTab) -> List<Text> { tab.texts(css("#notices span, .toast")) }
-
-pub fn saved_in(tab: BrowserTab) -> Saved {
-  saved = json.try_decode<Saved>(tab.stored(:local, storage_key) else "")
-  saved?.contents() else panic("nothing is saved")
-}
-
-pub fn choose(tab: BrowserTab, item: Str) {
-  tab.click("Ranch file")
-  tab.click(item)
-}
-
-pub fn open_file(tab: BrowserTab, bytes: [u8]) {
-  choose(tab, "Open a file")
-  tab.add_file("ranch.json", "application/json", bytes)
-  tab.drop_files(css(".drop-zone"), ["ranch.json"])
 }
 
 // Every number that multiplies another is as large as its field allows.
@@ -224,3 +79,159 @@ pub const sample_before_winter = [
   `"only_if_dry":true},{"id":4,"week":20,"decision":{"sell":["older_cows",70]},`,
   `"only_if_dry":true}]}`,
 ].join("")
+
+// Unless it's given another, this opens the small ranch, whose figures can be worked out by hand.
+pub fn open_ranch(moves: List<Move>, ranch: Ranch = small_ranch()) -> BrowserTab {
+  tab = open_tab("/")
+  tab.store(:local, storage_key, json.encode(Saved { ranch, moves }))
+  tab.reload()
+  tab
+}
+
+// Opens the sample, with a change to its ranch or its plan.
+pub fn open_sample_with(make_change: fn(edit Saved)) -> BrowserTab {
+  var sample = first_visit
+  make_change(edit sample)
+  open_ranch(sample.moves, ranch: sample.ranch)
+}
+
+// Opens the sample.
+pub fn open_on_touch_screen(width: Int, height: Int) -> BrowserTab {
+  tab = open_blank_tab()
+  tab.add_touch_screen()
+  tab.resize(width, height)
+  tab.visit("/")
+  tab
+}
+
+pub const topics = ["Herd", "Grass", "Rain", "Prices", "Feed", "Winter"]
+
+pub fn enter(tab: BrowserTab, field: Str, text: Str) {
+  tab.type(field, text)
+  tab.press("enter")
+}
+
+// Fills in one topic's fields. Each has to show what was entered, and a reload has to change
+// nothing.
+pub fn fill_in(tab: BrowserTab, topic: Str, entries: [(Str, Str)]) {
+  tab.click(role(:tab, topic))
+  for (field, text) in entries { enter(tab, field, text) }
+  for (field, text) in entries { expect tab.value(field) == text }
+  shown = tab.texts(css("main"))
+
+  tab.reload()
+  tab.click(role(:tab, topic))
+  for (field, text) in entries { expect tab.value(field) == text }
+  expect tab.texts(css("main")) == shown
+}
+
+pub fn choose(tab: BrowserTab, item: Str) {
+  tab.click("Ranch file")
+  tab.click(item)
+}
+
+pub fn open_file(tab: BrowserTab, bytes: [u8]) {
+  choose(tab, "Open a file")
+  tab.add_file("ranch.json", "application/json", bytes)
+  tab.drop_files(css(".drop-zone"), ["ranch.json"])
+}
+
+// The mouse's button or a finger, which is down at a point of its target.
+pub type Press { tab: BrowserTab, target: Text, x: F64, y: F64, by_finger: Bool }
+
+pub fn press_on(tab: BrowserTab, target: Str, x: F64, y: F64, by_finger: Bool = false) -> Press {
+  if by_finger {
+    tab.finger_down(target, x, y)
+  } else {
+    tab.point_at(target, x, y)
+    tab.pointer_down()
+  }
+
+  Press { tab, target, x, y, by_finger }
+}
+
+pub fn Press.move_to(self, target: Str, x: F64, y: F64) {
+  if @by_finger { @tab.finger_move(target, x, y) } else { @tab.point_at(target, x, y) }
+}
+
+// This is measured from where the press began.
+pub fn Press.move_by(self, right: F64, down: F64) { @move_to(@target, @x + right, @y + down) }
+
+pub fn Press.let_go(self) {
+  if @by_finger { @tab.finger_up() } else { @tab.pointer_up() }
+}
+
+// Presses near the target's end, where a date has its calendar, and lets go there even if it has
+// moved.
+pub fn click_in_place(tab: BrowserTab, target: Str, by_finger: Bool = false) {
+  box = tab.bounding_box(target)
+  press_on(tab, target, box.width - 16.0, box.height / 2.0, by_finger: by_finger).let_go()
+}
+
+// The line that the sample's sale of older cows slides along.
+pub const sale_line = css("[data-move='4'] .plot")
+
+// This far down a lane's line is the middle of its dot.
+pub const lane_middle = 13.0
+
+// How far along a chart or a lane the middle of this week is.
+pub fn x_of(tab: BrowserTab, week: Int) -> F64 {
+  weeks = (tab.attribute("Cursor", "max")?.to_int() else panic("there's no cursor")) + 1
+  tab.bounding_box(css("#axis .plot")).width * (F64(week) + 0.5) / F64(weeks)
+}
+
+// Begins `x` along the target, at the height of a lane's dot.
+pub fn drag(tab: BrowserTab, target: Str, x: F64, right: F64, down: F64, by_finger: Bool = false) {
+  press = press_on(tab, target, x, lane_middle, by_finger: by_finger)
+  press.move_by(right, down)
+  press.let_go()
+}
+
+pub const headline = css(".verdict h2")
+
+// What a band reads under the cursor, for rain soon, rain late and no rain.
+pub fn readout(tab: BrowserTab, band: Str) -> List<Text> { tab.texts(css("{band} .readout dd")) }
+
+pub fn lane(tab: BrowserTab, id: Int) -> List<Text> { readout(tab, "[data-move='{id}']") }
+
+// The date beside each move's dot.
+pub fn dates(tab: BrowserTab) -> List<Text> { tab.texts(css(".lane .tag")) }
+
+pub const sample_dates: List<Text> = ["May 10", "Jun 7", "Jun 21", "Sep 6"]
+
+// The line that a topic's small chart draws for one future.
+pub fn curve(tab: BrowserTab, future: Str) -> Text {
+  tab.attribute(css(".curve path.future-{future}"), "d") else ""
+}
+
+// Each row of one of the tables at the foot of the page, as in "Hay on hand | $500 | $500 | $0".
+pub fn rows(tab: BrowserTab, book: Str) -> List<Text> {
+  width = tab.texts(css("{book} th")).count(heading => not heading.is_empty())
+  cells = tab.texts(css("{book} tbody td")).filter(cell => not cell.is_empty())
+  List.filled_by(cells.size / width, row => cells[row * width..(row + 1) * width].join(" | "))
+}
+
+// One line of "How the season adds up", for rain soon, rain late and no rain.
+pub fn season_line(tab: BrowserTab, label: Str) -> List<Text> {
+  row = rows(tab, "#season-book").first_where(it => it.starts_with("{label} | "))
+    else panic("there's no line called {label}")
+  row.split_text(" | ").list()[1..].map(figure => "{figure}")
+}
+
+pub fn focused(tab: BrowserTab) -> Text? {
+  if tab.count(css(":focus")) > 0 { tab.name_of(css(":focus")) } else { none }
+}
+
+pub fn messages(tab: BrowserTab) -> List<Text> { tab.texts(css("#notices span, .toast")) }
+
+pub fn saved_in(tab: BrowserTab) -> Saved {
+  saved = json.try_decode<Saved>(tab.stored(:local, storage_key) else "")
+  saved?.contents() else panic("nothing is saved")
+}
+
+pub fn is_inside(inner: BoundingBox, outer: BoundingBox, room_beside: F64 = 0.0) -> Bool {
+  outer.x <= inner.x - room_beside
+    and inner.x + inner.width + room_beside <= outer.x + outer.width
+    and outer.y <= inner.y
+    and inner.y + inner.height <= outer.y + outer.height
+}

@@ -1,7 +1,7 @@
 import test_tabs { BrowserTab, css, open_blank_tab, open_tab, role }
 import ./helpers {
-  click_in_place, dates, drag, enter, focused, messages, open_on_touch_screen, press_on, sale_line,
-  saved_in, x_of,
+  click_in_place, dates, drag, enter, focused, headline, messages, open_on_touch_screen, open_ranch,
+  press_on, sale_line, saved_in, x_of,
 }
 import ./store { Saved, first_visit }
 
@@ -259,4 +259,35 @@ test "any drag that changes the plan or the ranch first counts an entry, or says
   // The drag is one step, which comes after the entry's.
   tab.click("Undo")
   expect saved_in(tab) == entered
+}
+
+test "leaving the page does just what leaving the field does" {
+  set_time_limit(120s)
+  (topic, field, typed, kept) = each(
+    ("Herd", "Cows: head", "77", "77"),
+    ("Herd", "Ranch name", "Lazy J", "Lazy J"),
+    ("Herd", "Season length", "45", "8"),
+    ("Herd", "First week", "0027-05-03", "2027-05-03"),
+    ("Grass", "East: acres", "5", "5"),
+    ("Rain", "Growth in Jun", "50", "50"),
+    ("Prices", "Upkeep for each head", "1.25", "1.25"),
+    ("Feed", "Hay while dry, weeks", "3", "3"),
+  )
+  tab = open_ranch([])
+  tab.click(role(:tab, topic))
+  tab.type(field, typed)
+  if each(false, true) { tab.close() } else { tab.reload() }
+
+  later = open_tab("/")
+  later.click(role(:tab, topic))
+  expect later.value(field) == kept
+}
+
+test "136 cows that are still being typed on a phone are counted after a reload" {
+  set_time_limit(120s)
+  tab = open_on_touch_screen(390, 800)
+  tab.type("Cows: head", "136")
+  tab.reload()
+  expect tab.value("Cows: head") == "136"
+  expect tab.texts(headline) == ["You can wait until Jul 5 to sell 70 older cows."]
 }

@@ -1,5 +1,7 @@
 import test_tabs { BrowserTab, css, open_tab, wait }
-import ../helpers { click_in_place, dates, enter, fill_in, lane, open_ranch, readout, saved_in }
+import ../helpers {
+  click_in_place, dates, enter, fill_in, headline, lane, open_ranch, readout, saved_in,
+}
 import ../model/ranch { Stock, Weaning }
 import ../model/small_ranch { cow_sales, small_ranch }
 
@@ -125,7 +127,7 @@ test "May 17 is answered for as soon as it's picked or entered, and one Undo tak
   }
 
   expect tab.value("First week") == "2027-05-17" and tab.count(css(".toast")) == 0
-  expect tab.texts(css(".verdict h2")) == ["You can wait until Jun 14 to sell 70 older cows."]
+  expect tab.texts(headline) == ["You can wait until Jun 14 to sell 70 older cows."]
   expect tab.has_text(css("#standing"), "if rain comes late, and the herd goes unfed for 26 days")
   tab.click("Undo")
   expect tab.value("First week") == "2027-04-19" and dates(tab)[3] == "Aug 2"

@@ -1,6 +1,6 @@
 import test_tabs { BrowserTab, css, open_tab, role }
 import ../helpers {
-  enter, lane, largest_ranch, open_ranch, open_sample_with, ranch_with_useless_rain,
+  enter, headline, lane, largest_ranch, open_ranch, open_sample_with, ranch_with_useless_rain,
 }
 import ../model/plan { Move }
 import ../model/ranch { Pasture }
@@ -10,7 +10,7 @@ with test_tabs
 
 test "a plan that waits too long is mended by moving the sale to the last safe week" {
   tab = open_ranch(cow_sales)
-  expect tab.texts(css(".verdict h2")) == ["You can wait until Jun 7 to sell 20 cows."]
+  expect tab.texts(headline) == ["You can wait until Jun 7 to sell 20 cows."]
   expect tab.texts(css("#standing"))
     == ["As planned, your spare grass and hay run out in the week of Jun 7 if the rain fails."]
   tab.click("Move it to Jun 7")
@@ -19,17 +19,17 @@ test "a plan that waits too long is mended by moving the sale to the last safe w
 }
 
 test "the headline covers a deadline that's now, and there being none" {
-  (move, headline) = each(
+  (move, answer) = each(
     (cow_sales[0], "The time to sell 20 older cows is now, May 3."),
     (Move { id: 1, week: 0, decision: :wean }, "No week to wean early protects your reserve."),
   )
 
-  expect open_ranch([move]).texts(css(".verdict h2")) == [headline]
+  expect open_ranch([move]).texts(headline) == [answer]
 }
 
 test "with hay enough, a sale can wait all season" {
   tab = open_ranch([cow_sales[0], Move { id: 2, week: 0, decision: :buy_hay(24) }])
-  expect tab.texts(css(".verdict h2")) == ["You can wait all season to sell 20 older cows."]
+  expect tab.texts(headline) == ["You can wait all season to sell 20 older cows."]
 }
 
 test "an empty plan asks for a move, and counts the unfed days" {
@@ -195,7 +195,7 @@ test "the last safe week counts the winter, which is named only if it alone is w
 }
 
 test "with no safe week, the headline blames the reserve only if no week protects it" {
-  (move, headline, reason) = each(
+  (move, answer, reason) = each(
     (
       cow_sales[0],
       "No week to sell 20 older cows gets you safely to turnout.",
@@ -208,7 +208,7 @@ test "with no safe week, the headline blames the reserve only if no week protect
     ),
   )
   tab = open_ranch([move], ranch: small_ranch_with_winter(0))
-  expect tab.texts(css(".verdict h2, #reason")) == [headline, "{reason} {remedies}"]
+  expect tab.texts(css(".verdict h2, #reason")) == [answer, "{reason} {remedies}"]
 }
 
 test "the warning counts the winter's weeks along with the season's" {
@@ -274,7 +274,7 @@ test "the page says how much more hay waiting takes, until the sale is moved the
   set_time_limit(120s)
   tab = open_sample_with(it => it.moves.push(Move { id: 5, week: 24, decision: :buy_enough_hay }))
   expect hay_sentences(tab) == [takes_106_tons("33")]
-  expect tab.texts(css(".verdict h2")) == [all_season]
+  expect tab.texts(headline) == [all_season]
   tab.type("Week to sell 70 older cows", "15")
   expect hay_sentences(tab) == [takes_106_tons("none")]
 
@@ -300,7 +300,7 @@ test "where two futures take as much more hay, the drier is named" {
 
 test "a ranch with no pastures isn't told that its grass lets it wait" {
   tab = open_sample_with(it => (it.ranch.pastures, it.ranch.hay_tons) = ([], 2000))
-  expect tab.texts(css(".verdict h2")) == [all_season] and hay_sentences(tab) == []
+  expect tab.texts(headline) == [all_season] and hay_sentences(tab) == []
 }
 
 // The tons that the lanes of moves 1 and 2 show between them, in each future.

@@ -1,6 +1,7 @@
 import test_tabs { css, role }
 import ../helpers {
-  dates, lane, open_ranch, open_sample_with, ranch_with_useless_rain, readout, season_line,
+  dates, headline, lane, open_ranch, open_sample_with, ranch_with_useless_rain, readout,
+  season_line,
 }
 import ../model/plan { Move }
 import ../model/small_ranch { cow_sales, small_ranch }
@@ -61,7 +62,7 @@ test "any move can be weighed, or all the sales together" {
   for (choice, date) in [("sell 20 older cows", "May 17"), ("make all your sales", "May 31")] {
     tab.click("Decision to weigh")
     tab.click(role(:option, "Waiting to {choice}"))
-    expect tab.texts(css(".verdict h2")) == ["You can wait until {date} to {choice}."]
+    expect tab.texts(headline) == ["You can wait until {date} to {choice}."]
   }
 
   tab.click("Move them to May 31")
@@ -127,6 +128,6 @@ test "the tons of enough hay are worked out afresh for each week" {
   expect lane(tab, 5) == ["411 tons", "411 tons", "411 tons"]
   expect season_line(tab, "Hay bought") == ["−$78,090", "−$78,090", "−$78,090"]
   expect season_line(tab, "Where you end up") == ["$444,161", "$380,874", "$168,988"]
-  expect tab.texts(css(".verdict h2")) == ["You can wait until Jul 5 to buy enough hay."]
+  expect tab.texts(headline) == ["You can wait until Jul 5 to buy enough hay."]
   expect tab.texts(css("#stakes b")) == ["gains $5,880", "loses $25,379", "loses $25,379"]
 }
