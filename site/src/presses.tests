@@ -1,7 +1,7 @@
 import test_tabs { BrowserTab, css, open_blank_tab, open_tab, role }
 import ./helpers {
   click_in_place, dates, drag, enter, focused, headline, messages, open_on_touch_screen, open_ranch,
-  press_on, sale_line, saved_in, x_of,
+  press_on, sale_line, saved_in, season_line, x_of,
 }
 import ./store { Saved, first_visit }
 
@@ -289,5 +289,27 @@ test "136 cows that are still being typed on a phone are counted after a reload"
   tab.type("Cows: head", "136")
   tab.reload()
   expect tab.value("Cows: head") == "136"
+  expect tab.texts(headline) == ["You can wait until Jul 5 to sell 70 older cows."]
+}
+
+test "a number that's stepped with an arrow key counts without leaving its field" {
+  set_time_limit(120s)
+  tab = open_tab("/")
+  tab.press_in("Calves: gain", "up")
+  expect tab.value("Calves: gain") == "1.9" and tab.is_focused("Calves: gain")
+  expect tab.texts(headline) == ["You can wait until Jul 26 to sell 70 older cows."]
+  expect season_line(tab, "Where you end up") == ["$457,811", "$386,066", "$233,608"]
+}
+
+test "pointing at a chart and scrolling leave 12 tons uncounted, until Enter is pressed" {
+  set_time_limit(120s)
+  tab = type_hay("12")
+  tab.hover(css("#grass .plot"))
+  top = tab.bounding_box(css("main")).y
+  tab.scroll_by(css("#grass .plot"), 0.0, 100.0)
+  expect tab.bounding_box(css("main")).y < top
+  expect tab.is_focused("Hay in the stack") and tab.is_disabled("Undo")
+  expect tab.texts(headline) == ["You can wait until Aug 2 to sell 70 older cows."]
+  tab.press("enter")
   expect tab.texts(headline) == ["You can wait until Jul 5 to sell 70 older cows."]
 }

@@ -1,5 +1,5 @@
-import test_tabs { css }
-import ../helpers { curve, fill_in, open_ranch, saved_in }
+import test_tabs { css, open_tab, role }
+import ../helpers { curve, enter, fill_in, headline, open_ranch, saved_in, season_line }
 import ../model/future { ByFuture }
 import ../model/ranch { Stock }
 import ../model/small_ranch { small_ranch }
@@ -22,4 +22,14 @@ test "each field under Prices changes its own assumption" {
   expect saved_in(tab).ranch == expected
   expect curve(tab, "soon").starts_with("M50,91 L150,545 L250,91")
   expect tab.texts(css(".curve .gridline")) == ["0%", "50%", "100%"]
+}
+
+test "just the cows and bulls have a price for buying back, which changes where she ends up" {
+  tab = open_tab("/")
+  tab.click(role(:tab, "Prices"))
+  expect Class.all.filter(class => tab.is_visible("{class.label}: buy-back"))
+    == [:cows, :older_cows, :bulls]
+  enter(tab, "Older cows: buy-back", "2600")
+  expect season_line(tab, "Where you end up") == ["$451,523", "$379,777", "$194,385"]
+  expect tab.texts(headline) == ["You can wait until Aug 2 to sell 70 older cows."]
 }

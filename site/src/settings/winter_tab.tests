@@ -1,5 +1,7 @@
 import test_tabs { BrowserTab, css, open_tab, role }
-import ../helpers { enter, fill_in, open_file, sample_before_winter, saved_in, season_line }
+import ../helpers {
+  enter, fill_in, headline, open_file, sample_before_winter, saved_in, season_line,
+}
 import ../model/ranch { Ranch, Wintering }
 import ../model/sample { sample_ranch }
 
@@ -45,4 +47,14 @@ test "a ranch that was saved before there was a winter opens with none, from the
   expect tab.has_text(css("#winter-hay"), "Winter isn't counted.")
   expect season_line(tab, "Where you end up") == ["$506,981", "$470,819", "$334,450"]
   expect tab.texts(css("#stakes b")) == ["gains $49,277", "gains $29,119", "loses $41,457"]
+}
+
+test "a shorter season makes waiting look safer, until a longer winter puts turnout back" {
+  tab = open_tab("/")
+  enter(tab, "Season length", "26")
+  expect winter_fields(tab)[3] == "Turnout is Mar 20, 2028."
+  expect tab.texts(headline) == ["You can wait all season to sell 70 older cows."]
+  enter(tab, "Weeks of winter", "26")
+  expect winter_fields(tab)[3] == "Turnout is Apr 17, 2028."
+  expect tab.texts(headline) == ["You can wait until Sep 27 to sell 70 older cows."]
 }

@@ -1,7 +1,7 @@
 import test_tabs { BrowserTab, css, open_tab }
 import ../helpers {
   dates, drag, lane_middle, open_on_touch_screen, open_ranch, press_on, sale_line, sample_dates,
-  x_of,
+  season_line, x_of,
 }
 import ../model/plan { Move }
 import ../model/ranch { Weeks }
@@ -177,5 +177,25 @@ test "bringing a move that was too late to the last week is a step, though its d
   for date in ["Jun 21", "Jul 5"] {
     tab.click("Undo")
     expect dates(tab) == [date]
+  }
+}
+
+test "Home and End take a dot to the season's ends, and each is a step to undo and redo" {
+  set_time_limit(120s)
+  tab = open_tab("/")
+  drag(tab, sale_line, x_of(tab, 20), 0.0, 0.0)
+  for (key, date) in [("home", "Apr 19"), ("end", "Nov 8")] {
+    tab.press(key)
+    expect dates(tab)[3] == date
+  }
+
+  expect tab.has_text(css("#standing.broken"), "in the week of Oct 11 if the rain fails")
+  expect season_line(tab, "Where you end up")[2] == "$204,558"
+  for (key, date) in [
+    ("ctrl+z", "Apr 19"), ("ctrl+z", "Sep 6"), ("ctrl+shift+z", "Apr 19"),
+    ("ctrl+shift+z", "Nov 8"),
+  ] {
+    tab.press(key)
+    expect dates(tab)[3] == date
   }
 }

@@ -1,6 +1,7 @@
 import test_tabs { BrowserTab, css, open_tab, role }
 import ../helpers {
   enter, headline, lane, largest_ranch, open_ranch, open_sample_with, ranch_with_useless_rain,
+  readout,
 }
 import ../model/plan { Move }
 import ../model/ranch { Pasture }
@@ -365,4 +366,29 @@ test "the sentence on hay fits a phone, with the largest herd too" {
   tab.resize(360, 800)
   expect hay_sentences(tab).size == 1
     and not tab.overflows_horizontally(css(".verdict, #extra-hay"))
+}
+
+test "a plan is called safe even if it takes more cash than she has" {
+  set_time_limit(120s)
+  tab = open_tab("/")
+  tab.click(role(:tab, "Winter"))
+  enter(tab, "The most hay that you can get for the winter", "500")
+  for move in ["Sell 80 yearlings", "Buy 60 tons of hay", "Wean early", "Sell 70 older cows"] {
+    tab.click("Change: {move}")
+    tab.click("Remove")
+  }
+
+  tab.click("Add a move: Buy hay")
+  tab.click("Buy just enough")
+  tab.type("In the week of", "Jul 5")
+  tab.click("Add to plan")
+  expect readout(tab, ".lane") == ["called off", "411 tons", "411 tons"]
+  expect tab.texts(css("#winter-hay, #standing")) == [
+    "As planned, you buy 472 tons of winter hay for $147,972 if the rain fails.",
+    "As planned, the herd is fed until turnout and the reserve is never grazed, in all three futures.",
+  ]
+
+  tab.type("Cursor", "29")
+  expect tab.is_visible("Week of Nov 8")
+    and readout(tab, "#cash") == ["$18.6k", "−$84.9k", "−$84.9k"]
 }
