@@ -3,6 +3,7 @@ import widgets/dialog
 import widgets/shortcuts { Command }
 import widgets/toasts
 import widgets/tooltips
+import ./double_click
 import ./presses
 import ./settings/panel { Assumptions }
 import ./store
@@ -43,7 +44,14 @@ view Page() {
     }
   }
 
-  <div on.keydown={press(event)} on.mousedown={presses.press(event)} on.mouseup={presses.release()}>
+  <div
+    on.keydown={press(event)}
+    on.mousedown={
+      double_click.drop_if_left_over(event)
+      presses.press(event)
+    }
+    on.mouseup={presses.release()}
+  >
     <Masthead/>
     <main>
       <div class="answer">

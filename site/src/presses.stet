@@ -8,22 +8,10 @@ const calendar_button_width = 26.0
 
 const field_being_entered = "#assumptions input:focus"
 
-var began_in_form = false
-
 // The control that's being pressed, and takes the focus once it's let go.
 var awaiting_focus: HTMLElement? = none
 
-// Whether this is the second half of a double click, whose first half closed a form.
-pub fn is_left_over(press: PointerEvent) -> Bool {
-  press.click_count > 1 and @began_in_form and not page.exists("dialog")
-}
-
 pub fn press(event: PointerEvent) {
-  if event.click_count == 1 { @began_in_form = page.exists("dialog") }
-
-  // Stet drops such a click, but its press would still take the focus or move a slider.
-  if is_left_over(event) { event.prevent_default() }
-
   // A field is saved as it loses the focus, and the new answer could push the control out from
   // under the pointer. So the field keeps the focus until the click has found its target.
   is_entering = event.button == 0 and page.exists(field_being_entered)

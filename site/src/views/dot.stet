@@ -1,5 +1,6 @@
 // The handle that a move is dragged by. The browser's slider jumps to any press on its line, so
 // that only draws the dot and takes the keys, and this lies over it and takes the pointer.
+import ../double_click
 import ../presses
 import ../store
 import ./band { Column }
@@ -44,7 +45,7 @@ pub view DotHandle(week: Int, slider_id: Str, on.slide: Int) {
     week={week}
     class="dot-handle"
     on.pointerdown={if event.button == 0 { @hold = Hold { press: event, week } }}
-    on.mousedown={if presses.is_left_over(event) { @hold = none }}
+    on.mousedown={if double_click.is_left_over(event) { @hold = none }}
     on.pointermove={await follow(event)}
     on.pointerup={let_go(event)}
     on.pointercancel={give_up()}

@@ -1,4 +1,3 @@
-// A double click on a form's button.
 import test_tabs { BrowserTab, css, open_tab }
 import ./helpers { dates, focused, sample_dates }
 
