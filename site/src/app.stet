@@ -4,7 +4,7 @@ import widgets/shortcuts { Command }
 import widgets/toasts
 import widgets/tooltips
 import ./double_click
-import ./presses
+import ./settings/entry
 import ./settings/panel { Assumptions }
 import ./store
 import ./views/axis { Axis }
@@ -48,9 +48,9 @@ view Page() {
     on.keydown={press(event)}
     on.mousedown={
       double_click.drop_if_left_over(event)
-      presses.press(event)
+      entry.hold_focus(event)
     }
-    on.mouseup={presses.release()}
+    on.mouseup={entry.release_focus()}
   >
     <Masthead/>
     <main>

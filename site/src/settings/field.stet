@@ -31,7 +31,7 @@ pub view NumberBox(label: Str, limits: Limits, ...input) {
 }
 
 // Stet puts back a refused number and says why at a focusout, but passes over one that the page's
-// own code caused, as presses.stet does. An awaited event comes from outside that code.
+// own code caused, as entry.stet does. An awaited event comes from outside that code.
 fn report_leaving(blur: BasicEvent) {
   field = browser.event_of(blur.handle)?.target else return
   _ = await field.dispatch_event(FocusEvent("focusout", bubbles: true))

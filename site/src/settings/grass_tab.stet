@@ -3,8 +3,8 @@ import icons { Icon }
 import extra/sortable { Sortable }
 import ../model/ids { unused_id }
 import ../model/ranch { Pasture }
-import ../presses
 import ../store { change_ranch }
+import ./entry
 import ./field { Field, Group, NumberBox }
 
 pub view GrassTab() {
@@ -52,7 +52,7 @@ pub view GrassTab() {
       by_handle_only
       class="pastures"
       on.move={
-        await presses.leave_field()
+        await entry.finish()
         change_ranch(it => value.apply(edit it.pastures, pasture => pasture.id))
       }
     >

@@ -1,6 +1,5 @@
 // The panel beside the charts, where every assumption can be seen and changed.
 import widgets/tabs
-import ../presses
 import ../store
 import ./feed_tab { FeedTab }
 import ./grass_tab { GrassTab }
@@ -20,14 +19,6 @@ table Topic | label: Str {
 
 pub view Assumptions() {
   var topic = Topic.herd
-
-  // A field is saved as it loses the focus, and closing or reloading the page doesn't take that.
-  task save_last_entry {
-    loop {
-      await Window.wait_for(["pagehide"])
-      await presses.leave_field()
-    }
-  }
 
   <aside id="assumptions" tabindex="-1" class="assumptions" aria-label="Assumptions">
     <h2>"Your ranch and your guesses"</h2>

@@ -1,7 +1,7 @@
 // The handle that a move is dragged by. The browser's slider jumps to any press on its line, so
 // that only draws the dot and takes the keys, and this lies over it and takes the pointer.
 import ../double_click
-import ../presses
+import ../settings/entry
 import ../store
 import ./band { Column }
 
@@ -22,7 +22,7 @@ pub view DotHandle(week: Int, slider_id: Str, on.slide: Int) {
     position = F64(held.week) + (pointer.client_x - held.press.client_x) / pointer.width
 
     // A finger's drag doesn't take the focus, as the mouse's press does.
-    await presses.leave_field()
+    await entry.finish()
     reached = position.round().to_int_clamped(0, store.ranch.weeks - 1)
     if reached != week { await on.slide(reached) }
   }

@@ -1,9 +1,9 @@
 import test_tabs { BrowserTab, css, open_blank_tab, open_tab, role }
-import ./helpers {
+import ../helpers {
   click_in_place, dates, drag, enter, focused, headline, messages, open_on_touch_screen, open_ranch,
   press_on, sale_line, saved_in, season_line, x_of,
 }
-import ./store { Saved, first_visit }
+import ../store { Saved, first_visit }
 
 with test_tabs
 
@@ -312,4 +312,15 @@ test "pointing at a chart and scrolling leave 12 tons uncounted, until Enter is 
   expect tab.texts(headline) == ["You can wait until Aug 2 to sell 70 older cows."]
   tab.press("enter")
   expect tab.texts(headline) == ["You can wait until Jul 5 to sell 70 older cows."]
+}
+
+test "the calendar's button reaches as far into its field as is allowed for" {
+  set_time_limit(120s)
+  (from_the_end, calendars) =
+    each((calendar_button_reach - 1.5, 1), (calendar_button_reach + 0.5, 0))
+  tab = open_tab("/")
+  tab.focus("First week")
+  field = tab.bounding_box("First week")
+  press_on(tab, "First week", field.width - from_the_end, field.height / 2.0).let_go()
+  expect tab.count(css("input:open")) == calendars
 }
