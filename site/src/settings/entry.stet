@@ -13,7 +13,7 @@
 // number. So each number's field asks it to, however its focus went. That's `report_leaving`, which
 // is in field.stet because no other file may send an event.
 //
-// The first week also counts when it's picked from its calendar, which StartField sees to.
+// The first week also counts when it's picked from its calendar, which first_week.stet sees to.
 import browser
 import page
 

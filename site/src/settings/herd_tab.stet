@@ -1,13 +1,10 @@
 // The ranch, its season and its cattle.
-import page
-import time
-import widgets/toasts
 import ../model/herd { Class }
-import ../model/ranch { StartDate }
 import ../results
 import ../store { change_ranch, change_stock }
 import ./class_table { ClassTable, heading }
 import ./field { Field, Group, NumberBox }
+import ./first_week { FirstWeekField }
 
 pub view HerdTab() {
   headings = [
@@ -101,7 +98,7 @@ view Season() {
       <span>"Ranch name"</span>
       <input value={store.ranch.name} on.change={change_ranch(it => it.name = value.trim())}/>
     </label>
-    <StartField/>
+    <FirstWeekField/>
     <Field
       label="Season length"
       unit="weeks"
@@ -118,68 +115,3 @@ view Season() {
     />
   </Group>
 }
-
-// A browser that doesn't know :open finds no match for this.
-const open_calendar = "[type=date]:is(:open)"
-
-// A date that's picked is saved at once. One that's being typed passes through years such as 0002,
-// so it's only saved on Enter or on leaving.
-view StartField() {
-  live saved = "{store.ranch.start}"
-
-  // If this were a date, Stet would add a message of its own, for some ways of leaving the field.
-  var typed = "{store.ranch.start}"
-  var is_typing = false
-
-  task follow_the_ranch {
-    restart on @saved
-
-    @typed = @saved
-  }
-
-  // Picking the date that has just been typed sends no event at all.
-  task save_as_calendar_closes {
-    run while @typed != @saved
-
-    loop {
-      was_open = page.exists(open_calendar)
-      await sleep(100ms)
-      if was_open and not page.exists(open_calendar) { _ = save() }
-    }
-  }
-
-  // Returns false if there's no date that can be saved.
-  fn save() -> Bool {
-    start = StartDate.of(time.Date.parse(@typed) else return false) else return false
-    change_ranch(it => it.start = start)
-    true
-  }
-
-  fn finish() {
-    if not save() {
-      toasts.show(
-        "The first week needs a whole date, with a year from 1900 to 2999.",
-        kind: :warning,
-      )
-    }
-
-    @typed = @saved
-    @is_typing = false
-  }
-
-  <label class="field wide">
-    <span>"First week"</span>
-    <input
-      type="date"
-      value={edit @typed}
-      on.keydown={@is_typing = not opens_calendar(event)}
-      on.keyup={@is_typing = false}
-      on.change={if not @is_typing { _ = save() }}
-      on.blur={finish()}
-      on.keydown.enter={finish()}
-    />
-  </label>
-}
-
-// The field never hears such a key come up, since the calendar has the keys by then.
-fn opens_calendar(key: KeyEvent) -> Bool { key.alt or key.key is " " | "Enter" | "F4" }
