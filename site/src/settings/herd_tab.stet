@@ -2,15 +2,11 @@
 import ../model/herd { Class }
 import ../results
 import ../store { change_ranch, change_stock }
-import ./class_table { ClassTable, heading }
+import ./class_table { ClassTable }
 import ./field { Field, Group, NumberBox }
 import ./first_week { FirstWeekField }
 
 pub view HerdTab() {
-  headings = [
-    heading("head", "Head"), heading("weight", "Weight"), heading("gain", "Gain"),
-    heading("intake", "Eats"),
-  ]
   herd = store.ranch.herd
   without_cow = herd.calves.head - herd.cows.head - herd.older_cows.head
   weaning = store.ranch.weaning
@@ -19,7 +15,7 @@ pub view HerdTab() {
     title="Cattle"
     note="Weight is in pounds, and gain in pounds a day. What they eat each day is a percentage of their weight."
   >
-    <ClassTable label="Cattle" headings={headings}>
+    <ClassTable label="Cattle" columns={StockColumn.all} heading={column => column.heading}>
       view entry(class, column) { <StockBox kind={class} column={column}/> }
     </ClassTable>
     if without_cow > 0 {
@@ -57,30 +53,37 @@ pub view HerdTab() {
   <Season/>
 }
 
-view StockBox(kind: Class, column: Str) {
+table StockColumn | heading: Str {
+  head            | "Head"
+  weight          | "Weight"
+  gain            | "Gain"
+  intake          | "Eats"
+}
+
+view StockBox(kind: Class, column: StockColumn) {
   stock = store.ranch.herd.of(kind)
-  label = "{kind.label}: {column}"
+  label = "{kind.label}: {column.name}"
 
   match column {
-    "head" => <NumberBox
+    :head => <NumberBox
       label={label}
       limits={:head}
       value={stock.head}
       on.change={change_stock(kind, it => it.head = value)}
     />
-    "weight" => <NumberBox
+    :weight => <NumberBox
       label={label}
       limits={:rate}
       value={stock.weight}
       on.change={change_stock(kind, it => it.weight = value)}
     />
-    "gain" => <NumberBox
+    :gain => <NumberBox
       label={label}
       limits={:fine}
       value={stock.daily_gain}
       on.change={change_stock(kind, it => it.daily_gain = value)}
     />
-    else => <NumberBox
+    :intake => <NumberBox
       label={label}
       limits={:fine}
       value={stock.intake}

@@ -45,3 +45,19 @@ test "no part of any topic overflows, and each control has room for its focus ri
     }
   }
 }
+
+test "each field in a table of cattle is under its own heading" {
+  (topic, headings, fields) = each(
+    ("Herd", "Class, Head, Weight, Gain, Eats", "head, weight, gain, intake"),
+    ("Prices", "Class, Today, Gain, Buy back", "price, value of gain, buy-back"),
+  )
+  tab = open_tab("/")
+  tab.click(role(:tab, topic))
+  expect tab.texts(css(".class-table th")).join(", ") == headings
+  expect tab.texts(css(".class-table td:first-child"))
+    == ["Cows", "Older cows", "Bulls", "Yearlings", "Calves"]
+  for at, field in fields.split_text(", ").list() {
+    cell = css(".class-table tr:first-child td:nth-child({at + 2}) input")
+    expect tab.name_of(cell) == "Cows: {field}"
+  }
+}

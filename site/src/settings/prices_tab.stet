@@ -4,21 +4,18 @@ import ../model/herd { Class }
 import ../results
 import ../store { change_ranch, change_stock }
 import ../words
-import ./class_table { ClassTable, heading }
+import ./class_table { ClassTable }
 import ./field { Field, Group, NumberBox }
 import ./trend { Curve, TrendFields }
 
 pub view PricesTab() {
-  headings = [
-    heading("price", "Today"), heading("value of gain", "Gain"), heading("buy-back", "Buy back"),
-  ]
   market = store.ranch.market
 
   <Group
     title="Cattle prices"
     note="Today's weight and later gain are in dollars a hundredweight. Buying back is in dollars a head."
   >
-    <ClassTable label="Cattle prices" headings={headings}>
+    <ClassTable label="Cattle prices" columns={PriceColumn.all} heading={column => column.heading}>
       view entry(class, column) { <PriceBox kind={class} column={column}/> }
     </ClassTable>
     <Field
@@ -65,31 +62,37 @@ pub view PricesTab() {
   </Group>
 }
 
-view PriceBox(kind: Class, column: Str) {
-  stock = store.ranch.herd.of(kind)
-  label = "{kind.label}: {column}"
+table PriceColumn | heading: Str | label: Str {
+  price           | "Today"      | "price"
+  gain_price      | "Gain"       | "value of gain"
+  buy_back        | "Buy back"   | "buy-back"
+}
 
-  if column == "price" {
-    <NumberBox
+view PriceBox(kind: Class, column: PriceColumn) {
+  stock = store.ranch.herd.of(kind)
+  label = "{kind.label}: {column.label}"
+
+  match column {
+    :price => <NumberBox
       label={label}
       limits={:rate}
       value={stock.price}
       on.change={change_stock(kind, it => it.price = value)}
     />
-  } else if column == "value of gain" {
-    <NumberBox
+    :gain_price => <NumberBox
       label={label}
       limits={:rate}
       value={stock.gain_price}
       on.change={change_stock(kind, it => it.gain_price = value)}
     />
-  } else if kind.is_breeding {
-    <NumberBox
-      label={label}
-      limits={:amount}
-      value={stock.buy_back}
-      on.change={change_stock(kind, it => it.buy_back = value)}
-    />
+    :buy_back => if kind.is_breeding {
+      <NumberBox
+        label={label}
+        limits={:amount}
+        value={stock.buy_back}
+        on.change={change_stock(kind, it => it.buy_back = value)}
+      />
+    }
   }
 }
 
