@@ -37,7 +37,7 @@ h1, h2, h3, p { margin: 0 }
 .future-late { color: var(--late) }
 .future-dry { color: var(--dry) }
 
-/* A word about something that was entered, and is accepted all the same. */
+/* A note that stops nothing, but that she shouldn't miss: an odd entry, a short pasture, or the extra hay that waiting takes. */
 .caution { padding-left: 8px; border-left: 3px solid var(--straw); overflow-wrap: anywhere }
 
 .masthead {

@@ -29,19 +29,20 @@ pub const first_visit = Saved { ranch: sample_ranch, moves: sample_moves }
 
 var history = History<Saved>.new()
 
-// The move that's being dragged, and what was saved as the drag began.
-data Drag { id: Int, before: Saved }
+// A slide takes a move along its lane, by a drag of its dot or by one press of a key. `before` is
+// what was saved as it began.
+data Slide { id: Int, before: Saved }
 
-var drag: Drag? = none
+var current_slide: Slide? = none
 
 live slot = storage.slot(storage_key, first_visit, on.outside_change: forget_history())
-live has_dragged = @drag is some(drag) and not is_current(drag.before)
+live has_slid = @current_slide is some(begun) and not is_current(begun.before)
 
 pub live ranch = @slot.value.ranch
 pub live moves = @slot.value.moves
 pub live opening = @slot.value.opening
-pub live can_undo = @history.can_undo() or @has_dragged
-pub live can_redo = @history.can_redo() and not @has_dragged
+pub live can_undo = @history.can_undo() or @has_slid
+pub live can_redo = @history.can_redo() and not @has_slid
 pub live is_unreadable = @slot.is_unreadable
 
 pub fn is_current(saved: Saved) -> Bool { saved.ranch == @ranch and saved.moves == @moves }
@@ -103,23 +104,25 @@ pub fn remove_move(id: Int) { save_moves(@moves.filter(move => move.id != id)) }
 
 pub fn reschedule(subject: Subject, week: Weeks) { save_moves(rescheduled(@moves, subject, week)) }
 
-// Each week that a move is dragged through is saved, so closing the page loses nothing. The
-// whole drag becomes one step when it ends, unless it has changed nothing.
+// Each week that a move slides through is saved, so closing the page loses nothing. The whole
+// slide becomes one step when it ends, unless it has changed nothing.
 pub fn slide(id: Int, week: Weeks) {
-  if @drag?.id != id {
+  if @current_slide?.id != id {
     end_slide()
-    @drag = Drag { id, before: @slot.value }
+    @current_slide = Slide { id, before: @slot.value }
   }
 
   @slot.set(Saved { ..@slot.value, moves: rescheduled(@moves, :one_move(id), week) })
 }
 
 pub fn end_slide() {
-  if @drag.take() is some(ended) and not is_current(ended.before) { @history.record(ended.before) }
+  if @current_slide.take() is some(ended) and not is_current(ended.before) {
+    @history.record(ended.before)
+  }
 }
 
 pub fn cancel_slide() {
-  if @drag.take() is some(canceled) { @slot.set(canceled.before) }
+  if @current_slide.take() is some(canceled) { @slot.set(canceled.before) }
 }
 
 pub fn undo() {
@@ -137,5 +140,5 @@ pub fn redo() {
 // Once another tab has saved, an Undo here would erase its work.
 fn forget_history() {
   @history.clear()
-  @drag = none
+  @current_slide = none
 }

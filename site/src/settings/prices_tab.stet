@@ -1,4 +1,4 @@
-// The rancher's guesses at what cattle and feed will be worth.
+// The rancher's guesses at what cattle will bring, and cost to keep and to buy back.
 import ../model/future { Future }
 import ../model/herd { Class }
 import ../results

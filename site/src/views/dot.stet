@@ -5,21 +5,22 @@ import ../settings/entry
 import ../store
 import ./band { Column }
 
-// A press on the dot, which was then in `week`.
-data Hold { press: PointerEvent, week: Int, is_dragging: Bool = false }
+// A drag of the dot, from the press until it's let go. It slides the move only once it has gone
+// sideways.
+data Drag { press: PointerEvent, from_week: Int, is_sliding: Bool = false }
 
 pub view DotHandle(week: Int, slider_id: Str, on.slide: Int) {
-  var hold: Hold? = none
+  var drag: Drag? = none
 
   fn follow(pointer: PointerEvent) {
-    edit held = @hold else return
-    if pointer.id != held.press.id { return }
-    held.is_dragging = held.is_dragging or has_gone_sideways(held.press, pointer)
-    if not held.is_dragging { return }
+    edit current = @drag else return
+    if pointer.id != current.press.id { return }
+    current.is_sliding = current.is_sliding or has_gone_sideways(current.press, pointer)
+    if not current.is_sliding { return }
     pointer.stop_propagation()
 
     // The handle is one week wide.
-    position = F64(held.week) + (pointer.client_x - held.press.client_x) / pointer.width
+    position = F64(current.from_week) + (pointer.client_x - current.press.client_x) / pointer.width
 
     // A finger's drag doesn't take the focus, as the mouse's press does.
     await entry.finish()
@@ -29,23 +30,23 @@ pub view DotHandle(week: Int, slider_id: Str, on.slide: Int) {
 
   // A context menu can swallow the release, so losing the pointer counts too.
   fn let_go(pointer: PointerEvent) {
-    held = @hold.take() else return
+    ended = @drag.take() else return
     store.end_slide()
-    if held.is_dragging { pointer.stop_propagation() }
+    if ended.is_sliding { pointer.stop_propagation() }
     if not pointer.touch { Window.focus(slider_id) }
   }
 
   // The browser has taken the finger, as it does to scroll.
   fn give_up() {
-    @hold = none
+    @drag = none
     store.cancel_slide()
   }
 
   <Column
     week={week}
     class="dot-handle"
-    on.pointerdown={if event.button == 0 { @hold = Hold { press: event, week } }}
-    on.mousedown={if double_click.is_left_over(event) { @hold = none }}
+    on.pointerdown={if event.button == 0 { @drag = Drag { press: event, from_week: week } }}
+    on.mousedown={if double_click.is_left_over(event) { @drag = none }}
     on.pointermove={await follow(event)}
     on.pointerup={let_go(event)}
     on.pointercancel={give_up()}
