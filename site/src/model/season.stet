@@ -43,7 +43,7 @@ pub fn run(ranch: Ranch, forecast: [Conditions], moves: [Move]) -> List<Week> {
 }
 
 // All that a week is to do. "Buy enough hay" comes after its other moves.
-fn orders_in(
+pub fn orders_in(
   ranch: Ranch,
   forecast: [Conditions],
   moves: [Move],
@@ -210,92 +210,6 @@ pub proof fn a_season_is_the_dry_one_until_it_rains(
   if at > 0 {
     a_season_is_the_dry_one_until_it_rains(ranch, future, moves, at - 1)
   }
-}
-
-// `typed` is the plan with one "Buy enough hay" replaced by the tons that its week added.
-pub proof fn typing_in_the_tons_changes_nothing(
-  ranch: Ranch,
-  forecast: [Conditions],
-  plan: [Move],
-  typed: [Move],
-  index: Size,
-  tons: Amount,
-  at: Size,
-) {
-  require is_typed_in(typed, plan, index, tons)
-  require at < forecast.size and plan[index].week < forecast.size
-  require run(ranch, forecast, plan) returns _ and run(ranch, forecast, typed) returns _
-
-  spec week = plan[index].week
-
-  require run(ranch, forecast, plan)[week].hay_bought
-    == (tons_due(plan, week, forecast[week].has_rained) + tons) * 2000
-
-  claim run(ranch, forecast, typed)[at] == run(ranch, forecast, plan)[at]
-
-  if at > 0 {
-    typing_in_the_tons_changes_nothing(ranch, forecast, plan, typed, index, tons, at - 1)
-  }
-
-  opening = run(ranch, forecast, plan)[at].opening
-  prove run(ranch, forecast, typed)[at].opening == opening
-  typing_gives_the_same_orders(ranch, forecast, plan, typed, index, tons, at, opening)
-}
-
-proof fn typing_gives_the_same_orders(
-  ranch: Ranch,
-  forecast: [Conditions],
-  plan: [Move],
-  typed: [Move],
-  index: Size,
-  tons: Amount,
-  at: Size,
-  opening: Holdings,
-) {
-  require is_typed_in(typed, plan, index, tons) and at < forecast.size
-  require orders_in(ranch, forecast, plan, at, opening) returns _
-  require orders_in(ranch, forecast, typed, at, opening) returns _
-
-  spec orders = orders_in(ranch, forecast, plan, at, opening)
-
-  require if at == plan[index].week {
-    orders.tons_to_buy == tons_due(plan, at, forecast[at].has_rained) + tons
-  }
-
-  claim orders_in(ranch, forecast, typed, at, opening) == orders
-
-  typing_adds_only_tons(plan, typed, index, tons, at, forecast[at].has_rained)
-  prove orders_for(typed, at, forecast[at].has_rained).head_to_sell
-    == orders_for(plan, at, forecast[at].has_rained).head_to_sell
-}
-
-proof fn typing_adds_only_tons(
-  plan: [Move],
-  typed: [Move],
-  index: Size,
-  tons: Amount,
-  at: Size,
-  has_rained: Bool,
-) {
-  require is_typed_in(typed, plan, index, tons)
-  claim is_weaning_due(typed, at, has_rained) == is_weaning_due(plan, at, has_rained)
-  claim every class: Class {
-    head_due(typed, at, has_rained, class) == head_due(plan, at, has_rained, class)
-  }
-
-  claim if is_due(plan[index], at, has_rained) {
-    tons_due(typed, at, has_rained) == tons_due(plan, at, has_rained) + tons
-      and is_enough_hay_due(plan, at, has_rained)
-  } else {
-    tons_due(typed, at, has_rained) == tons_due(plan, at, has_rained)
-      and is_enough_hay_due(typed, at, has_rained) == is_enough_hay_due(plan, at, has_rained)
-  }
-}
-
-spec fn is_typed_in(typed: [Move], plan: [Move], index: Size, tons: Amount) -> Bool {
-  index < plan.size
-    and plan[index].decision is :buy_enough_hay
-    and typed == plan.with_item_at(index, Move { ..plan[index], decision: :buy_hay(tons) })
 }
 
 // The two plans differ only in moves that are at `week` or later in both.
