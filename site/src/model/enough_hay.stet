@@ -1,5 +1,5 @@
 // How many tons "Buy enough hay" buys. That they're the fewest that will do is proved in
-// proofs/enough_hay.stet.
+// model/proofs/enough_hay.stet.
 import ./feed { Pounds, Stand, after_grazing, graze_spare, pounds_per_ton, spare_in }
 import ./herd { Herd }
 import ./outlook { Conditions }

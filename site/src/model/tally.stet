@@ -6,8 +6,9 @@ import ./future { Future }
 import ./herd { Class, Herd }
 import ./outlook { Conditions, net_price }
 import ./plan { Move }
+import ./proofs/sales { each_animal_is_sold_once_or_kept, each_sale_is_paid_once }
 import ./ranch { Ranch, Stock }
-import ./season { each_animal_is_sold_once_or_kept, each_sale_is_paid_once, follows_on, run }
+import ./season { follows_on, run }
 import ./week { Week }
 import ./winter { Winter }
 

@@ -2,9 +2,10 @@
 import ./future { ByFuture, Future, by_future }
 import ./outlook { Conditions, forecast }
 import ./plan { Move }
+import ./proofs/the_past { differ_only_from, moving_a_decision_keeps_the_past }
 import ./ranch { Ranch, Weeks }
 import ./reserve { first_breach, protects_reserve }
-import ./season { differ_only_from, moving_a_decision_keeps_the_past, run, season_in }
+import ./season { run, season_in }
 import ./tally { result_of, season_result }
 import ./winter { is_fed_until_turnout, winter_after }
 
