@@ -3,7 +3,7 @@ import ../drawing { Scale, height, scale_for }
 import ../model/feed { pounds_per_ton }
 import ../model/future { ByFuture, Future, by_future }
 import ../model/herd { head_in }
-import ../model/reserve { pounds_short }
+import ../model/short_pastures { pounds_short }
 import ../model/tally { to_dollars }
 import ../results
 import ../store

@@ -1,9 +1,10 @@
 // The answer in words: how long she can wait, and how the plan fares as it stands.
 import icons { Icon }
 import ../model/future { Future }
-import ../model/reserve { deficit, pounds_short, short_pastures, warnings_for }
+import ../model/short_pastures { pounds_short, short_pastures }
 import ../model/tally { to_dollars }
 import ../model/waiting { Subject, fails_only_in_winter, is_safe }
+import ../model/warning { deficit, warnings_for }
 import ../model/winter { biggest_buyer }
 import ../results
 import ../store
