@@ -1,6 +1,6 @@
-// "Buy enough hay" is worked out afresh for each week that's tried, so waiting can take more tons
-// than the calendar shows.
-import ./future { Future, by_future }
+// How much more hay waiting takes than the calendar shows, for the sentence under the headline. It
+// can take more because "Buy enough hay" is worked out afresh for each week that's tried.
+import ./future { Future, by_future, driest_with_most }
 import ./outcome { outcome_of }
 import ./plan { Move }
 import ./ranch { Ranch, Weeks }
@@ -34,7 +34,7 @@ pub fn extra_hay(ranch: Ranch, moves: [Move], subject: Subject, week: Weeks) -> 
   plan = rescheduled(moves, subject, week)
   planned = by_future(future => tons_in_lanes(ranch, future, moves))
   waiting = by_future(future => tons_in_lanes(ranch, future, plan))
-  worst = try Future.all.reversed().min_by(future => planned.of(future) - waiting.of(future))
+  worst = driest_with_most(by_future(future => waiting.of(future) - planned.of(future)))
   if waiting.of(worst) <= planned.of(worst) { return none }
   ExtraHay { future: worst, planned: planned.of(worst), waiting: waiting.of(worst) }
 }

@@ -1,7 +1,7 @@
 // The warning about a plan: if feed runs short at any time before turnout, in which future, from
 // when and by how much.
 import ./feed { Meal }
-import ./future { ByFuture, Future }
+import ./future { ByFuture, Future, by_future, driest_with_most }
 import ./reserve { are_covered, first_breach, is_breach, protects_reserve }
 import ./week { Week }
 import ./winter { Winter, is_fed_until_turnout, meals_until_turnout }
@@ -34,7 +34,7 @@ pub fn worst_future(meals: ByFuture<List<Meal>>) -> Future {
     every other: Future { are_covered(meals.of(other)) }
   }
 
-  Future.all.reversed().min_by(future => -deficit(meals.of(future))) else :dry
+  driest_with_most(by_future(future => deficit(meals.of(future))))
 }
 
 // A future that runs short, the week in which it first does, and its unfed days in all.

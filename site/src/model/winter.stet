@@ -1,7 +1,7 @@
 // Carries the cows and bulls from the season's end until turnout. Nothing grows and no move is
 // made, so all that happens follows from the season's last week.
 import ./feed { Meal, Pounds, feed_from, pounds_per_ton, spare_in }
-import ./future { ByFuture, Future }
+import ./future { ByFuture, Future, by_future, driest_with_most }
 import ./herd { Herd, by_class, head_in, total }
 import ./plan { Count }
 import ./ranch { Ranch }
@@ -139,5 +139,5 @@ pub fn biggest_buyer(winters: ByFuture<Winter>) -> Future {
     }
   }
 
-  Future.all.reversed().min_by(future => -winters.of(future).tons_bought) else :dry
+  driest_with_most(by_future<Int>(future => winters.of(future).tons_bought))
 }
