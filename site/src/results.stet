@@ -1,6 +1,6 @@
 // What the model makes of the ranch and its plan, and the week that's being looked at.
-import ./model/hay_for_waiting as extra_hay { extra_hay }
 import ./model/future { ByFuture, by_future }
+import ./model/hay_for_waiting { extra_hay }
 import ./model/season { season_in }
 import ./model/waiting { Subject, last_safe_week, subject_in, try_every_week }
 import ./model/week { Week }
