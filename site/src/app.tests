@@ -1,7 +1,7 @@
 import test_tabs { BrowserTab, css, open_tab, role }
 import ./helpers {
-  headline, lane, largest_ranch, open_on_touch_screen, open_ranch, open_sample_with, season_line,
-  topics,
+  dates, headline, lane, largest_ranch, open_on_touch_screen, open_ranch, open_sample_with,
+  season_line, topics, x_of,
 }
 import ./model/plan { Move }
 import ./model/ranch { Wintering }
@@ -9,6 +9,28 @@ import ./model/small_ranch { cow_sales }
 import ./model/waiting { last_safe_week, try_every_week }
 
 with test_tabs
+
+test "the example in README.md runs as it's shown" {
+  set_time_limit(120s)
+  tab = open_tab("/")
+  expect tab.value("First week") == "2027-04-19" and dates(tab)[3] == "Sep 6"
+  expect tab.texts(headline) == ["You can wait until Aug 2 to sell 70 older cows."]
+  expect tab.texts(css("#standing, #stakes")) == [
+    "As planned, your spare grass and hay run out in the week of Nov 1 if the rain fails.",
+    "until Aug 2 gains $13,843 if rain comes soon, loses $34,821 if rain comes late, and loses $69,550 if the rain fails.",
+  ]
+
+  tab.point_at(css("#waiting .plot"), x_of(tab, 20), 50.0)
+  expect tab.is_visible("Week of Sep 6") and tab.count(css(".unsafe[data-week='20']")) == 1
+  expect tab.texts(css("#stakes b"))[2] == "loses $91,138"
+  expect season_line(tab, "Where you end up")[2] == "$229,385"
+
+  tab.click("Move it to Aug 2")
+  expect dates(tab)[3] == "Aug 2" and season_line(tab, "Where you end up")[2] == "$250,973"
+  expect tab.texts(css("#standing")) == [
+    "As planned, the herd is fed until turnout and the reserve is never grazed, in all three futures.",
+  ]
+}
 
 test "nothing runs off the side of a phone or a laptop" {
   set_time_limit(120s)
