@@ -1,7 +1,7 @@
-// When an entry counts. What's typed in a field of the assumptions is saved, or put back if it's
-// refused, when she presses Enter or the field loses the focus. The browser and Stet see to that,
-// and count a number that's stepped with an arrow key at once. Scrolling and pointing leave the
-// focus alone, and so end nothing.
+// When an entry counts. What's typed in a field of the assumptions is saved when she presses Enter
+// or the field loses the focus. If it's refused, it's put back by the time that the focus has gone.
+// The browser and Stet see to that, and count a number that's stepped with an arrow key at once.
+// Scrolling and pointing leave the focus alone, and so end nothing.
 //
 // This file covers the three cases where the focus would go at the wrong time, or not at all:
 //
