@@ -1,5 +1,6 @@
 import test_tabs { BrowserTab, css, open_tab, wait }
 import ../helpers { click_in_place, dates, enter, headline, open_ranch, saved_in }
+import ../model/small_ranch { small_ranch }
 
 with test_tabs
 
@@ -98,6 +99,18 @@ test "a date can be picked after Tab has left the field, which never heard that 
   use_calendar(tab, ["down"])
   tab.key_down("enter")
   expect first_week(tab) == ["2027-05-10", "2027-05-10", "May 24"]
+}
+
+test "each of many picks in a row has counted by the time that a test looks" {
+  set_time_limit(120s)
+  tab = open_ranch([])
+  for weeks in 1..=24 {
+    use_calendar(tab, ["down"])
+    tab.key_down("enter")
+    date = "{small_ranch().date_of(weeks)}"
+    expect first_week(tab)[..2] == [date, date]
+    tab.key_up("enter")
+  }
 }
 
 test "no date that typing passes through is saved or complained of, even after a pick" {
