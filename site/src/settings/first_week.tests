@@ -18,11 +18,21 @@ test "a first week that was picked is still there after a reload" {
   expect tab.value("First week") == "2027-06-07"
 }
 
-// Opens the pop-up calendar of "First week" by its button, and presses these keys in it.
-fn use_calendar(tab: BrowserTab, keys: [Str]) {
+// Opens the pop-up calendar of "First week", by its button or by a key.
+fn open_calendar(tab: BrowserTab, way: Str = "button") {
+  if way != "button" { return tab.press(way) }
   tab.focus("First week")
   click_in_place(tab, "First week")
-  for key in keys { tab.press(key) }
+}
+
+// Presses these keys in the calendar, and the last of them closes it. If that one is held, the
+// field doesn't hear it come up, just as it hears no key after a mouse's pick.
+fn close_calendar(tab: BrowserTab, keys: [Str], holds_last_key: Bool = false) {
+  for i, key in keys {
+    if holds_last_key and i == keys.size - 1 { tab.key_down(key) } else { tab.press(key) }
+  }
+
+  expect tab.count(css("input:open")) == 0
 }
 
 // Types over "First week", from its month on.
@@ -37,7 +47,8 @@ test "May 17 is answered for as soon as it's picked or entered, and one Undo tak
   tab = open_tab("/")
   tab.click("Move it to Aug 2")
   if each(true, false) {
-    use_calendar(tab, ["down", "down", "down", "down", "enter"])
+    open_calendar(tab)
+    close_calendar(tab, ["down", "down", "down", "down", "enter"])
   } else {
     type_digits(tab, "05172027")
     tab.press("enter")
@@ -64,13 +75,9 @@ test "once the calendar closes, the page answers for the date in the field, what
   )
   tab = open_ranch([])
   type_digits(tab, digits)
-  match each("button", "space", "f4") {
-    "button" => use_calendar(tab, [])
-    key => tab.press(key)
-  }
-
+  open_calendar(tab, way: each("button", "space", "f4"))
   wait(1s)
-  for key in keys.split(' ') { tab.press(key) }
+  close_calendar(tab, keys.split(' ').list())
   wait(1s)
   expect first_week(tab) == [date, date, rain] and tab.count(css(".toast")) == 0
   if date != "2027-05-03" { tab.click("Undo") }
@@ -81,12 +88,10 @@ test "picking the date that was just typed counts it, though the page hears no e
   set_time_limit(120s)
   tab = open_ranch([])
   type_digits(tab, "0607")
-  use_calendar(tab, [])
+  open_calendar(tab)
   wait(1s)
   expect first_week(tab) == ["2027-06-07", "2027-05-03", "May 17"]
-
-  // The key stays down, since the field would hear it come up. It hears nothing of a mouse's pick.
-  tab.key_down("enter")
+  close_calendar(tab, ["enter"], holds_last_key: true)
   wait(1s)
   expect first_week(tab) == ["2027-06-07", "2027-06-07", "Jun 21"]
 }
@@ -96,27 +101,31 @@ test "a date can be picked after Tab has left the field, which never heard that 
   tab = open_ranch([])
   tab.press_in("First week", "shift+tab")
   expect tab.is_focused("Ranch name")
-  use_calendar(tab, ["down"])
-  tab.key_down("enter")
+  open_calendar(tab)
+  close_calendar(tab, ["down", "enter"], holds_last_key: true)
   expect first_week(tab) == ["2027-05-10", "2027-05-10", "May 24"]
 }
 
-test "each of many picks in a row has counted by the time that a test looks" {
+// A look that can come too soon usually gets away with it, so this makes many picks.
+test "however a pick is made, it counts before any time has passed on the page's clock" {
   set_time_limit(120s)
+  (way, is_held) = (each("button", "space", "f4"), each(true, false))
   tab = open_ranch([])
-  for weeks in 1..=24 {
-    use_calendar(tab, ["down"])
-    tab.key_down("enter")
+  type_digits(tab, "05")
+  for weeks in 1..=8 {
+    open_calendar(tab, way: way)
+    close_calendar(tab, ["down", "enter"], holds_last_key: is_held)
     date = "{small_ranch().date_of(weeks)}"
     expect first_week(tab)[..2] == [date, date]
-    tab.key_up("enter")
+    if is_held { tab.key_up("enter") }
   }
 }
 
 test "no date that typing passes through is saved or complained of, even after a pick" {
   set_time_limit(120s)
   tab = open_ranch([])
-  use_calendar(tab, ["down", "enter"])
+  open_calendar(tab)
+  close_calendar(tab, ["down", "enter"])
   expect saved_in(tab).ranch.start.day == 10
   tab.focus("Ranch name")
   tab.press("tab")
