@@ -33,6 +33,11 @@ fn close_calendar(tab: BrowserTab, keys: [Str], holds_last_key: Bool = false) {
   }
 
   expect tab.count(css("input:open")) == 0
+
+  // Chromium tells the page of a pick with the next frame that it draws, which can come after the
+  // key's step has returned. A picture needs that frame, and leaves the page's clock alone. `wait`
+  // would run date_box.stet's poll, which saves a pick late even if its change was ignored.
+  tab.screenshot("calendar-closed")
 }
 
 // Types over "First week", from its month on.
