@@ -1,5 +1,5 @@
 import test_tabs { BrowserTab, css, open_tab, wait }
-import ../helpers { click_in_place, dates, enter, headline, open_ranch, saved_in }
+import ../helpers { click_in_place, dates, enter, headline, messages, open_ranch, saved_in }
 import ../model/small_ranch { small_ranch }
 
 with test_tabs
@@ -66,8 +66,10 @@ test "May 17 is answered for as soon as it's picked or entered, and one Undo tak
   expect tab.value("First week") == "2027-04-19" and dates(tab)[3] == "Aug 2"
 }
 
+fn rain_soon(tab: BrowserTab) -> Text { tab.texts(css(".key small"))[0] }
+
 fn first_week(tab: BrowserTab) -> List<Text> {
-  [tab.value("First week"), "{saved_in(tab).ranch.start}"] + tab.texts(css(".key small"))[..1]
+  [tab.value("First week"), "{saved_in(tab).ranch.start}", rain_soon(tab)]
 }
 
 test "once the calendar closes, the page answers for the date in the field, whatever came before" {
@@ -145,4 +147,43 @@ test "no date that typing passes through is saved or complained of, even after a
     expect first_week(tab)[..2] == [date, date]
     tab.click("Undo")
   }
+}
+
+fn can_wait_until(date: Str) -> List<Text> { ["You can wait until {date} to sell 70 older cows."] }
+
+test "on the sample, Apr 26 counts when it's picked after Shift+Tab, and is one step to undo" {
+  set_time_limit(120s)
+  tab = open_tab("/")
+  tab.press_in("First week", "shift+tab")
+  open_calendar(tab)
+  close_calendar(tab, ["down", "enter"])
+  expect tab.value("First week") == "2027-04-26" and rain_soon(tab) == "May 31"
+  expect tab.texts(headline) == can_wait_until("Jul 12")
+  tab.click("Undo")
+  expect tab.value("First week") == "2027-04-19" and tab.is_disabled("Undo")
+  expect tab.texts(headline) == can_wait_until("Aug 2")
+}
+
+test "on the sample, May 3 that was typed counts only once it's picked" {
+  set_time_limit(120s)
+  tab = open_tab("/")
+  type_digits(tab, "0503")
+  open_calendar(tab)
+  wait(1s)
+  expect tab.texts(headline) == can_wait_until("Aug 2")
+  close_calendar(tab, ["enter"])
+
+  // This pick sends no change, so it has to be found by the poll, which runs every 100 ms.
+  wait(200ms)
+  expect rain_soon(tab) == "Jun 7" and tab.texts(headline) == can_wait_until("Jul 19")
+}
+
+test "on the sample, Escape leaves the calendar with nothing changed" {
+  set_time_limit(120s)
+  tab = open_tab("/")
+  open_calendar(tab)
+  close_calendar(tab, ["down", "down", "escape", "escape"])
+  wait(1s)
+  expect tab.value("First week") == "2027-04-19" and tab.texts(headline) == can_wait_until("Aug 2")
+  expect messages(tab).is_empty() and tab.is_disabled("Undo")
 }
