@@ -171,6 +171,7 @@ A date gives its year only if it's both after the season's last week and in a la
 | settings/entry.stet | When an entry counts. Read its head before you change a field. |
 | settings/first_week.stet, date_box.stet | The field for the first week, and how it tells a pick from typing. |
 | double_click.stet | What keeps a double click on a form's button from reaching the page behind. |
+| settings/first_week.tests | The tests of the first week. Close Chromium's calendar only with its `close_calendar`, which waits for the browser to tell the page. It takes a picture to do that, so a run leaves one in tmp/screenshots. |
 | helpers.tests, model/small_ranch.tests | What the tests share. The tests themselves are beside the code that they check. |
 | model/plain_model.tests | The second, plain model. Like the spec functions, it's kept apart from the code that it checks, however alike they look. |
 
